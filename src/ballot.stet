@@ -1,0 +1,129 @@
+// A ballot, and what it means for a position on it to be consistent.
+import ./formula { Answers, Formula, is_true }
+
+pub type Term = Int where 1 <= it <= 1_000_000
+
+// A share of all the voters, such as "at least 2/3". A strict one is "more than".
+pub data Share { numerator: Term, denominator: Term, is_strict: Bool }
+
+pub type Threshold = share(Share) | most_votes
+
+pub const majority: Threshold = :share(Share { numerator: 1, denominator: 2, is_strict: true })
+
+pub data Question {
+  name: Text,
+  wording: Text = "",
+  options: List<Text> = ["yes", "no"],
+  threshold: Threshold = majority,
+  fallback: Size? = 1,  // This option is adopted if no other one passes the threshold.
+  condition: Formula = formula.always_true,
+  condition_source: Source? = none,
+}
+
+// A line of the ballot's file, for quoting in a report.
+pub data Source { line: Size, text: Text }
+
+pub type Relation = requires | excludes
+
+pub data Statement { left: Formula, relation: Relation, right: Formula, source: Source }
+
+// The questions are in the order of voting.
+pub data Ballot { questions: List<Question>, statements: List<Statement> }
+
+pub spec fn keeps(position: [Size?], statement: Statement) -> Bool {
+  match statement.relation {
+    :requires => not is_true(statement.left, position) or is_true(statement.right, position)
+    :excludes => not (is_true(statement.left, position) and is_true(statement.right, position))
+  }
+}
+
+pub spec fn keeps_all(position: [Size?], statements: [Statement]) -> Bool {
+  every statement in statements { keeps(position, statement) }
+}
+
+// A position has one of the options for each question.
+pub spec fn is_position(position: [Size?], questions: [Question]) -> Bool {
+  position.size == questions.size and every at, answer in position {
+    answer is some(option) and option < questions[at].options.size
+  }
+}
+
+// Whether the position has each of the answers that are given.
+pub spec fn agrees(position: [Size?], answers: [Size?]) -> Bool {
+  every at, answer in answers {
+    answer is none or (at < position.size and position[at] == answer)
+  }
+}
+
+pub fn Statement.allows(self, position: [Size?]) -> Bool {
+  claim result == keeps(position, self)
+
+  not @left.holds(position) or @right.holds(position) == (@relation is :requires)
+}
+
+pub fn Ballot.is_consistent(self, position: [Size?]) -> Bool {
+  claim result == (is_position(position, @questions) and keeps_all(position, @statements))
+
+  if position.size != @questions.size { return false }
+  for at, answer in position {
+    if not (answer is some(option) and option < @questions[at].options.size) { return false }
+  }
+
+  @statements.all(statement => statement.allows(position))
+}
+
+// Every position that agrees with these answers, whether or not it's consistent.
+pub fn Ballot.completions(self, answers: [Size?]) -> List<Answers> {
+  require answers.size == @questions.size
+  claim every position: Answers {
+    if is_position(position, @questions) and agrees(position, answers) { result.has(position) }
+  }
+
+  var beginnings: List<Answers> = [[]]
+  for at, question in @questions {
+    invariant every position: Answers {
+      if is_position(position, @questions) and agrees(position, answers) {
+        beginnings.has(position[..at])
+      }
+    }
+
+    (first, end) = if answers[at] is some(option) {
+      (option, option + 1)
+    } else {
+      (0, question.options.size)
+    }
+
+    longer = with_each_option(beginnings, first, end)
+    prove every position: Answers {
+      if is_position(position, @questions) and agrees(position, answers) {
+        longer.has(position[..at + 1])
+      }
+    } by {
+      prove beginnings.has(position[..at])
+      spec option = position[at] else 0
+      prove first <= option < end
+      prove position[..at + 1] == position[..at] + [some(option)]
+    }
+
+    beginnings = longer
+  }
+
+  beginnings
+}
+
+fn with_each_option(beginnings: [Answers], first: Size, end: Size) -> List<Answers> {
+  claim every beginning in beginnings {
+    every option in first..end { result.has(beginning + [some(option)]) }
+  }
+
+  var longer = List<Answers>()
+  for beginning in beginnings {
+    for option in first..end { longer.push(beginning + [some(option)]) }
+  }
+
+  longer
+}
+
+pub fn Ballot.no_answers(self) -> Answers { List.filled(@questions.size, none) }
+
+pub fn Ballot.all_positions(self) -> List<Answers> { @completions(@no_answers()) }

@@ -1,0 +1,68 @@
+// Formulas such as "fares is free and levy is no", which conditions and statements are made of.
+
+// One option's position for each question, or none where there's no answer. It may stop short of
+// the last question. It stands for both a voter's position and an assembly's results.
+pub type Answers = List<Size?>
+
+pub data Choice { question: Size, option: Size }
+
+pub type Formula =
+  | chosen(Choice)
+  | other_than(Choice)
+  | all_of(List<Formula>)
+  | any_of(List<Formula>)
+
+pub const always_true: Formula = :all_of([])
+
+pub spec fn is_true(formula: Formula, answers: [Size?]) -> Bool {
+  match formula {
+    :chosen(choice) =>
+      answers.get(choice.question) is some(some(option)) and option == choice.option
+    :other_than(choice) =>
+      answers.get(choice.question) is some(some(option)) and option != choice.option
+    :all_of(parts) => every part in parts { is_true(part, answers) }
+    :any_of(parts) => any part in parts { is_true(part, answers) }
+  }
+}
+
+// A question with no answer meets neither `chosen` nor `other_than`. So further answers never make
+// a true formula false, which the search for contradictions relies on.
+pub fn Formula.holds(self, answers: [Size?]) -> Bool {
+  claim result == is_true(self, answers)
+
+  match self {
+    :chosen(choice) =>
+      answers.get(choice.question) is some(some(option)) and option == choice.option
+    :other_than(choice) =>
+      answers.get(choice.question) is some(some(option)) and option != choice.option
+    :all_of(parts) => parts.all(part => part.holds(answers))
+    :any_of(parts) => parts.any(part => part.holds(answers))
+  }
+}
+
+// The questions that the formula names, in its own order and with repeats.
+pub fn Formula.questions(self) -> List<Size> {
+  match self {
+    :chosen(choice) | :other_than(choice) => [choice.question]
+    :all_of(parts) | :any_of(parts) => parts.flat_map(part => part.questions())
+  }
+}
+
+test "a question with no answer meets no test" {
+  choice = Choice { question: 1, option: 0 }
+  expect Formula.chosen(choice).holds([none, 0]) and not Formula.chosen(choice).holds([0, 1])
+  expect Formula.other_than(choice).holds([0, 1]) and not Formula.other_than(choice).holds([1, 0])
+
+  formula = each(Formula.chosen(choice), Formula.other_than(choice))
+  expect not formula.holds([0, none]) and not formula.holds([0])
+}
+
+test "further answers never make a true formula false" (
+  formula: Formula,
+  answers: Answers,
+  new: Size,
+) {
+  if formula.holds(answers) {
+    expect formula.holds(answers.map(answer => some(answer else new)) + [new])
+  }
+}
