@@ -1,0 +1,137 @@
+// Counts the votes of an electorate on a ballot, question by question.
+import ./ballot { Question, Share, Threshold }
+import ./formula { Answers, is_true }
+
+// The votes for each of a question's options.
+pub type Tally = List<Size>
+
+// Both lists have an item for each question. A skipped question has no tally. One that was asked
+// has no result if nothing was adopted.
+pub data Count { tallies: List<Tally?>, results: Answers }
+
+spec fn is_passed(threshold: Threshold, tally: [Size], option: Int, voters: Int) -> Bool {
+  0 <= option < tally.size and match threshold {
+    :share(share) => if share.is_strict {
+      tally[option] * share.denominator > voters * share.numerator
+    } else {
+      tally[option] * share.denominator >= voters * share.numerator
+    }
+    :most_votes => every rival, votes in tally { rival == option or votes < tally[option] }
+  }
+}
+
+// An option is adopted by passing the threshold. If none does, the fallback is, if there is one.
+spec fn is_result(question: Question, tally: [Size], voters: Int, adopted: Size?) -> Bool {
+  if adopted != question.fallback {
+    adopted is some(option) and is_passed(question.threshold, tally, option, voters)
+  } else {
+    every option in 0..tally.size {
+      question.fallback == some(option) or not is_passed(question.threshold, tally, option, voters)
+    }
+  }
+}
+
+spec fn is_tally(tally: [Size], voters: [Answers], at: Int, options: Int) -> Bool {
+  tally.size == options and every option, votes in tally {
+    votes == voters.count(voter => voter.get(at) is some(some(answer)) and answer == option)
+  }
+}
+
+// Whether the count is right for one question. Its condition sees only the earlier results.
+spec fn is_counted(
+  question: Question,
+  at: Int,
+  voters: [Answers],
+  earlier: [Size?],
+  tally: Tally?,
+  adopted: Size?,
+) -> Bool {
+  if is_true(question.condition, earlier) {
+    tally is some(votes)
+      and is_tally(votes, voters, at, question.options.size)
+      and is_result(question, votes, voters.size, adopted)
+  } else {
+    tally is none and adopted is none
+  }
+}
+
+pub spec fn is_count(count: Count, questions: [Question], voters: [Answers]) -> Bool {
+  count.tallies.size == questions.size
+    and count.results.size == questions.size
+    and every at, question in questions {
+      is_counted(question, at, voters, count.results[..at], count.tallies[at], count.results[at])
+    }
+}
+
+// The fewest votes that pass this share of so many voters.
+pub fn votes_needed(share: Share, voters: Size) -> Int {
+  portion = voters * share.numerator
+  if share.is_strict {
+    portion / share.denominator + 1
+  } else {
+    portion.ceil_div(share.denominator)
+  }
+}
+
+fn passes(threshold: Threshold, tally: [Size], option: Size, voters: Size) -> Bool {
+  require option < tally.size
+  claim result == is_passed(threshold, tally, option, voters)
+
+  match threshold {
+    :share(share) => tally[option] >= votes_needed(share, voters)
+    :most_votes => {
+      for rival, votes in tally {
+        if rival != option and votes >= tally[option] { return false }
+      }
+
+      true
+    }
+  }
+}
+
+fn decide(question: Question, tally: [Size], voters: Size) -> Size? {
+  claim is_result(question, tally, voters, result)
+
+  for option in 0..tally.size {
+    if question.fallback != some(option) and passes(question.threshold, tally, option, voters) {
+      return option
+    }
+  }
+
+  question.fallback
+}
+
+fn tally_of(voters: [Answers], at: Size, options: Size) -> Tally {
+  claim is_tally(result, voters, at, options)
+
+  List.filled_by(
+    options,
+    option => voters.count(voter => voter.get(at) is some(some(answer)) and answer == option),
+  )
+}
+
+pub fn count_votes(questions: [Question], voters: [Answers]) -> Count {
+  claim is_count(result, questions, voters)
+
+  // Nobody is told of a result for a question that was never put to the vote.
+  claim every at, tally in result.tallies { tally is not none or result.results[at] is none }
+
+  var tallies = List<Tally?>(), results = Answers()
+  for at, question in questions {
+    invariant tallies.size == at and results.size == at
+    invariant every done in 0..at {
+      is_counted(questions[done], done, voters, results[..done], tallies[done], results[done])
+    }
+
+    if question.condition.holds(results) {
+      tally = tally_of(voters, at, question.options.size)
+      results.push(decide(question, tally, voters.size))
+      tallies.push(tally)
+    } else {
+      results.push(none)
+      tallies.push(none)
+    }
+  }
+
+  Count { tallies, results }
+}
