@@ -1,0 +1,143 @@
+// Reads the text of conditions and statements, such as "free_buses requires levy is not low".
+import unicode
+import ./ballot { Question, Source, Statement }
+import ./formula { Choice, Formula }
+
+pub data Mistake { line: Size, message: Text }
+
+pub const keywords: List<Text> = ["and", "or", "is", "not", "requires", "excludes"]
+
+pub fn mistake(source: Source, message: Str) -> Mistake { Mistake { line: source.line, message } }
+
+// The positions of the questions and of each one's options, by their `unicode.name_key`.
+pub type Names { questions: Map<Text, Size>, options: List<Map<Text, Size>> }
+
+pub fn Names.new(questions: [Question]) -> Names {
+  Names {
+    questions: positions_by_key(questions.map(question => question.name)),
+    options: questions.map(question => positions_by_key(question.options)),
+  }
+}
+
+fn positions_by_key(names: [Text]) -> Map<Text, Size> {
+  var positions = Map<Text, Size>()
+  for at, name in names { positions[unicode.name_key(name)] = at }
+  positions
+}
+
+pub fn read_condition(names: Names, source: Source) -> Formula {
+  var reader = Reader.new(names, source)
+  condition = reader.side()
+  reader.expect_end()
+  condition
+}
+
+pub fn read_statement(names: Names, source: Source) -> Statement {
+  var reader = Reader.new(names, source)
+  left = reader.side()
+  is_exclusion = reader.eat("excludes")
+  if not is_exclusion and not reader.eat("requires") {
+    fail reader.unexpected("'requires' or 'excludes'")
+  }
+
+  right = reader.side()
+  reader.expect_end()
+
+  // In English, "a excludes b and c" usually means each of them, but the formula means the pair.
+  if is_exclusion and reader.outer_joiner == "and" {
+    fail mistake(
+      source,
+      "'and' is unclear after 'excludes': use 'or' to exclude each, or parentheses to exclude only the combination",
+    )
+  }
+
+  Statement { left, relation: if is_exclusion { :excludes } else { :requires }, right, source }
+}
+
+type Reader {
+  names: read Names,
+  source: read Source,
+  words: List<Text>,
+  at: Size = 0,
+  outer_joiner: Text = "",  // The 'and' or 'or' outside any parentheses in the last side read.
+}
+
+fn Reader.new(names: Names, source: Source) -> Reader {
+  spaced = source.text.replace("(", " ( ").replace(")", " ) ")
+  Reader { names, source, words: unicode.words(spaced).map(word => copy word) }
+}
+
+fn Reader.eat(edit self, keyword: Str) -> Bool {
+  is_next = @words.get(@at) is some(word) and word.lower_ascii() == keyword
+  if is_next { @at += 1 }
+  is_next
+}
+
+fn Reader.unexpected(self, wanted: Str) -> Mistake {
+  found = if @words.get(@at) is some(word) { "'{word}'" } else { "the end of the line" }
+  mistake(@source, "expected {wanted}, but found {found}")
+}
+
+fn Reader.expect_end(self) {
+  if @at < @words.size { fail @unexpected("the end of the line") }
+}
+
+fn Reader.name(edit self, wanted: Str) -> Text {
+  word = @words.get(@at) else fail @unexpected(wanted)
+  if word == "(" or word == ")" or keywords.has(word.lower_ascii()) { fail @unexpected(wanted) }
+  @at += 1
+  word
+}
+
+// Reads a whole condition, or one side of a statement.
+fn Reader.side(edit self) -> Formula {
+  (side, joiner) = @series() catch TooDeep(_) {
+    fail mistake(@source, "the parentheses are nested too deeply")
+  }
+
+  @outer_joiner = joiner
+  side
+}
+
+// Reads terms that are joined by one of 'and' and 'or', and returns that word too.
+fn Reader.series(edit self) -> (Formula, Text) {
+  max_depth 200
+
+  var terms: List<Formula> = [], joiner = ""
+  loop {
+    if @eat("(") {
+      terms.push(@series().0)
+      if not @eat(")") { fail @unexpected("')'") }
+    } else {
+      terms.push(@comparison())
+    }
+
+    next = if @eat("and") { "and" } else if @eat("or") { "or" } else { break }
+    if joiner != "" and joiner != next {
+      fail mistake(@source, "'and' and 'or' are mixed: add parentheses to say which comes first")
+    }
+
+    joiner = next
+  }
+
+  if terms is [only] { return (only, joiner) }
+  (if joiner == "and" { :all_of(terms) } else { :any_of(terms) }, joiner)
+}
+
+// Reads "QUESTION is OPTION", "QUESTION is not OPTION", or "QUESTION", which means "is yes".
+fn Reader.comparison(edit self) -> Formula {
+  name = @name("a question's name")
+  question = @names.questions.get(unicode.name_key(name))
+    else fail mistake(@source, "there's no question named '{name}'")
+
+  has_option = @eat("is")
+  is_negated = has_option and @eat("not")
+  option_name = if has_option { @name("an option") } else { "yes" }
+  option = @names.options[question].get(unicode.name_key(option_name)) else {
+    hint = if has_option { "" } else { ", so write '{name} is OPTION'" }
+    fail mistake(@source, "'{name}' has no option '{option_name}'{hint}")
+  }
+
+  choice = Choice { question, option }
+  if is_negated { :other_than(choice) } else { :chosen(choice) }
+}

@@ -1,0 +1,51 @@
+fn statement(text: Str) -> Statement {
+  names = Names.new([
+    Question { name: "a" },
+    Question { name: "b" },
+    Question { name: "Größe", options: ["low", "mid", "high"] },
+  ])
+
+  read_statement(names, Source { line: 7, text })
+}
+
+fn refusal(text: Str) -> Text {
+  _ = statement(text) catch e {
+    expect e.line == 7
+    return e.message
+  }
+
+  "accepted"
+}
+
+fn chosen(question: Size, option: Size) -> Formula { :chosen(Choice { question, option }) }
+
+test "a bare name means yes, and case doesn't matter" {
+  read_back = statement("A Requires gRÖße IS NOT High")
+  expect read_back.left == chosen(0, 0) and read_back.relation == :requires
+  expect read_back.right == :other_than(Choice { question: 2, option: 2 })
+}
+
+test "parentheses group terms" {
+  read_back = statement("a is no or(b and größe is mid)excludes (a and b)")
+  expect read_back.left == :any_of([chosen(0, 1), :all_of([chosen(1, 0), chosen(2, 1)])])
+  expect read_back.relation == :excludes
+    and read_back.right == :all_of([chosen(0, 0), chosen(1, 0)])
+}
+
+test "wording that could be read in two ways is refused" {
+  expect refusal("a and b or a requires b").starts_with("'and' and 'or' are mixed")
+  expect refusal("a excludes b and größe is low").starts_with("'and' is unclear after 'excludes'")
+  expect refusal("a and b excludes größe is low") == "accepted"
+}
+
+test "mistakes are explained" {
+  expect refusal("a requires c") == "there's no question named 'c'"
+  expect refusal("a requires b is maybe") == "'b' has no option 'maybe'"
+  expect refusal("a requires größe") == "'größe' has no option 'yes', so write 'größe is OPTION'"
+  expect refusal("a needs b") == "expected 'requires' or 'excludes', but found 'needs'"
+  expect refusal("a requires") == "expected a question's name, but found the end of the line"
+  expect refusal("a requires not b") == "expected a question's name, but found 'not'"
+  expect refusal("(a requires b") == "expected ')', but found 'requires'"
+  expect refusal("a requires b b") == "expected the end of the line, but found 'b'"
+  expect refusal("(".repeat(5000)) == "the parentheses are nested too deeply"
+}
