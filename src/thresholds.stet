@@ -1,0 +1,92 @@
+// Reads a voting threshold, such as "at least 2/3", "more than 62.5%" or "most votes".
+import unicode
+import ./ballot { Share, Source, Term, Threshold }
+import ./clauses { mistake }
+
+pub fn read_threshold(source: Source) -> Threshold {
+  words = unicode.words(source.text).map(word => word.lower_ascii())
+  phrase = words.join(" ")
+  if phrase == "most votes" { return :most_votes }
+
+  is_strict = phrase.starts_with("more than ")
+  if not is_strict and not phrase.starts_with("at least ") {
+    fail mistake(
+      source,
+      "expected a threshold like 'more than 1/2', 'at least 60%' or 'most votes'",
+    )
+  }
+
+  share = read_share(words[2..].join(" "), is_strict) else fail mistake(
+    source,
+    "expected a share above zero, like 2/3 or 62.5%, with terms up to 1000000 or up to 4 decimals",
+  )
+
+  if share.numerator > share.denominator or (is_strict and share.numerator == share.denominator) {
+    fail mistake(source, "not even a unanimous vote is {phrase}")
+  }
+
+  :share(share)
+}
+
+fn read_share(text: Str, is_strict: Bool) -> Share? {
+  if text.strip_suffix("%") is some(percent) {
+    (whole, fraction) = percent.trim().cut('.')
+    decimals = fraction else ""
+    if decimals.size > 4 { return none }
+    numerator = try read_term("{whole}{decimals}")
+    return Share { numerator, denominator: 100 * Int(10).pow(decimals.size), is_strict }
+  }
+
+  (above, below) = text.cut('/')
+  Share {
+    numerator: try read_term(above.trim()),
+    denominator: try read_term((try below).trim()),
+    is_strict,
+  }
+}
+
+fn read_term(digits: Str) -> Term? { Term.of(try digits.parse_digits(10)) }
+
+// Whether two options could both pass the threshold in one vote.
+pub fn can_pass_twice(threshold: Threshold) -> Bool {
+  :share(share) = threshold else return false
+  twice = 2 * share.numerator
+  twice < share.denominator or (twice == share.denominator and not share.is_strict)
+}
+
+fn threshold_of(text: Str) -> Threshold { read_threshold(Source { line: 1, text }) }
+
+test "fractions and percentages are read exactly" {
+  expect threshold_of("More  than 1/2") == ballot.majority
+    and threshold_of("most votes") == :most_votes
+  expect threshold_of("at least 2 / 3")
+    == :share(Share { numerator: 2, denominator: 3, is_strict: false })
+  expect threshold_of("at least 66.7%")
+    == :share(Share { numerator: 667, denominator: 1000, is_strict: false })
+  expect threshold_of("at least 100.0000 %") is :share(_)
+}
+
+test "a threshold that's vague, empty or out of reach is refused" {
+  text = each(
+    "",
+    "2/3",
+    "at least",
+    "at least 60",
+    "at least 0%",
+    "at least %",
+    "at least 1/0",
+    "at least -1/2",
+    "at least 3/2",
+    "more than 100%",
+    "at least 1.23456%",
+    "at least 1/99999999999999999999",
+    "at least 6 0%",
+  )
+
+  expect threshold_of(text) fails clauses.Mistake { .. }
+}
+
+test "only a share above half rules out two winners" {
+  expect can_pass_twice(threshold_of(each("at least 1/2", "more than 49.9%")))
+  expect not can_pass_twice(threshold_of(each("more than 1/2", "at least 50.1%", "most votes")))
+}
