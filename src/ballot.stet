@@ -15,6 +15,7 @@ pub data Question {
   wording: Text = "",
   options: List<Text> = ["yes", "no"],
   threshold: Threshold = majority,
+  threshold_text: Text = "more than 1/2",
   fallback: Size? = 1,  // This option is adopted if no other one passes the threshold.
   condition: Formula = formula.always_true,
   condition_source: Source? = none,

@@ -1,0 +1,146 @@
+// Reads a draft ballot's file, whose format README.md describes.
+import unicode
+import ./ballot { Ballot, Question, Source }
+import ./clauses { Mistake, Names, mistake }
+import ./thresholds { can_pass_twice, read_threshold }
+
+table Setting | label: Str {
+  options     | "options"
+  threshold   | "threshold"
+  otherwise   | "otherwise"
+  condition   | "ask if"
+}
+
+// A question's lines, before their values are read.
+type Entry { name: Text, wording: Source, settings: Map<Setting, Source> = Map() }
+
+type Outline {
+  default_threshold: Source? = none,
+  entries: List<Entry> = [],
+  name_keys: Set<Text> = Set(),
+  statements: List<Source> = [],
+}
+
+// Conditions and statements are read last, since they may name a question that comes below them.
+pub fn read_ballot(text: Str) -> Ballot {
+  var outline = Outline {}
+  for index, untrimmed in text.trim_prefix("\u{FEFF}").lines() {
+    line = unicode.trim(untrimmed)
+    if line.is_empty() or line.starts_with("#") { continue }
+    (label, some(value)) = line.cut(':') else fail Mistake {
+      line: index + 1,
+      message: "expected a label and a colon, as in 'question NAME: WORDING'",
+    }
+
+    outline.add(label, Source { line: index + 1, text: unicode.trim(value) })
+  }
+
+  var questions = outline.entries.map(entry => read_question(entry, outline.default_threshold))
+  names = Names.new(questions)
+  for edit question in questions {
+    if question.condition_source is some(source) {
+      question.condition = clauses.read_condition(names, source)
+    }
+  }
+
+  statements = outline.statements.map(source => clauses.read_statement(names, source))
+  Ballot { questions, statements }
+}
+
+fn Outline.add(edit self, label: Str, value: Source) {
+  words = unicode.words(label).map(word => copy word)
+  key = words.join(" ").lower_ascii()
+  if words is [first, ..] and first.lower_ascii() == "question" {
+    name = checked_name(words[1..].join(" "), value)
+    if not @name_keys.add(unicode.name_key(name)) {
+      fail mistake(value, "there's already a question named '{name}'")
+    }
+
+    @entries.push(Entry { name, wording: value })
+  } else if key == "statement" {
+    @statements.push(value)
+  } else if key == "default threshold" {
+    if not @entries.is_empty() or @default_threshold is not none {
+      fail mistake(value, "'default threshold' can only come once, above the first question")
+    }
+
+    _ = read_threshold(value)  // A mistake in it is reported even if no question uses it.
+    @default_threshold = value
+  } else {
+    setting = Setting.all.first_where(setting => setting.label == key)
+      else fail mistake(value, "there's no label '{key}'")
+
+    edit entry = @entries.last() else fail mistake(value, "'{key}' has to come below a question")
+    if entry.settings.has(setting) { fail mistake(value, "'{entry.name}' already has '{key}'") }
+    entry.settings[setting] = value
+  }
+}
+
+fn checked_name(name: Str, source: Source) -> Text {
+  if name.is_empty() { fail mistake(source, "a name is missing") }
+  if name.char_list().any(c => c.is_space() or c is '(' | ')' | ',' | ':') {
+    fail mistake(source, "'{name}' has to be one word, with none of ( ) , :")
+  }
+
+  if clauses.keywords.has(name.lower_ascii()) {
+    fail mistake(source, "'{name}' has a meaning in statements, so it can't be a name")
+  }
+
+  name
+}
+
+fn read_question(entry: Entry, default_threshold: Source?) -> Question {
+  var question = Question {
+    name: entry.name,
+    wording: entry.wording.text,
+    condition_source: entry.settings.get(:condition),
+  }
+
+  if entry.settings.get(:options) is some(source) { question.options = read_options(source) }
+  question.fallback = read_fallback(question.options, entry.settings.get(:otherwise))
+
+  source = entry.settings.get(:threshold) else default_threshold else return question
+  threshold = read_threshold(source)
+
+  // A motion is one option against a fallback. Only that option is held to the threshold.
+  is_motion = question.options.size == 2 and question.fallback is not none
+  if can_pass_twice(threshold) and not is_motion {
+    fail mistake(source, "two options of '{entry.name}' could both get {source.text} of the votes")
+  }
+
+  if threshold is :most_votes and question.fallback is not none and not is_motion {
+    fail mistake(source, "'most votes' can't go with the 'otherwise' of '{entry.name}'")
+  }
+
+  question.threshold = if threshold is :most_votes and is_motion {
+    ballot.majority
+  } else {
+    threshold
+  }
+
+  question.threshold_text = source.text
+  question
+}
+
+fn read_options(source: Source) -> List<Text> {
+  options = source.text.split(',').map(name => checked_name(unicode.trim(name), source))
+  if options.size < 2 {
+    fail mistake(source, "a question needs two options or more, with commas between")
+  }
+
+  var keys = Set<Text>()
+  for option in options {
+    if not keys.add(unicode.name_key(option)) { fail mistake(source, "'{option}' is listed twice") }
+  }
+
+  options
+}
+
+// A yes-or-no question falls back on no, unless it says otherwise.
+fn read_fallback(options: [Text], otherwise: Source?) -> Size? {
+  keys = options.map(option => unicode.name_key(option))
+  source = otherwise
+    else return if keys.size == 2 and keys.has("yes") { keys.find("no") } else { none }
+  keys.find(unicode.name_key(source.text))
+    else fail mistake(source, "'{source.text}' isn't one of the question's options")
+}
