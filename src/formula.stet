@@ -48,6 +48,16 @@ pub fn Formula.questions(self) -> List<Size> {
   }
 }
 
+// The same formula, with each question replaced by its item in `numbers`.
+pub fn Formula.renumbered(self, numbers: [Size]) -> Formula {
+  match self {
+    :chosen(choice) => :chosen(Choice { ..choice, question: numbers[choice.question] })
+    :other_than(choice) => :other_than(Choice { ..choice, question: numbers[choice.question] })
+    :all_of(parts) => :all_of(parts.map(part => part.renumbered(numbers)))
+    :any_of(parts) => :any_of(parts.map(part => part.renumbered(numbers)))
+  }
+}
+
 test "a question with no answer meets no test" {
   choice = Choice { question: 1, option: 0 }
   expect Formula.chosen(choice).holds([none, 0]) and not Formula.chosen(choice).holds([0, 1])

@@ -1,0 +1,28 @@
+import ./draft { read_ballot }
+
+const six_questions = """
+  question a:
+  question b:
+  question c:
+  question d:
+    ask if: f
+  question e:
+  question f:
+  statement: e requires a is no or c
+  statement: f excludes f is no
+  """
+
+test "statements and conditions link questions, in either direction" {
+  names = split(read_ballot(six_questions))
+    .map(group => group.questions.map(question => question.name).join(" "))
+  expect names == ["a c e", "b", "d f"]
+}
+
+test "a group reads like a ballot of just its questions" {
+  groups = split(read_ballot(six_questions))
+  alone = read_ballot("question a:\nquestion c:\nquestion e:\nstatement: e requires a is no or c")
+  expect groups.map(group => group.statements.size) == [1, 0, 1]
+  expect groups[0].statements[0].left == alone.statements[0].left
+  expect groups[0].statements[0].right == alone.statements[0].right
+  expect groups[2].questions[0].condition.questions() == [1]
+}
