@@ -40,8 +40,17 @@ pub fn Formula.holds(self, answers: [Size?]) -> Bool {
   }
 }
 
+pub spec fn names(formula: Formula, question: Int) -> Bool {
+  match formula {
+    :chosen(choice) | :other_than(choice) => choice.question == question
+    :all_of(parts) | :any_of(parts) => any part in parts { names(part, question) }
+  }
+}
+
 // The questions that the formula names, in its own order and with repeats.
 pub fn Formula.questions(self) -> List<Size> {
+  claim every question: Size { result.has(question) == names(self, question) }
+
   match self {
     :chosen(choice) | :other_than(choice) => [choice.question]
     :all_of(parts) | :any_of(parts) => parts.flat_map(part => part.questions())
