@@ -15,10 +15,11 @@ data Options {
 
 Options is cli.Cli { file as "FILE" }
 
-table Exit | code: u8 {
-  passed   | 0
-  problems | 1
-  trouble  | 2
+table Exit  | code: u8 {
+  passed    | 0
+  problems  | 1
+  trouble   | 2
+  unchecked | 3
 }
 
 fn give_up(message: Str) -> u8 {
@@ -38,5 +39,6 @@ fn main() -> u8 {
   }
 
   if reviews.any(reviewed => reviewed.problem_count() > 0) { return Exit.problems.code }
+  if reviews.any(reviewed => reviewed.is_unchecked()) { return Exit.unchecked.code }
   Exit.passed.code
 }

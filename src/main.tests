@@ -12,7 +12,7 @@ fn refused(message: Str) -> CommandResult {
 
 test "a sound draft passes, from a file or from standard input" with scenarios {
   text = "question a:\nquestion b:\nask if: a\nquestion c:"
-  passed = CommandResult { stdout: "3 questions in 2 groups: 0 problems.\n" }
+  passed = CommandResult { stdout: "3 questions in 2 groups: 0 problems, 0 groups unchecked.\n" }
   with_draft(text, () => {
     expect run_command("draft") == passed
     expect run_command("-", input: text) == passed
@@ -40,7 +40,7 @@ test "each later vote that a condition depends on is reported once" with scenari
         line 3: ask b if a or c or b or c is no
       There's no such result yet when it comes up, so that part counts as not met.
 
-    3 questions in 1 group: 2 problems.
+    3 questions in 1 group: 2 problems, 0 groups unchecked.
 
     """
 
@@ -53,5 +53,80 @@ test "a draft can't send commands to the terminal" with scenarios {
   with_draft("question a\u{1b}[2J:\nask if: a\u{1b}[2J", () => {
     printed = run_command("draft").stdout
     expect printed.contains("a\u{FFFD}[2J") and not printed.contains("\u{1b}")
+  })
+}
+
+test "impossible options are reported with the lines behind them" with scenarios {
+  text = """
+    question a:
+    question b:
+      ask if: a
+    question c:
+      ask if: b
+    question d:
+    statement: b excludes a
+    statement: d requires a and a is no
+    question e:
+    statement: e or e is no requires e and e is no
+    """
+
+  expected = """
+    IMPOSSIBLE: b is yes
+      It contradicts any results that lead to its question being asked:
+        line 3: ask b if a
+        line 7: b excludes a
+
+    IMPOSSIBLE: every option of c
+      No results that fit together lead to this question being asked:
+        line 3: ask b if a
+        line 5: ask c if b
+        line 7: b excludes a
+
+    IMPOSSIBLE: d is yes
+      No consistent position includes this option:
+        line 8: d requires a and a is no
+
+    IMPOSSIBLE: every option of e
+      Nobody can hold a position that keeps all of these:
+        line 10: e or e is no requires e and e is no
+
+    5 questions in 2 groups: 4 problems, 0 groups unchecked.
+
+    """
+
+  with_draft(text, () => {
+    expect run_command("draft") == CommandResult { exit_code: 1, stdout: expected }
+  })
+}
+
+// Yes-or-no questions q1, q2 and so on, each of which requires the one before it.
+fn chain(length: Size) -> Text {
+  var text = "question q1:\n"
+  for n in 2..=length {
+    text.add("question q{n}:\nstatement: q{n} requires q{n - 1}\n")
+  }
+
+  text
+}
+
+test "a group that's too large is named, and doesn't pass" with scenarios {
+  expected = """
+    UNCHECKED: q1, q2, q3, q4, q5, q6, q7, q8, q9, q10, q11, q12, q13, q14, q15
+      This group can be answered in more than 16,384 ways, so only the order of its votes was checked.
+
+    16 questions in 2 groups: 0 problems, 1 group unchecked.
+
+    """
+
+  with_draft(chain(15) + "question other:", () => {
+    expect run_command("draft") == CommandResult { exit_code: 3, stdout: expected }
+  })
+}
+
+test "later votes are reported even in a group that's too large" with scenarios {
+  with_draft("question first:\nask if: q100\n" + chain(100), () => {
+    run = run_command("draft")
+    expect run.exit_code == 1 and run.stdout.starts_with("LATER VOTE: asking first depends on q100")
+    expect run.stdout.contains("UNCHECKED: first, q1, ") and run.stdout.contains(" q99, q100\n")
   })
 }

@@ -1,6 +1,10 @@
 // Words the findings for the secretariat.
 import printf
-import ./ballot { Ballot, Question, Source }
+import unicode
+import unicode/wrapping
+import ./ballot { Ballot, Question, Source, Statement }
+import ./formula { Choice }
+import ./impossible { Impossible }
 import ./order { LaterVote }
 import ./review { Review }
 
@@ -8,6 +12,13 @@ pub fn report(reviews: [Review]) -> Text {
   var sections = List<List<Text>>()
   for reviewed in reviews {
     for later in reviewed.later_votes { sections.push(later_vote_lines(reviewed.group, later)) }
+    for found in reviewed.impossible { sections.push(impossible_lines(reviewed.group, found)) }
+  }
+
+  for reviewed in reviews {
+    if unchecked_reason(reviewed) is some(reason) {
+      sections.push(wrapped("UNCHECKED: {question_names(reviewed.group)}") + ["  {reason}"])
+    }
   }
 
   sections.push(summary_lines(reviews))
@@ -32,6 +43,67 @@ fn later_vote_lines(group: Ballot, later: LaterVote) -> List<Text> {
   lines
 }
 
+fn impossible_lines(group: Ballot, found: Impossible) -> List<Text> {
+  var lines: List<Text> = match found.obstacle {
+    :no_position => wrapped("IMPOSSIBLE: every option of {question_names(group)}")
+      + ["  Nobody can hold a position that keeps all of these:"]
+    :never_asked(at) => [
+      "IMPOSSIBLE: every option of {group.questions[at].name}",
+      "  No results that fit together lead to this question being asked:",
+    ] + path_lines(group, at)
+    :ruled_out(choice) => [
+      "IMPOSSIBLE: {choice_text(group, choice)}",
+      "  No consistent position includes this option:",
+    ]
+    :not_when_asked(choice) => [
+      "IMPOSSIBLE: {choice_text(group, choice)}",
+      "  It contradicts any results that lead to its question being asked:",
+    ] + path_lines(group, choice.question)
+  }
+
+  lines.append(statement_lines(found.statements))
+  lines
+}
+
+// The conditions of a question and of the earlier questions that it waits for, in ballot order.
+fn path_lines(group: Ballot, last: Size) -> List<Text> {
+  var on_path = Set.of([last]), lines = List<Text>()
+  for at in reverse 0..=last {
+    if not on_path.has(at) { continue }
+    on_path.extend(group.questions[at].condition.questions())
+    lines = condition_lines(group.questions[at]) + lines
+  }
+
+  lines
+}
+
+fn unchecked_reason(reviewed: Review) -> Text? {
+  match reviewed.coverage {
+    :complete => none
+    :too_large => "This group can be answered in more than {review.max_positions.with_commas()} ways, so only the order of its votes was checked."
+  }
+}
+
+fn choice_text(group: Ballot, choice: Choice) -> Text {
+  question = group.questions[choice.question]
+  "{question.name} is {question.options[choice.option]}"
+}
+
+fn question_names(group: Ballot) -> Text {
+  group.questions.map(question => question.name).join(", ")
+}
+
+// Breaks a long line, and indents the rest of it.
+fn wrapped(line: Str) -> List<Text> {
+  var rows = wrapping.at_spaces(line, 92.0, word => F64(unicode.display_width(word)))
+  for edit row in rows[1..] { row.insert(0, "    ") }
+  rows
+}
+
+fn statement_lines(statements: [Statement]) -> List<Text> {
+  statements.map(statement => "    line {statement.source.line}: {one_line(statement.source)}")
+}
+
 fn condition_lines(question: Question) -> List<Text> {
   source = question.condition_source else return []
   ["    line {source.line}: ask {question.name} if {one_line(source)}"]
@@ -40,10 +112,10 @@ fn condition_lines(question: Question) -> List<Text> {
 fn one_line(source: Source) -> Text { source.text.replace("\t", " ") }
 
 fn summary_lines(reviews: [Review]) -> List<Text> {
-  questions = reviews.sum(reviewed => reviewed.group.questions.size)
-  problems = reviews.sum(reviewed => reviewed.problem_count())
-  [
-    "{questions.with_noun("question", "questions")} in {reviews.size.with_noun("group", "groups")}: "
-      + "{problems.with_noun("problem", "problems")}.",
-  ]
+  questions =
+    reviews.sum(reviewed => reviewed.group.questions.size).with_noun("question", "questions")
+  groups = reviews.size.with_noun("group", "groups")
+  problems = reviews.sum(reviewed => reviewed.problem_count()).with_noun("problem", "problems")
+  unchecked = reviews.count(reviewed => reviewed.is_unchecked()).with_noun("group", "groups")
+  ["{questions} in {groups}: {problems}, {unchecked} unchecked."]
 }
