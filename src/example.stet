@@ -1,0 +1,31 @@
+// An invented electorate that contradicts itself. The search only proposes voters, and this module
+// decides whether they're an example.
+import ./ballot { Ballot, Statement, is_position, keeps_all }
+import ./blame { contradicted, contradicts }
+import ./count { Count, count_votes, is_count }
+import ./formula { Answers }
+
+pub data Example { voters: List<Answers>, count: Count, statements: List<Statement> }
+
+pub spec fn is_sound(example: Example, group: Ballot) -> Bool {
+  // Every voter holds a consistent position.
+  (every voter in example.voters {
+    is_position(voter, group.questions) and keeps_all(voter, group.statements)
+  })
+    // The tallies and the results are those of these voters.
+    and is_count(example.count, group.questions, example.voters)
+    // The results contradict statements that are on the ballot.
+    and contradicts(example.count.results, example.statements, group.questions)
+    and every statement in example.statements { group.statements.has(statement) }
+}
+
+// Returns none unless the voters are consistent and their results contradict the suspects.
+pub fn example_of(group: Ballot, voters: [Answers], suspects: [Statement]) -> Example? {
+  proved require every statement in suspects { group.statements.has(statement) }
+  claim if result is some(example) { is_sound(example, group) and example.voters == voters }
+
+  if not voters.all(voter => group.is_consistent(voter)) { return none }
+  count = count_votes(group.questions, voters)
+  statements = try contradicted(group, suspects, count.results)
+  Example { voters, count, statements }
+}
