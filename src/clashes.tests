@@ -1,0 +1,35 @@
+import ./draft { read_ballot }
+
+// The clashes on the questions a, b and c. Yes is 0, and no is 1.
+fn clashes_of(rest: Str) -> List<Answers> {
+  group = read_ballot("question a:\nquestion b:\nquestion c:\n{rest}")
+  minimal_clashes(group, group.all_positions().filter(position => group.is_consistent(position)))
+}
+
+test "there's no clash without a statement" { expect clashes_of("ask if: a and b").is_empty() }
+
+test "a chain clashes at each link, and from end to end" {
+  expect clashes_of("statement: a requires b\nstatement: b requires c")
+    == [[0, 1, none], [0, none, 1], [none, 0, 1]]
+}
+
+test "a clash includes each way to get its questions asked" {
+  expect clashes_of("ask if: a or b is no\nstatement: c excludes c") == [[0, none, 0], [none, 1, 0]]
+}
+
+test "results that are never reached together are no clash" {
+  expect clashes_of("ask if: a is no\nstatement: a excludes c").is_empty()
+}
+
+test "answers are tenable exactly when a listed position has them" (
+  listed: List<(Bool, Bool, Bool)>,
+  wanted: (Bool?, Bool?, Bool?),
+) {
+  positions: List<Answers> = listed.map(((a, b, c)) => [Size(Int(a)), Size(Int(b)), Size(Int(c))])
+  answers: Answers =
+    [wanted.0, wanted.1, wanted.2].map(answer => answer.map(is_no => Size(Int(is_no))))
+  expect Tenable.new(read_ballot("question a:\nquestion b:\nquestion c:"), positions).has(answers)
+    == positions.any(
+      position => [0, 1, 2].all(at => answers[at] is none or answers[at] == position[at])
+    )
+}
