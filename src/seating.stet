@@ -11,7 +11,7 @@ const steps_to_remember = 200
 // A limit on the points that any one voter gives toward two needs together. They may be the same.
 data PairLimit { first: Size, second: Size, points: Int }
 
-pub type Kinds { kinds: List<Points>, pair_limits: List<PairLimit>, total_limit: Int }
+pub type Kinds { pub readonly kinds: List<Points>, pair_limits: List<PairLimit>, total_limit: Int }
 
 // Keeps just the kinds that are worth seating: those that no other kind matches on every need.
 pub fn Kinds.new(candidates: [Points], edit budget: Budget) -> Kinds {
