@@ -1,19 +1,21 @@
-// ballotcheck FILE
+// ballotcheck [--voters N] FILE
 //
 // Reads a draft ballot, and prints what could go wrong when an assembly votes on it.
 import cli
 import io
 import system
+import ./contradictions { MaxVoters }
 import ./draft
 import ./report
 import ./review
 
 // Checks a draft ballot for ways that consistent voters could adopt incompatible recommendations.
 data Options {
-  file: cli.FileOrDash,  // the draft ballot, or - for standard input
+  file: cli.FileOrDash,    // the draft ballot, or - for standard input
+  voters: MaxVoters = 25,  // try electorates of up to N voters
 }
 
-Options is cli.Cli { file as "FILE" }
+Options is cli.Cli { file as "FILE", voters as "--voters N" }
 
 table Exit  | code: u8 {
   passed    | 0
@@ -33,8 +35,8 @@ fn main() -> u8 {
   whole = draft.read_ballot(text) catch e { return give_up("line {e.line}: {e.message}") }
   if whole.questions.is_empty() { return give_up("the draft has no questions") }
 
-  reviews = review.review_ballot(whole)
-  io.write_stdout(report.report(reviews)) catch e {
+  reviews = review.review_ballot(whole, options.voters)
+  io.write_stdout(report.report(reviews, options.voters)) catch e {
     return give_up("the report is incomplete: {e}")
   }
 

@@ -12,7 +12,10 @@ fn refused(message: Str) -> CommandResult {
 
 test "a sound draft passes, from a file or from standard input" with scenarios {
   text = "question a:\nquestion b:\nask if: a\nquestion c:"
-  passed = CommandResult { stdout: "3 questions in 2 groups: 0 problems, 0 groups unchecked.\n" }
+  passed = CommandResult {
+    stdout: "3 questions in 2 groups: 0 problems, 0 groups unchecked.\nThe search was for electorates of up to 25 voters.\n",
+  }
+
   with_draft(text, () => {
     expect run_command("draft") == passed
     expect run_command("-", input: text) == passed
@@ -41,6 +44,7 @@ test "each later vote that a condition depends on is reported once" with scenari
       There's no such result yet when it comes up, so that part counts as not met.
 
     3 questions in 1 group: 2 problems, 0 groups unchecked.
+    The search was for electorates of up to 25 voters.
 
     """
 
@@ -91,6 +95,7 @@ test "impossible options are reported with the lines behind them" with scenarios
         line 10: e or e is no requires e and e is no
 
     5 questions in 2 groups: 4 problems, 0 groups unchecked.
+    The search was for electorates of up to 25 voters.
 
     """
 
@@ -115,6 +120,7 @@ test "a group that's too large is named, and doesn't pass" with scenarios {
       This group can be answered in more than 16,384 ways, so only the order of its votes was checked.
 
     16 questions in 2 groups: 0 problems, 1 group unchecked.
+    The search was for electorates of up to 25 voters.
 
     """
 
@@ -129,4 +135,88 @@ test "later votes are reported even in a group that's too large" with scenarios 
     expect run.exit_code == 1 and run.stdout.starts_with("LATER VOTE: asking first depends on q100")
     expect run.stdout.contains("UNCHECKED: first, q1, ") and run.stdout.contains(" q99, q100\n")
   })
+}
+
+test "a contradiction is shown with every vote" with scenarios {
+  text = """
+    question buses: Free buses?
+    question trams: New trams?
+    question levy:
+    statement: buses and trams requires levy
+    """
+
+  expected = """
+    CONTRADICTION: 3 consistent voters could adopt
+        buses is yes  (Free buses?)
+        trams is yes  (New trams?)
+        levy is no
+      although the draft says
+        line 4: buses and trams requires levy
+
+      Question  Voter 1  Voter 2  Voter 3  Tally        Threshold                  Result
+      buses     yes      yes      no       yes 2, no 1  more than 1/2, or else no  yes
+      trams     yes      no       yes      yes 2, no 1  more than 1/2, or else no  yes
+      levy      yes      no       no       yes 1, no 2  more than 1/2, or else no  no
+
+    3 questions in 1 group: 1 problem, 0 groups unchecked.
+    The search was for electorates of up to 25 voters.
+
+    """
+
+  with_draft(text, () => {
+    expect run_command("draft") == CommandResult { exit_code: 1, stdout: expected }
+  })
+}
+
+test "a contradiction can run through a question that has no result" with scenarios {
+  text = """
+    question a:
+    question b:
+      options: x, y
+      threshold: at least 100%
+    question c:
+      ask if: b is x
+    question d:
+      threshold: at least 2/3
+    statement: a requires b is x
+    statement: b is x requires d
+    """
+
+  expected = """
+    CONTRADICTION: 5 consistent voters could adopt
+        a is yes
+        d is no
+      although the draft says
+        line 9: a requires b is x
+        line 10: b is x requires d
+      There's no result for b, and none would fit.
+
+      Question  Voters 1-3  Voters 4-5  Tally        Threshold                  Result
+      a         yes         no          yes 3, no 2  more than 1/2, or else no  yes
+      b         x           y           x 3, y 2     at least 100%              (undecided)
+      c         yes         yes         -            -                          (skipped)
+      d         yes         no          yes 3, no 2  at least 2/3, or else no   no
+
+    4 questions in 1 group: 1 problem, 0 groups unchecked.
+    The search was for electorates of up to 5 voters.
+
+    """
+
+  with_draft(text, () => {
+    expect run_command("draft --voters 5") == CommandResult { exit_code: 1, stdout: expected }
+    expect run_command("draft --voters 4").exit_code == 0
+    expect run_command("draft --voters 2").exit_code == 2
+  })
+}
+
+test "a group whose search runs out of steps is named as unchecked" {
+  reviews = review.review_ballot(draft.read_ballot(chain(3)), 25, steps: 10)
+  expect report.report(reviews, 25) == """
+    UNCHECKED: q1, q2, q3
+      The search for contradictions grew too large at 3 voters, so some may have been missed.
+
+    3 questions in 1 group: 0 problems, 1 group unchecked.
+    The search was for electorates of up to 25 voters.
+
+    """
 }

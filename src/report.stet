@@ -2,17 +2,19 @@
 import printf
 import unicode
 import unicode/wrapping
-import ./ballot { Ballot, Question, Source, Statement }
-import ./formula { Choice }
+import ./ballot { Ballot, Question, Statement }
+import ./example { Example }
+import ./formula { Answers, Choice }
 import ./impossible { Impossible }
 import ./order { LaterVote }
 import ./review { Review }
 
-pub fn report(reviews: [Review]) -> Text {
+pub fn report(reviews: [Review], max_voters: Size) -> Text {
   var sections = List<List<Text>>()
   for reviewed in reviews {
     for later in reviewed.later_votes { sections.push(later_vote_lines(reviewed.group, later)) }
     for found in reviewed.impossible { sections.push(impossible_lines(reviewed.group, found)) }
+    for found in reviewed.examples { sections.push(example_lines(reviewed.group, found)) }
   }
 
   for reviewed in reviews {
@@ -21,7 +23,7 @@ pub fn report(reviews: [Review]) -> Text {
     }
   }
 
-  sections.push(summary_lines(reviews))
+  sections.push(summary_lines(reviews, max_voters))
 
   // The lines quote the draft, which mustn't be able to send commands to a terminal.
   sections
@@ -77,9 +79,76 @@ fn path_lines(group: Ballot, last: Size) -> List<Text> {
   lines
 }
 
+fn example_lines(group: Ballot, found: Example) -> List<Text> {
+  named = Set.of(
+    found.statements.flat_map(statement => statement.left.questions() + statement.right.questions())
+  )
+  var adopted = List<Text>(), open = List<Text>()
+  for at, question in group.questions {
+    if not named.has(at) { continue }
+    if found.count.results[at] is some(option) {
+      wording = if question.wording.is_empty() { "" } else { "  ({one_line(question.wording)})" }
+      adopted.push("    {choice_text(group, Choice { question: at, option })}{wording}")
+    } else {
+      open.push(question.name)
+    }
+  }
+
+  var lines: List<Text> = ["CONTRADICTION: {found.voters.size} consistent voters could adopt"]
+  lines.append(adopted)
+  lines.push("  although the draft says")
+  lines.append(statement_lines(found.statements))
+  if not open.is_empty() {
+    lines.push("  There's no result for {open.join(", ")}, and none would fit.")
+  }
+
+  lines.push("")
+  for row in vote_table(group, found).lines() { lines.push("  {row}") }
+  lines
+}
+
+// A row for each question, with a column for each run of voters who agree on everything.
+fn vote_table(group: Ballot, found: Example) -> Text {
+  var header: List<Text> = ["Question"], blocs = List<Answers>(), seated = 0
+  for bloc in found.voters.chunks_by(voter => voter) {
+    first = seated + 1
+    seated += bloc.size
+    header.push(if first == seated { "Voter {first}" } else { "Voters {first}-{seated}" })
+    blocs.push(bloc[0])
+  }
+
+  var rows: List<List<Text>> = [header + ["Tally", "Threshold", "Result"]]
+  for at, question in group.questions {
+    var row: List<Text> = [question.name]
+    for voter in blocs {
+      row.push(question.options[voter[at] else panic("a voter answers everything")])
+    }
+
+    rows.push(row + count_cells(question, found.count.tallies[at], found.count.results[at]))
+  }
+
+  unicode.format_table(rows, [])
+}
+
+fn count_cells(question: Question, tally: List<Size>?, adopted: Size?) -> List<Text> {
+  votes = tally else return ["-", "-", "(skipped)"]
+  fallback = if question.fallback is some(option) {
+    ", or else {question.options[option]}"
+  } else {
+    ""
+  }
+
+  [
+    List.filled_by(votes.size, option => "{question.options[option]} {votes[option]}").join(", "),
+    one_line(question.threshold_text) + fallback,
+    if adopted is some(option) { question.options[option] } else { "(undecided)" },
+  ]
+}
+
 fn unchecked_reason(reviewed: Review) -> Text? {
   match reviewed.coverage {
     :complete => none
+    :stopped(voters) => "The search for contradictions grew too large at {voters} voters, so some may have been missed."
     :too_large => "This group can be answered in more than {review.max_positions.with_commas()} ways, so only the order of its votes was checked."
   }
 }
@@ -101,21 +170,24 @@ fn wrapped(line: Str) -> List<Text> {
 }
 
 fn statement_lines(statements: [Statement]) -> List<Text> {
-  statements.map(statement => "    line {statement.source.line}: {one_line(statement.source)}")
+  statements.map(statement => "    line {statement.source.line}: {one_line(statement.source.text)}")
 }
 
 fn condition_lines(question: Question) -> List<Text> {
   source = question.condition_source else return []
-  ["    line {source.line}: ask {question.name} if {one_line(source)}"]
+  ["    line {source.line}: ask {question.name} if {one_line(source.text)}"]
 }
 
-fn one_line(source: Source) -> Text { source.text.replace("\t", " ") }
+fn one_line(text: Str) -> Text { text.replace("\t", " ") }
 
-fn summary_lines(reviews: [Review]) -> List<Text> {
+fn summary_lines(reviews: [Review], max_voters: Size) -> List<Text> {
   questions =
     reviews.sum(reviewed => reviewed.group.questions.size).with_noun("question", "questions")
   groups = reviews.size.with_noun("group", "groups")
   problems = reviews.sum(reviewed => reviewed.problem_count()).with_noun("problem", "problems")
   unchecked = reviews.count(reviewed => reviewed.is_unchecked()).with_noun("group", "groups")
-  ["{questions} in {groups}: {problems}, {unchecked} unchecked."]
+  [
+    "{questions} in {groups}: {problems}, {unchecked} unchecked.",
+    "The search was for electorates of up to {max_voters} voters.",
+  ]
 }

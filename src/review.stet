@@ -1,5 +1,7 @@
 // Runs every check on a ballot.
 import ./ballot { Ballot }
+import ./contradictions { MaxVoters, find_contradictions }
+import ./example { Example, is_sound }
 import ./groups
 import ./impossible { Impossible }
 import ./order { LaterVote }
@@ -7,29 +9,43 @@ import ./order { LaterVote }
 // The most ways to answer a group's questions that are examined, which is 14 yes-or-no questions.
 pub const max_positions = 16_384
 
-pub type Coverage = complete | too_large
+// The most work that's spent on one group's electorates, which takes a few seconds.
+const max_steps = 2_000_000_000
+
+pub type Coverage =
+  | complete
+  | too_large
+  | stopped(voters: Size)  // The search ran out of steps on electorates of this size.
 
 // What was found in one group of linked questions.
-pub data Review {
-  group: Ballot,
-  coverage: Coverage,
-  later_votes: List<LaterVote>,
-  impossible: List<Impossible> = [],
+pub type Review {
+  pub readonly group: Ballot,
+  pub readonly coverage: Coverage,
+  pub readonly later_votes: List<LaterVote>,
+  pub readonly impossible: List<Impossible> = [],
+  pub readonly examples: List<Example> = [],
+}
+  claim every found in @examples { is_sound(found, @group) }
+
+pub fn review_ballot(
+  whole: Ballot,
+  max_voters: MaxVoters,
+  steps: Size = max_steps,
+) -> List<Review> {
+  groups.split(whole).map(group => review_group(group, max_voters, steps))
 }
 
-pub fn review_ballot(whole: Ballot) -> List<Review> {
-  groups.split(whole).map(group => review_group(group))
-}
-
-fn review_group(group: Ballot) -> Review {
+fn review_group(group: Ballot, max_voters: MaxVoters, steps: Size) -> Review {
   later_votes = order.later_votes(group.questions)
   if is_too_large(group) { return Review { group, coverage: :too_large, later_votes } }
 
+  search = find_contradictions(group, max_voters, steps)
   Review {
     group,
-    coverage: :complete,
+    coverage: if search.stopped_at is some(voters) { :stopped(voters) } else { :complete },
     later_votes,
     impossible: impossible.impossible_options(group),
+    examples: search.examples,
   }
 }
 
@@ -43,6 +59,6 @@ fn is_too_large(group: Ballot) -> Bool {
   false
 }
 
-pub fn Review.problem_count(self) -> Int { @later_votes.size + @impossible.size }
+pub fn Review.problem_count(self) -> Int { @later_votes.size + @impossible.size + @examples.size }
 
 pub fn Review.is_unchecked(self) -> Bool { @coverage is not :complete }

@@ -1,0 +1,75 @@
+// Compares the whole review of a draft with a model that tries every electorate.
+import ./draft { read_ballot }
+import ./model { Model, random_model }
+
+const most_voters = 5
+
+// The options that the reviews call impossible, as "q0 o1".
+fn called_impossible(reviews: [Review]) -> Set<Text> {
+  var called = Set<Text>()
+  for reviewed in reviews {
+    for found in reviewed.impossible {
+      for at, question in reviewed.group.questions {
+        for option, name in question.options {
+          is_meant = match found.obstacle {
+            :no_position => true
+            :never_asked(asked) => asked == at
+            :ruled_out(choice) | :not_when_asked(choice) =>
+              choice.question == at and choice.option == option
+          }
+
+          if is_meant { called.add("{question.name} {name}") }
+        }
+      }
+    }
+  }
+
+  called
+}
+
+// Returns the size of the first example, if there is one.
+fn compare_with_model(seed: Int) -> Int? {
+  modeled = random_model(seed)
+  reviews = review_ballot(read_ballot(modeled.draft()), most_voters)
+  expect not reviews.any(reviewed => reviewed.is_unchecked())
+
+  has_no_position =
+    reviews.any(reviewed => reviewed.impossible.any(found => found.obstacle is :no_position))
+  expect has_no_position == modeled.consistent_positions().is_empty()
+  if has_no_position { return none }
+
+  var never_adopted = Set<Text>(), contradictory_sizes = List<Int>()
+  for at, item in modeled.items {
+    for option in 0..item.options { never_adopted.add("q{at} o{option}") }
+  }
+
+  for size in [1, 3, 2, 4, most_voters] {
+    for results in modeled.all_results(size) {
+      if modeled.fits_together(results) {
+        for at, option in results { _ = never_adopted.swap_remove("q{at} o{option}") }
+      } else {
+        contradictory_sizes.push_unique(size)
+      }
+    }
+  }
+
+  expect called_impossible(reviews) == never_adopted
+
+  sizes = reviews.flat_map(reviewed => reviewed.examples.map(found => Int(found.voters.size)))
+  expect contradictory_sizes.is_empty() == sizes.is_empty()
+  expect sizes.all(size => contradictory_sizes.has(size))
+  first = try contradictory_sizes.first()
+  expect sizes.has(first)
+  first
+}
+
+test "impossible options and contradictions match the model" (seed: Int) {
+  _ = compare_with_model(seed)
+}
+
+test "the drawn ballots include safe ones, and ones that need each size of electorate" {
+  set_time_limit(120s)
+  var first_sizes = Set<Int?>()
+  for seed in 0..500 { first_sizes.add(compare_with_model(seed)) }
+  expect first_sizes == Set.of([none, some(2), some(3), some(4), some(5)])
+}
