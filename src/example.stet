@@ -8,10 +8,11 @@ import ./formula { Answers }
 pub data Example { voters: List<Answers>, count: Count, statements: List<Statement> }
 
 pub spec fn is_sound(example: Example, group: Ballot) -> Bool {
-  // Every voter holds a consistent position.
-  (every voter in example.voters {
-    is_position(voter, group.questions) and keeps_all(voter, group.statements)
-  })
+  // There are voters, and each holds a consistent position.
+  example.voters.size > 0
+    and (every voter in example.voters {
+      is_position(voter, group.questions) and keeps_all(voter, group.statements)
+    })
     // The tallies and the results are those of these voters.
     and is_count(example.count, group.questions, example.voters)
     // The results contradict statements that are on the ballot.
@@ -24,7 +25,7 @@ pub fn example_of(group: Ballot, voters: [Answers], suspects: [Statement]) -> Ex
   proved require every statement in suspects { group.statements.has(statement) }
   claim if result is some(example) { is_sound(example, group) and example.voters == voters }
 
-  if not voters.all(voter => group.is_consistent(voter)) { return none }
+  if voters.is_empty() or not voters.all(voter => group.is_consistent(voter)) { return none }
   count = count_votes(group.questions, voters)
   statements = try contradicted(group, suspects, count.results)
   Example { voters, count, statements }

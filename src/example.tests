@@ -25,3 +25,7 @@ test "results that fit together are no example" {
 test "a vote that would be skipped contradicts nothing" {
   expect example_on(dilemma + "\nask if: a is no", divided) is none
 }
+
+test "an empty room is no example" {
+  expect example_on("question a:\nstatement: a is no requires a", []) is none
+}

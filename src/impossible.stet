@@ -15,7 +15,27 @@ pub type Obstacle =
 
 pub data Impossible { obstacle: Obstacle, statements: List<Statement> }
 
+// Whether anyone who held this position would show the finding to be wrong. The two obstacles that
+// are about conditions are left to the tests.
+spec fn disproves(position: [Size?], found: Impossible) -> Bool {
+  keeps_all(position, found.statements) and match found.obstacle {
+    :no_position => true
+    :ruled_out(choice) =>
+      position.get(choice.question) is some(some(option)) and option == choice.option
+    :never_asked(_) | :not_when_asked(_) => false
+  }
+}
+
+pub spec fn is_borne_out(found: Impossible, group: Ballot) -> Bool {
+  (every statement in found.statements { group.statements.has(statement) })
+    and every position: Answers {
+      not (is_position(position, group.questions) and disproves(position, found))
+    }
+}
+
 pub fn impossible_options(group: Ballot) -> List<Impossible> {
+  claim every finding in result { is_borne_out(finding, group) }
+
   positions = group.all_positions()
   if blame(group.statements, positions) is some(statements) {
     return [Impossible { obstacle: :no_position, statements }]
@@ -52,12 +72,7 @@ pub fn impossible_options(group: Ballot) -> List<Impossible> {
 fn ruling_out(group: Ballot, choice: Choice) -> List<Statement>? {
   require choice.question < group.questions.size
   claim if result is some(statements) {
-    every position: Answers {
-      if is_position(position, group.questions)
-          and position[choice.question] == some(choice.option) {
-        not keeps_all(position, statements) and not keeps_all(position, group.statements)
-      }
-    }
+    is_borne_out(Impossible { obstacle: :ruled_out(choice), statements }, group)
   }
 
   var answers = group.no_answers()

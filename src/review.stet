@@ -3,7 +3,7 @@ import ./ballot { Ballot }
 import ./contradictions { MaxVoters, find_contradictions }
 import ./example { Example, is_sound }
 import ./groups
-import ./impossible { Impossible }
+import ./impossible { Impossible, is_borne_out }
 import ./order { LaterVote }
 
 // The most ways to answer a group's questions that are examined, which is 14 yes-or-no questions.
@@ -26,6 +26,7 @@ pub type Review {
   pub readonly examples: List<Example> = [],
 }
   claim every found in @examples { is_sound(found, @group) }
+  claim every found in @impossible { is_borne_out(found, @group) }
 
 pub fn review_ballot(
   whole: Ballot,
