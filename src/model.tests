@@ -124,6 +124,19 @@ fn Clause.is_met(self, answers: [Int]) -> Bool {
   if @is_and { met == @tests.size } else { met > 0 }
 }
 
+// Each question with one that its condition names and that isn't above it, as "q0 q1".
+pub fn Model.later_votes(self) -> Set<Text> {
+  var pairs = Set<Text>()
+  for at, item in @items {
+    clause = item.condition else continue
+    for named in clause.tests {
+      if named.question >= at { pairs.add("q{at} q{named.question}") }
+    }
+  }
+
+  pairs
+}
+
 pub fn Model.consistent_positions(self) -> List<List<Int>> {
   var positions: List<List<Int>> = [[]]
   for item in @items {

@@ -33,6 +33,12 @@ fn compare_with_model(seed: Int) -> Int? {
   reviews = review_ballot(read_ballot(modeled.draft()), most_voters)
   expect not reviews.any(reviewed => reviewed.is_unchecked())
 
+  later_votes = reviews.flat_map(reviewed => reviewed.later_votes.map(later => {
+    "{reviewed.group.questions[later.question].name} {reviewed.group.questions[later.awaited].name}"
+  }))
+
+  expect Set.of(later_votes) == modeled.later_votes()
+
   has_no_position =
     reviews.any(reviewed => reviewed.impossible.any(found => found.obstacle is :no_position))
   expect has_no_position == modeled.consistent_positions().is_empty()
@@ -63,7 +69,7 @@ fn compare_with_model(seed: Int) -> Int? {
   first
 }
 
-test "impossible options and contradictions match the model" (seed: Int) {
+test "later votes, impossible options and contradictions match the model" (seed: Int) {
   _ = compare_with_model(seed)
 }
 

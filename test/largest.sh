@@ -1,0 +1,53 @@
+#!/bin/sh
+# Runs the built program, $PROGRAM, on the largest groups that it examines, and on a very long draft.
+set -e
+
+# Runs the program, saves its report in the file out, and checks its exit code.
+expect_exit() {
+  expected=$1
+  shift
+  code=0
+  "$PROGRAM" "$@" > out || code=$?
+  [ "$code" = "$expected" ] || { echo "$*: expected exit code $expected, but got $code"; exit 1; }
+}
+
+expect_line() {
+  grep -qxF -- "$1" out || { echo "expected the line '$1', but got:"; tail -20 out; exit 1; }
+}
+
+# Prints so many yes-or-no questions, each of which requires the one before it.
+chain() {
+  awk -v n="$1" 'BEGIN {
+    for (i = 1; i <= n; i++) {
+      print "question q" i ":"
+      if (i > 1) print "statement: q" i " requires q" (i - 1)
+    }
+  }'
+}
+
+# The largest group is searched in full, with the most voters.
+chain 14 > draft
+expect_exit 0 --voters 1000 draft
+expect_line '14 questions in 1 group: 0 problems, 0 groups unchecked.'
+
+# Everyone opposes one of 14 motions, so it takes 14 voters to give each of them 13 votes in 14.
+{
+  echo 'default threshold: at least 13/14'
+  for n in $(seq 14); do echo "question q$n:"; done
+  echo "statement: $(seq -f 'q%g' -s ' and ' 13) excludes q14"
+} > draft
+expect_exit 1 draft
+expect_line 'CONTRADICTION: 14 consistent voters could adopt'
+expect_exit 0 --voters 13 draft
+
+# Two questions with 128 options each are few enough to list, but too many to search.
+{
+  echo 'default threshold: most votes'
+  for name in a b; do printf 'question %s:\noptions: %s\n' "$name" "$(seq -s , 128)"; done
+  for n in $(seq 128); do echo "statement: a is $n requires b is $n"; done
+} > draft
+expect_exit 3 draft
+expect_line 'UNCHECKED: a, b'
+
+chain 100000 | expect_exit 3 -
+expect_line '100,000 questions in 1 group: 0 problems, 1 group unchecked.'
