@@ -19,3 +19,25 @@
 6. Every condition that depends on a later vote is reported.
 7. A group is never passed unless it was examined in full: if it's too large it's named as
    unchecked, and if it's passed, no electorate of the stated size contradicts itself on it.
+
+## Other rules that a user would notice
+- Examples are tried with 3 voters, then 2, then 4 and up. Two voters can only disagree by a tie.
+- A contradiction gets no example of its own if it rests on all the statements that an earlier
+  example quotes. So mending one fault can bring another to light.
+- An invented voter's position covers only the questions of one group.
+- If nobody can keep all of a group's statements, that's one finding, and the group has no examples.
+- A test of a later vote counts as not met, so its question may also be reported as never asked.
+- A condition that names its own question counts as depending on a later vote.
+- Later votes are reported even in an unchecked group. If a search stops early, what it had found is
+  reported too, and so are all of the group's impossible options.
+- A tie for `most votes` is undecided.
+- A threshold that two options could both meet is refused, and so is `most votes` with `otherwise`.
+  The exception is a question with two options, one of which is its `otherwise`. Only the other is
+  then held to the threshold, and `most votes` means more than half.
+- `a excludes b and c` is refused as unclear. It has to be `b or c`, or `(b and c)`.
+- Names and labels ignore case. A name can't hold a space or any of `( ) , :`, and can't be `and`,
+  `or`, `is`, `not`, `requires` or `excludes`.
+- A share is above zero, with terms up to 1,000,000 or a percentage of up to four decimals.
+  Parentheses nest fewer than 200 deep.
+- Only the first mistake in a draft is reported. A draft with no questions is refused.
+- Control characters in a draft are printed as U+FFFD.
