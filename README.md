@@ -91,7 +91,7 @@ These are proved of each group, as the program has read it:
   condition isn't met by the earlier results has no tally and no result.
 - When the report says that no consistent position includes an option, or that nobody can keep some
   statements, that's so, and the quoted statements are enough to show it.
-- The later votes that are found are exactly those that the conditions name.
+- Every later vote that a condition names is found, and nothing else is taken for one.
 
 Every example is checked before it's reported, and the program stops with an error if one fails. The
 check is proved to accept only consistent voters, with their exact count, whose results contradict

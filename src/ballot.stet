@@ -82,6 +82,7 @@ pub fn Ballot.completions(self, answers: [Size?]) -> List<Answers> {
 
   var beginnings: List<Answers> = [[]]
   for at, question in @questions {
+    // Every wanted position's beginning is listed, so in the end every such position is.
     invariant every position: Answers {
       if is_position(position, @questions) and agrees(position, answers) {
         beginnings.has(position[..at])
@@ -100,10 +101,8 @@ pub fn Ballot.completions(self, answers: [Size?]) -> List<Answers> {
         longer.has(position[..at + 1])
       }
     } by {
-      prove beginnings.has(position[..at])
       spec option = position[at] else 0
       prove first <= option < end
-      prove position[..at + 1] == position[..at] + [some(option)]
     }
 
     beginnings = longer

@@ -73,8 +73,6 @@ fn without(
   others = distinct(culprits).filter(culprit => culprit != spare)
   var replaced = copy culprits
   for at, position in positions {
-    invariant are_broken(replaced, statements, positions)
-
     if culprits[at] == spare {
       replaced[at] = try others.first_where(other => not statements[other].allows(position))
     }

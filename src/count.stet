@@ -118,11 +118,6 @@ pub fn count_votes(questions: [Question], voters: [Answers]) -> Count {
 
   var tallies = List<Tally?>(), results = Answers()
   for at, question in questions {
-    invariant tallies.size == at and results.size == at
-    invariant every done in 0..at {
-      is_counted(questions[done], done, voters, results[..done], tallies[done], results[done])
-    }
-
     if question.condition.holds(results) {
       tally = tally_of(voters, at, question.options.size)
       results.push(decide(question, tally, voters.size))
