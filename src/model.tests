@@ -44,25 +44,9 @@ const shapes: List<List<Int>> = [
 ]
 
 pub fn random_model(seed: Int) -> Model {
-  var rng = random.new(seed), items = List<Item>()
+  var rng = random.new(seed)
   shape = shapes[rng.below(shapes.size)]
-  for at, options in shape {
-    bar = bars[rng.below(if options == 2 { bars.size } else { bars.size - 2 })]
-    is_low = bar == :at_least(1, 3) or bar == :at_least(1, 2)
-    has_otherwise = is_low or (rng.chance(0.6) and (options == 2 or bar != :most_votes))
-    otherwise: Int? = if has_otherwise { rng.below(options) } else { none }
-
-    // Now and then a condition names a later vote.
-    visible = if rng.chance(0.1) { shape.size } else { at }
-    condition: Clause? = if visible > 0 and rng.chance(0.35) {
-      random_clause(edit rng, shape[..visible])
-    } else {
-      none
-    }
-
-    items.push(Item { options, bar, otherwise, condition })
-  }
-
+  items = random_items(edit rng, shape, 0.35)
   var rules = List<Rule>()
   for _ in 0..=rng.below(3) {
     rules.push(Rule {
@@ -75,11 +59,60 @@ pub fn random_model(seed: Int) -> Model {
   Model { items, rules }
 }
 
+// A ballot that's more like a real one, and often has several contradictions. Each of its rules
+// ties together two or three different questions.
+pub fn realistic_model(seed: Int, shape: [Int], rule_count: Int) -> Model {
+  var rng = random.new(seed), rules = List<Rule>()
+  items = random_items(edit rng, shape, 0.15)
+  for _ in 0..rule_count {
+    var tests = List<Test>()
+    named = rng.between(2, min(shape.size, 3))
+    for question in rng.sample(numbers(shape.size), named) {
+      tests.push(random_test(edit rng, shape, question))
+    }
+
+    cut = rng.between(1, named - 1)
+    rules.push(Rule {
+      left: Clause { tests: tests[..cut], is_and: rng.chance(0.8) },
+      is_exclusion: rng.chance(0.5),
+      right: Clause { tests: tests[cut..], is_and: rng.chance(0.5) },
+    })
+  }
+
+  Model { items, rules }
+}
+
+fn random_items(edit rng: random.Rng, shape: [Int], condition_chance: F64) -> List<Item> {
+  var items = List<Item>()
+  for at, options in shape {
+    bar = bars[rng.below(if options == 2 { bars.size } else { bars.size - 2 })]
+    is_low = bar == :at_least(1, 3) or bar == :at_least(1, 2)
+    has_otherwise = is_low or (rng.chance(0.6) and (options == 2 or bar != :most_votes))
+    otherwise: Int? = if has_otherwise { rng.below(options) } else { none }
+
+    // Now and then a condition names a later vote.
+    visible = if rng.chance(0.1) { shape.size } else { at }
+    condition: Clause? = if visible > 0 and rng.chance(condition_chance) {
+      random_clause(edit rng, shape[..visible])
+    } else {
+      none
+    }
+
+    items.push(Item { options, bar, otherwise, condition })
+  }
+
+  items
+}
+
+fn random_test(edit rng: random.Rng, shape: [Int], question: Int) -> Test {
+  Test { question, option: rng.below(shape[question]), is_negated: rng.chance(0.25) }
+}
+
 fn random_clause(edit rng: random.Rng, shape: [Int]) -> Clause {
   var tests = List<Test>()
   for _ in 0..=rng.below(2) {
     question = rng.below(shape.size)
-    tests.push(Test { question, option: rng.below(shape[question]), is_negated: rng.chance(0.25) })
+    tests.push(random_test(edit rng, shape, question))
   }
 
   Clause { tests, is_and: rng.chance(0.5) }
@@ -137,16 +170,26 @@ pub fn Model.later_votes(self) -> Set<Text> {
   pairs
 }
 
-pub fn Model.consistent_positions(self) -> List<List<Int>> {
+fn Rule.is_kept(self, position: [Int]) -> Bool {
+  not (@left.is_met(position) and @right.is_met(position) == @is_exclusion)
+}
+
+// Every position that has these answers.
+fn Model.positions_with(self, answers: [Int]) -> List<List<Int>> {
   var positions: List<List<Int>> = [[]]
-  for item in @items {
-    positions =
-      positions.flat_map(start => List.filled_by(item.options, option => start + [Int(option)]))
+  for at, item in @items {
+    options = numbers(item.options).filter(option => answers[at] == blank or answers[at] == option)
+    positions = positions.flat_map(start => options.map(option => start + [option]))
   }
 
-  positions.filter(position => not @rules.any(rule => {
-    rule.left.is_met(position) and rule.right.is_met(position) == rule.is_exclusion
-  }))
+  positions
+}
+
+pub fn numbers(count: Int) -> List<Int> { List.filled_by(count, at => Int(at)) }
+
+pub fn Model.consistent_positions(self) -> List<List<Int>> {
+  @positions_with(List.filled(@items.size, blank))
+    .filter(position => @rules.all(rule => rule.is_kept(position)))
 }
 
 fn Model.result(self, voters: [List<Int>]) -> List<Int> {
@@ -195,10 +238,49 @@ fn Model.add_results(
   }
 }
 
+// Whether a position with these results can keep the rules that have these indexes.
+pub fn Model.can_keep(self, rules: [Int], results: [Int]) -> Bool {
+  @positions_with(results).any(position => rules.all(rule => @rules[rule].is_kept(position)))
+}
+
 pub fn Model.fits_together(self, results: [Int]) -> Bool {
-  @consistent_positions().any(position => {
-    List
-      .filled_by(results.size, at => results[at] == blank or results[at] == position[at])
-      .all(is_same => is_same)
+  @can_keep(numbers(@rules.size), results)
+}
+
+// The index of the rule that's on this line of the draft.
+pub fn Model.rule_on(self, line: Int) -> Int { line - 1 - (@draft().lines().size - @rules.size) }
+
+// The separate contradictions in some results. Each is a part of them that doesn't fit together,
+// in which every result is needed, either for that or to have another's question asked.
+pub fn Model.contradictions_in(self, results: [Int]) -> List<List<Int>> {
+  if @fits_together(results) { return [] }
+  var found = List<List<Int>>(), seen = Set<List<Int>>(), waiting: List<List<Int>> = [copy results]
+  while waiting.pop() is some(part) {
+    if not seen.add(part) { continue }
+    smaller = numbers(part.size)
+      .map(dropped => List.filled_by(part.size, at => if at == dropped { blank } else { part[at] }))
+      .filter(rest => rest != part and @asks_all(rest) and not @fits_together(rest))
+    if smaller.is_empty() { found.push(part) }
+    waiting.append(smaller)
+  }
+
+  found
+}
+
+fn Model.asks_all(self, results: [Int]) -> Bool {
+  numbers(results.size).all(at => {
+    earlier = results[..at] + List.filled(results.size - at, blank)
+    results[at] == blank
+      or not (@items[at].condition is some(clause) and not clause.is_met(earlier))
+  })
+}
+
+// Each set of rules that these results contradict, and that has none to spare.
+pub fn Model.explanations(self, results: [Int]) -> List<List<Int>> {
+  var sets: List<List<Int>> = [[]]
+  for rule in numbers(@rules.size) { sets.append(sets.map(set => set + [rule])) }
+  sets.filter(set => {
+    not @can_keep(set, results)
+      and set.all(spare => @can_keep(set.filter(rule => rule != spare), results))
   })
 }
