@@ -82,6 +82,18 @@ pub fn realistic_model(seed: Int, shape: [Int], rule_count: Int) -> Model {
   Model { items, rules }
 }
 
+// The same ballot, with shares so close together that it takes many voters to tell them apart.
+pub fn Model.with_close_bars(take self, seed: Int) -> Model {
+  var rng = random.new(seed)
+  lowest = [51, 59, 65, 66][rng.below(4)]
+  for edit item in @items {
+    percent = lowest + rng.below(3)
+    item.bar = if rng.chance(0.5) { :at_least(percent, 100) } else { :more_than(percent, 100) }
+  }
+
+  self
+}
+
 fn random_items(edit rng: random.Rng, shape: [Int], condition_chance: F64) -> List<Item> {
   var items = List<Item>()
   for at, options in shape {
@@ -192,16 +204,29 @@ pub fn Model.consistent_positions(self) -> List<List<Int>> {
     .filter(position => @rules.all(rule => rule.is_kept(position)))
 }
 
-fn Model.result(self, voters: [List<Int>]) -> List<Int> {
+// The votes for each option of each question.
+pub type Tallies = List<List<Int>>
+
+pub fn Model.no_votes(self) -> Tallies { @items.map(item => List.filled(item.options, 0)) }
+
+pub fn with_votes(take tallies: Tallies, position: [Int], voters: Int) -> Tallies {
+  for at, option in position {
+    if option != blank { tallies[at][option] += voters }
+  }
+
+  tallies
+}
+
+pub fn Model.result(self, tallies: Tallies) -> List<Int> {
   var results = List.filled(@items.size, blank)
   for at, item in @items {
     if item.condition is some(clause) and not clause.is_met(results) { continue }
     results[at] = item.otherwise else blank
-    tally = List.filled_by(item.options, option => voters.count(voter => voter[at] == option))
+    tally = tallies[at]
     for option, votes in tally {
       passes = match item.bar {
-        :at_least(above, below) => votes * below >= voters.size * above
-        :more_than(above, below) => votes * below > voters.size * above
+        :at_least(above, below) => votes * below >= tally.sum() * above
+        :more_than(above, below) => votes * below > tally.sum() * above
         :most_votes => tally.count(other => other >= votes) == 1
       }
 
@@ -212,30 +237,42 @@ fn Model.result(self, voters: [List<Int>]) -> List<Int> {
   results
 }
 
-// The results of every electorate of this many consistent voters.
-pub fn Model.all_results(self, size: Int) -> Set<List<Int>> {
-  var results = Set<List<Int>>(), voters = List<List<Int>>()
-  @add_results(@consistent_positions(), size, edit voters, edit results)
-  results
+// The results of every electorate of consistent voters, for each size up to this one. Electorates
+// with the same tallies are tried once.
+pub fn Model.results_by_size(self, most_voters: Int) -> Map<Int, Set<List<Int>>> {
+  positions = @consistent_positions()
+  var by_size = Map<Int, Set<List<Int>>>(), reached = Set.of([@no_votes()])
+  for size in 1..=most_voters {
+    for tallies in replace(edit reached, Set()) {
+      for position in positions { reached.add(with_votes(tallies, position, 1)) }
+    }
+
+    by_size[size] = Set.of(reached.map(tallies => @result(tallies)))
+  }
+
+  by_size
 }
 
-fn Model.add_results(
-  self,
-  positions: [List<Int>],
-  size: Int,
-  edit voters: List<List<Int>>,
-  edit results: Set<List<Int>>,
-) {
-  if voters.size == size {
-    results.add(@result(voters))
-    return
+// The results of some electorates of each size, for a ballot that's too large to try them all. Each
+// has a few blocs, since voters who were drawn one by one would always split about evenly.
+pub fn Model.drawn_results_by_size(self, most_voters: Int, seed: Int) -> Map<Int, Set<List<Int>>> {
+  positions = @consistent_positions()
+  var rng = random.new(seed), by_size = @results_by_size(1)
+  if positions.is_empty() { return by_size }
+  for size in 2..=most_voters {
+    for _ in 0..10 {
+      var tallies = @no_votes(), seats = size
+      for blocs_left in reverse 1..=rng.between(2, 4) {
+        voters = if blocs_left == 1 { seats } else { rng.between(0, 2 * seats / blocs_left) }
+        tallies = with_votes(tallies, positions[rng.below(positions.size)], voters)
+        seats -= voters
+      }
+
+      by_size.get_or_insert(size, Set()).add(@result(tallies))
+    }
   }
 
-  for at, position in positions {
-    voters.push(position)
-    @add_results(positions[at..], size, edit voters, edit results)
-    _ = voters.pop()
-  }
+  by_size
 }
 
 // Whether a position with these results can keep the rules that have these indexes.

@@ -2,8 +2,6 @@
 import ./draft { read_ballot }
 import ./model { Model, numbers, random_model, realistic_model }
 
-const most_voters = 5
-
 // The options that the reviews call impossible, as "q0 o1".
 fn called_impossible(reviews: [Review]) -> Set<Text> {
   var called = Set<Text>()
@@ -46,8 +44,13 @@ fn expect_each_shown(modeled: Model, reviews: [Review], results: [Int], size: In
   }
 }
 
+// Expects the review to find all that these electorates show, which include every one of size 1.
 // Returns the sizes of the examples, in the order of the search.
-fn compare_with_model(modeled: Model) -> List<Int> {
+fn expect_nothing_missed(
+  modeled: Model,
+  most_voters: MaxVoters,
+  results_by_size: Map<Int, Set<List<Int>>>,
+) -> List<Int> {
   reviews = review_ballot(read_ballot(modeled.draft()), most_voters)
   expect not reviews.any(reviewed => reviewed.is_unchecked())
 
@@ -62,17 +65,17 @@ fn compare_with_model(modeled: Model) -> List<Int> {
   expect has_no_position == modeled.consistent_positions().is_empty()
   if has_no_position { return [] }
 
-  var never_adopted = Set<Text>(), contradictory_sizes = List<Int>()
+  var never_adopted = Set<Text>(), seen = Set<List<Int>>()
   for at, item in modeled.items {
     for option in 0..item.options { never_adopted.add("q{at} o{option}") }
   }
 
-  for size in [1, 3, 2, 4, most_voters] {
-    for results in modeled.all_results(size) {
+  for size in results_by_size.keys().sorted_by(size => turn_of(size)) {
+    for results in results_by_size[size] {
+      if not seen.add(results) { continue }
       if modeled.fits_together(results) {
         for at, option in results { _ = never_adopted.swap_remove("q{at} o{option}") }
       } else {
-        contradictory_sizes.push_unique(size)
         expect_each_shown(modeled, reviews, results, size)
       }
     }
@@ -80,11 +83,17 @@ fn compare_with_model(modeled: Model) -> List<Int> {
 
   expect called_impossible(reviews) == never_adopted
 
-  sizes = reviews.flat_map(reviewed => reviewed.examples.map(found => Int(found.voters.size)))
-  expect contradictory_sizes.is_empty() == sizes.is_empty()
-  expect sizes.all(size => contradictory_sizes.has(size))
-  if contradictory_sizes.first() is some(first) { expect sizes.has(first) }
-  sizes.sorted_by(size => turn_of(size))
+  reviews
+    .flat_map(reviewed => reviewed.examples.map(found => Int(found.voters.size)))
+    .sorted_by(size => turn_of(size))
+}
+
+// The same with every electorate, which also shows that no example is made up.
+fn compare_with_model(modeled: Model, most_voters: MaxVoters = 5) -> List<Int> {
+  results_by_size = modeled.results_by_size(most_voters)
+  sizes = expect_nothing_missed(modeled, most_voters, results_by_size)
+  expect sizes.all(size => results_by_size[size].any(results => not modeled.fits_together(results)))
+  sizes
 }
 
 test "later votes, impossible options and contradictions match the model" (seed: Int) {
@@ -106,4 +115,27 @@ test "ballots with several separate contradictions get an example of each" {
   set_time_limit(120s)
   drawn = numbers(200).map(seed => compare_with_model(realistic_model(seed, [2, 2, 2, 2], 3)))
   expect drawn.count(sizes => sizes.size == 2) >= 20 and drawn.count(sizes => sizes.size > 2) >= 5
+}
+
+test "three questions match the model on every electorate of up to 25 voters" {
+  set_time_limit(120s)
+  drawn = numbers(40)
+    .map(seed => compare_with_model(realistic_model(seed, [2, 2, 2], 2).with_close_bars(seed), 25))
+  expect drawn.any(sizes => sizes.is_empty()) and drawn.any(sizes => sizes.any(size => size > 15))
+}
+
+test "two questions match the model on every electorate of up to 100 voters" {
+  set_time_limit(120s)
+  drawn = numbers(30)
+    .map(seed => compare_with_model(realistic_model(seed, [2, 2], 1).with_close_bars(seed), 100))
+  expect drawn.any(sizes => sizes.is_empty()) and drawn.any(sizes => sizes.any(size => size > 25))
+}
+
+test "on a long ballot, no drawn electorate of up to 100 voters finds what the review missed" (
+  seed: Int,
+) {
+  modeled = realistic_model(seed, [2, 3, 2, 2, 4, 2, 2, 2], 5)
+  for variant in [modeled, modeled.with_close_bars(seed)] {
+    _ = expect_nothing_missed(variant, 100, variant.drawn_results_by_size(100, seed))
+  }
 }
