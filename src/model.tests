@@ -9,7 +9,7 @@ data Clause { tests: List<Test>, is_and: Bool }
 
 data Rule { left: Clause, is_exclusion: Bool, right: Clause }
 
-type Bar = at_least(Int, Int) | more_than(Int, Int) | most_votes
+pub type Bar = at_least(Int, Int) | more_than(Int, Int) | most_votes
 
 pub data Item { options: Int, bar: Bar, otherwise: Int?, condition: Clause? }
 
@@ -136,12 +136,7 @@ pub fn Model.draft(self) -> Text {
     text.add(
       "question q{at}:\noptions: {List.filled_by(item.options, option => "o{option}").join(", ")}\n"
     )
-    text.add(match item.bar {
-      :at_least(above, below) => "threshold: at least {above}/{below}\n"
-      :more_than(above, below) => "threshold: more than {above}/{below}\n"
-      :most_votes => "threshold: most votes\n"
-    })
-
+    text.add("threshold: {item.bar.words()}\n")
     if item.otherwise is some(option) { text.add("otherwise: o{option}\n") }
     if item.condition is some(clause) { text.add("ask if: {clause.words()}\n") }
   }
@@ -152,6 +147,14 @@ pub fn Model.draft(self) -> Text {
   }
 
   text
+}
+
+pub fn Bar.words(self) -> Text {
+  match self {
+    :at_least(above, below) => "at least {above}/{below}"
+    :more_than(above, below) => "more than {above}/{below}"
+    :most_votes => "most votes"
+  }
 }
 
 fn Clause.words(self) -> Text {
@@ -217,10 +220,11 @@ pub fn with_votes(take tallies: Tallies, position: [Int], voters: Int) -> Tallie
   tallies
 }
 
+// A question that has no votes is left out.
 pub fn Model.result(self, tallies: Tallies) -> List<Int> {
   var results = List.filled(@items.size, blank)
   for at, item in @items {
-    if item.condition is some(clause) and not clause.is_met(results) { continue }
+    if tallies[at].sum() == 0 or not @is_asked(at, results) { continue }
     results[at] = item.otherwise else blank
     tally = tallies[at]
     for option, votes in tally {
@@ -304,12 +308,13 @@ pub fn Model.contradictions_in(self, results: [Int]) -> List<List<Int>> {
   found
 }
 
+pub fn Model.is_asked(self, at: Int, results: [Int]) -> Bool {
+  clause = @items[at].condition else return true
+  clause.is_met(results[..at] + List.filled(results.size - at, blank))
+}
+
 fn Model.asks_all(self, results: [Int]) -> Bool {
-  numbers(results.size).all(at => {
-    earlier = results[..at] + List.filled(results.size - at, blank)
-    results[at] == blank
-      or not (@items[at].condition is some(clause) and not clause.is_met(earlier))
-  })
+  numbers(results.size).all(at => results[at] == blank or @is_asked(at, results))
 }
 
 // Each set of rules that these results contradict, and that has none to spare.
@@ -319,5 +324,52 @@ pub fn Model.explanations(self, results: [Int]) -> List<List<Int>> {
   sets.filter(set => {
     not @can_keep(set, results)
       and set.all(spare => @can_keep(set.filter(rule => rule != spare), results))
+  })
+}
+
+fn Rule.questions(self) -> List<Int> { (@left.tests + @right.tests).map(named => named.question) }
+
+// The indexes of the rules that name any of these questions.
+pub fn Model.rules_on(self, questions: [Int]) -> List<Int> {
+  numbers(@rules.size).filter(rule => @rules[rule].questions().any(at => questions.has(at)))
+}
+
+// The questions of each group.
+pub fn Model.groups(self) -> List<List<Int>> {
+  var links = @rules.map(rule => rule.questions())
+  for at, item in @items {
+    if item.condition is some(clause) {
+      links.push(clause.tests.map(named => named.question) + [at])
+    }
+  }
+
+  var labels = numbers(@items.size)
+  for linked in links {
+    joined = linked.map(at => labels[at])
+    labels = labels.map(label => if joined.has(label) { joined[0] } else { label })
+  }
+
+  numbers(@items.size).group_by(at => labels[at]).values()
+}
+
+// The options that no unanimous assembly adopts while it keeps these rules, as "q0 o1".
+pub fn Model.impossible_under(self, rules: [Int]) -> Set<Text> {
+  adopted = Model { ..self, rules: rules.map(rule => @rules[rule]) }.results_by_size(1)[1]
+  var options = Set<Text>()
+  for at, item in @items {
+    for option in 0..item.options {
+      if not adopted.any(results => results[at] == option) { options.add("q{at} o{option}") }
+    }
+  }
+
+  options
+}
+
+// The options that are impossible under the rules of their own group.
+pub fn Model.impossible_by_group(self) -> List<Text> {
+  @groups().flat_map(group => {
+    @impossible_under(@rules_on(group))
+      .keys()
+      .filter(option => group.any(at => option.starts_with("q{at} ")))
   })
 }
