@@ -1,5 +1,7 @@
 // Fills a number of seats so that several needs are all met. Each kind of voter gives some points
 // toward each need, and may take any number of seats.
+part proofs/seating
+
 import ./budget { Budget }
 
 // What one voter gives toward each need.
@@ -11,20 +13,66 @@ const steps_to_remember = 200
 // A limit on the points that any one voter gives toward two needs together. They may be the same.
 data PairLimit { first: Size, second: Size, points: Int }
 
+pub spec fn toward(points: [u8], need: Int) -> Int { points.get(need) else 0 }
+
+pub spec fn meet(seated: [Points], needs: [Size]) -> Bool {
+  every at, need in needs { seated.sum(points => toward(points, at)) >= need }
+}
+
+pub spec fn matches(kind: [u8], other: [u8]) -> Bool {
+  every at, points in kind { points >= toward(other, at) }
+}
+
+pub spec fn are_among(seated: [Points], kinds: [Points]) -> Bool {
+  every points in seated { kinds.has(points) }
+}
+
+// Whether every way to fill the seats with these kinds leaves a need unmet.
+pub spec fn is_out_of_reach(kinds: [Points], needs: [Size], seats: Int) -> Bool {
+  every seated: List<Points> {
+    not (seated.size == seats and are_among(seated, kinds) and meet(seated, needs))
+  }
+}
+
+spec fn is_limit(limit: PairLimit, kinds: [Points]) -> Bool {
+  every kind in kinds {
+    toward(kind, limit.first) + toward(kind, limit.second) <= limit.points
+  }
+}
+
 pub type Kinds { pub readonly kinds: List<Points>, pair_limits: List<PairLimit>, total_limit: Int }
+  claim every limit in @pair_limits { is_limit(limit, @kinds) }
+  claim every kind in @kinds { kind.sum(point => Int(point)) <= @total_limit }
 
 // Keeps just the kinds that are worth seating: those that no other kind matches on every need.
 pub fn Kinds.new(candidates: [Points], edit budget: Budget) -> Kinds {
   require not candidates.is_empty()
+  claim if succeeds {
+    every candidate in candidates {
+      any kind in result.kinds { matches(kind, candidate) }
+    }
+  }
 
   need_count = candidates[0].size
   var kinds = List<Points>()
-  for candidate in candidates.sorted_by(points => -total(points)) {
+  best_first = candidates.sorted_by(points => -total(points))
+  for at, candidate in best_first {
+    invariant every earlier in best_first[..at] {
+      any kind in kinds { matches(kind, earlier) }
+    }
+
     budget.spend((kinds.size + 1) * need_count)
     if not kinds.any(kind => gives_as_much(kind, candidate)) { kinds.push(candidate) }
   }
 
   budget.spend(need_count * need_count * (kinds.size + 16))
+  total_limit = kinds.map(kind => total(kind)).max() else panic("the first candidate is kept")
+  Kinds { kinds, pair_limits: pair_limits_of(kinds, need_count), total_limit }
+}
+
+fn pair_limits_of(kinds: [Points], need_count: Size) -> List<PairLimit> {
+  claim every limit in result { is_limit(limit, kinds) }
+
   var pair_limits = List<PairLimit>()
   for first in 0..need_count {
     for second in first..need_count {
@@ -34,12 +82,14 @@ pub fn Kinds.new(candidates: [Points], edit budget: Budget) -> Kinds {
     }
   }
 
-  Kinds { kinds, pair_limits, total_limit: total(kinds[0]) }
+  pair_limits
 }
 
 fn total(points: [u8]) -> Int { points.sum(point => Int(point)) }
 
 fn gives_as_much(kind: [u8], other: [u8]) -> Bool {
+  claim if result { matches(kind, other) }
+
   for at, points in kind {
     if points < other[at] { return false }
   }
@@ -49,10 +99,13 @@ fn gives_as_much(kind: [u8], other: [u8]) -> Bool {
 
 // Returns the kind in each seat, or none if the needs can't be met with that many seats.
 pub fn Kinds.seat(self, needs: [Size], seats: Size, edit budget: Budget) -> List<Points>? {
+  claim if succeeds and result is none { is_out_of_reach(@kinds, needs, seats) }
+
   var dead_ends = Set<(Size, List<Size>)>()
   @fill(needs, seats, edit dead_ends, edit budget)
 }
 
+// `dead_ends` also has the attempts that are still under way, but those have more seats.
 fn Kinds.fill(
   self,
   needs: [Size],
@@ -60,6 +113,17 @@ fn Kinds.fill(
   edit dead_ends: Set<(Size, List<Size>)>,
   edit budget: Budget,
 ) -> List<Points>? {
+  proved require every tried in dead_ends {
+    tried.0 > seats or is_out_of_reach(@kinds, tried.1, tried.0)
+  }
+
+  claim if succeeds and result is none { is_out_of_reach(@kinds, needs, seats) }
+  claim if succeeds and result is none {
+    every tried in dead_ends {
+      (old dead_ends).has(tried) or is_out_of_reach(@kinds, tried.1, tried.0)
+    }
+  }
+
   budget.spend(@pair_limits.size + 16)
   greatest = needs.find_max_by(need => need) else panic("there's at least one need")
   if needs[greatest] == 0 { return List.filled(seats, @kinds[0]) }
@@ -70,19 +134,50 @@ fn Kinds.fill(
 
   // Somebody has to help with the greatest need, and the order of the seats doesn't matter.
   var rest = copy needs
-  for kind in @kinds {
+  spec with_this = dead_ends
+  for index, kind in @kinds {
+    invariant rest.size == needs.size
+    invariant every tried in dead_ends {
+      with_this.has(tried) or is_out_of_reach(@kinds, tried.1, tried.0)
+    }
+
+    invariant every earlier in @kinds[..index] {
+      toward(earlier, greatest) == 0 or is_of_no_use(earlier, @kinds, needs, seats)
+    }
+
     if kind[greatest] == 0 { continue }
-    for at, need in needs { rest[at] = max(need - kind[at], 0) }
+    for at, need in needs {
+      invariant rest.size == needs.size
+      invariant every done in 0..at { rest[done] == max(needs[done] - toward(kind, done), 0) }
+
+      rest[at] = max(need - kind[at], 0)
+    }
+
     if @fill(rest, seats - 1, edit dead_ends, edit budget) is some(others) {
       return others + [kind]
     }
+
+    proof rest_is_out_of_reach(kind, @kinds, needs, rest, seats)
   }
 
+  proof nobody_can_help(@kinds, needs, greatest, seats)
   none
 }
 
 // A quick test that only ever says no when the needs can't be met.
 fn Kinds.is_within_reach(self, needs: [Size], seats: Size) -> Bool {
+  claim result or is_out_of_reach(@kinds, needs, seats)
+
+  proof total_is_limited(@kinds, @total_limit, needs, seats)
+  prove every limit in @pair_limits {
+    if limit.first < needs.size and limit.second < needs.size {
+      needs[limit.first] + needs[limit.second] <= seats * limit.points
+        or is_out_of_reach(@kinds, needs, seats)
+    }
+  } by {
+    pair_is_limited(@kinds, limit, needs, seats)
+  }
+
   needs.sum() <= seats * @total_limit
     and @pair_limits.all(limit => needs[limit.first] + needs[limit.second] <= seats * limit.points)
 }
