@@ -3,8 +3,10 @@ import ./formula { Answers, Formula, is_true }
 
 pub type Term = Int where 1 <= it <= 1_000_000
 
-// A share of all the voters, such as "at least 2/3". A strict one is "more than".
+// A share of all the voters, such as "at least 2/3". A strict one is "more than". A unanimous vote
+// passes every share.
 pub data Share { numerator: Term, denominator: Term, is_strict: Bool }
+  where numerator < denominator or (numerator == denominator and not is_strict)
 
 pub type Threshold = share(Share) | most_votes
 
@@ -19,7 +21,7 @@ pub data Question {
   fallback: Size? = 1,  // This option is adopted if no other one passes the threshold.
   condition: Formula = formula.always_true,
   condition_source: Source? = none,
-}
+} where threshold is not :most_votes or fallback is none
 
 // A line of the ballot's file, for quoting in a report.
 pub data Source { line: Size, text: Text }

@@ -16,33 +16,28 @@ pub fn read_threshold(source: Source) -> Threshold {
     )
   }
 
-  share = read_share(words[2..].join(" "), is_strict) else fail mistake(
+  (numerator, denominator) = read_fraction(words[2..].join(" ")) else fail mistake(
     source,
     "expected a share above zero, like 2/3 or 62.5%, with terms up to 1000000 or up to 4 decimals",
   )
 
-  if share.numerator > share.denominator or (is_strict and share.numerator == share.denominator) {
+  if numerator > denominator or (is_strict and numerator == denominator) {
     fail mistake(source, "not even a unanimous vote is {phrase}")
   }
 
-  :share(share)
+  :share(Share { numerator, denominator, is_strict })
 }
 
-fn read_share(text: Str, is_strict: Bool) -> Share? {
+fn read_fraction(text: Str) -> (Term, Term)? {
   if text.strip_suffix("%") is some(percent) {
     (whole, fraction) = percent.trim().cut('.')
     decimals = fraction else ""
     if decimals.size > 4 { return none }
-    numerator = try read_term("{whole}{decimals}")
-    return Share { numerator, denominator: 100 * Int(10).pow(decimals.size), is_strict }
+    return (try read_term("{whole}{decimals}"), 100 * Int(10).pow(decimals.size))
   }
 
   (above, below) = text.cut('/')
-  Share {
-    numerator: try read_term(above.trim()),
-    denominator: try read_term((try below).trim()),
-    is_strict,
-  }
+  (try read_term(above.trim()), try read_term((try below).trim()))
 }
 
 fn read_term(digits: Str) -> Term? { Term.of(try digits.parse_digits(10)) }
