@@ -51,6 +51,17 @@ pub spec fn is_position(position: [Size?], questions: [Question]) -> Bool {
   }
 }
 
+pub spec fn is_consistent_on(ballot: Ballot, position: [Size?]) -> Bool {
+  is_position(position, ballot.questions) and keeps_all(position, ballot.statements)
+}
+
+// Whether these positions include all of the consistent ones.
+pub spec fn has_all_consistent(positions: [Answers], ballot: Ballot) -> Bool {
+  every position: Answers {
+    if is_consistent_on(ballot, position) { positions.has(position) }
+  }
+}
+
 // Whether the position has each of the answers that are given.
 pub spec fn agrees(position: [Size?], answers: [Size?]) -> Bool {
   every at, answer in answers {
@@ -65,7 +76,7 @@ pub fn Statement.allows(self, position: [Size?]) -> Bool {
 }
 
 pub fn Ballot.is_consistent(self, position: [Size?]) -> Bool {
-  claim result == (is_position(position, @questions) and keeps_all(position, @statements))
+  claim result == is_consistent_on(self, position)
 
   if position.size != @questions.size { return false }
   for at, answer in position {

@@ -28,7 +28,7 @@ pub fn find_contradictions(group: Ballot, max_voters: MaxVoters, steps: Size) ->
   for size in sizes_to_try(max_voters) {
     for target in replace(edit targets, []) {
       {
-        pool = target.pool else Pool.new(group.questions, consistent, target.clash, edit budget)
+        pool = target.pool else Pool.new(group, consistent, target.clash, edit budget)
         if pool.electorate(size, edit budget) is some(voters) {
           if new_example(group, voters, target.clash, examples, edit budget) is some(found) {
             examples.push(found)

@@ -1,5 +1,5 @@
 // Counts the votes of an electorate on a ballot, question by question.
-import ./ballot { Question, Share, Threshold }
+import ./ballot { Ballot, Question, Share, Threshold, is_consistent_on }
 import ./formula { Answers, is_true }
 
 // The votes for each of a question's options.
@@ -9,19 +9,15 @@ pub type Tally = List<Size>
 // has no result if nothing was adopted.
 pub data Count { tallies: List<Tally?>, results: Answers }
 
-spec fn is_passed(threshold: Threshold, tally: [Size], option: Int, voters: Int) -> Bool {
+pub spec fn is_passed(threshold: Threshold, tally: [Size], option: Int, voters: Int) -> Bool {
   0 <= option < tally.size and match threshold {
-    :share(share) => if share.is_strict {
-      tally[option] * share.denominator > voters * share.numerator
-    } else {
-      tally[option] * share.denominator >= voters * share.numerator
-    }
+    :share(share) => is_enough(tally[option], share, voters)
     :most_votes => every rival, votes in tally { rival == option or votes < tally[option] }
   }
 }
 
 // An option is adopted by passing the threshold. If none does, the fallback is, if there is one.
-spec fn is_result(question: Question, tally: [Size], voters: Int, adopted: Size?) -> Bool {
+pub spec fn is_result(question: Question, tally: [Size], voters: Int, adopted: Size?) -> Bool {
   if adopted != question.fallback {
     adopted is some(option) and is_passed(question.threshold, tally, option, voters)
   } else {
@@ -31,14 +27,16 @@ spec fn is_result(question: Question, tally: [Size], voters: Int, adopted: Size?
   }
 }
 
-spec fn is_tally(tally: [Size], voters: [Answers], at: Int, options: Int) -> Bool {
-  tally.size == options and every option, votes in tally {
-    votes == voters.count(voter => voter.get(at) is some(some(answer)) and answer == option)
-  }
+pub spec fn votes_for(voters: [Answers], at: Int, option: Int) -> Int {
+  voters.count(voter => voter.get(at) is some(some(answer)) and answer == option)
+}
+
+pub spec fn is_tally(tally: [Size], voters: [Answers], at: Int, options: Int) -> Bool {
+  tally.size == options and every option, votes in tally { votes == votes_for(voters, at, option) }
 }
 
 // Whether the count is right for one question. Its condition sees only the earlier results.
-spec fn is_counted(
+pub spec fn is_counted(
   question: Question,
   at: Int,
   voters: [Answers],
@@ -63,8 +61,28 @@ pub spec fn is_count(count: Count, questions: [Question], voters: [Answers]) -> 
     }
 }
 
+// Some voters, and how their votes were counted.
+pub data Vote { voters: List<Answers>, count: Count }
+
+// Whether the vote could take place: there are voters, each is consistent, and the count is theirs.
+pub spec fn is_vote_on(ballot: Ballot, vote: Vote) -> Bool {
+  vote.voters.size > 0
+    and (every voter in vote.voters { is_consistent_on(ballot, voter) })
+    and is_count(vote.count, ballot.questions, vote.voters)
+}
+
+pub spec fn is_enough(votes: Int, share: Share, voters: Int) -> Bool {
+  if share.is_strict {
+    votes * share.denominator > voters * share.numerator
+  } else {
+    votes * share.denominator >= voters * share.numerator
+  }
+}
+
 // The fewest votes that pass this share of so many voters.
 pub fn votes_needed(share: Share, voters: Size) -> Int {
+  claim is_enough(result, share, voters) and not is_enough(result - 1, share, voters)
+
   portion = voters * share.numerator
   if share.is_strict {
     portion / share.denominator + 1

@@ -1,14 +1,29 @@
 // Invents an electorate that adopts a given set of answers.
-import ./ballot { Question, Share }
+part proofs/electorates
+
+import ./ballot { Ballot, Question, Share, agrees, has_all_consistent, is_consistent_on }
 import ./budget { Budget }
-import ./count { votes_needed }
+import ./count { Vote, is_enough, is_vote_on, votes_for, votes_needed }
 import ./formula { Answers, Choice }
-import ./seating { Kinds, Points }
+import ./seating { Kinds, Points, are_among, is_out_of_reach, matches, meet, toward }
+
+// Whether no electorate of this size adopts all of the wanted answers.
+pub spec fn is_never_adopted(wanted: [Size?], group: Ballot, size: Int) -> Bool {
+  every vote: Vote {
+    not (is_vote_on(group, vote)
+      and vote.voters.size == size
+      and agrees(vote.count.results, wanted))
+  }
+}
 
 // Something that the tallies have to show. An option is adopted exactly when its demands are met.
 type Demand = passes(Choice, Share) | falls_short(Choice, Share) | leads(Choice, rival: Size)
 
 fn demands_for(question: Question, choice: Choice) -> List<Demand> {
+  claim every demand in result {
+    is_demand_of(demand, question, choice.question, choice.option)
+  }
+
   rivals = List
     .filled_by(question.options.size, option => Size(option))
     .filter(option => option != choice.option)
@@ -22,6 +37,8 @@ fn demands_for(question: Question, choice: Choice) -> List<Demand> {
 
 // For a lead, a vote for neither side gives one point, so a tie is one point for each voter.
 fn Demand.points(self, voter: [Size?]) -> u8 {
+  claim result == points_from(voter, self)
+
   match self {
     :passes(choice, _) => if voter[choice.question] == some(choice.option) { 1 } else { 0 }
     :falls_short(choice, _) => if voter[choice.question] == some(choice.option) { 0 } else { 1 }
@@ -31,6 +48,8 @@ fn Demand.points(self, voter: [Size?]) -> u8 {
 }
 
 fn Demand.points_needed(self, voters: Size) -> Size {
+  claim is_needed(result, self, voters)
+
   match self {
     :passes(_, share) => votes_needed(share, voters)
     :falls_short(_, share) => voters - votes_needed(share, voters) + 1
@@ -42,34 +61,92 @@ fn Demand.points_needed(self, voters: Size) -> Size {
 // the same points.
 pub type Pool { demands: List<Demand>, kinds: Kinds, voters: Map<Points, Answers> }
 
-pub fn Pool.new(
-  questions: [Question],
-  consistent: [Answers],
-  wanted: [Size?],
-  edit budget: Budget,
-) -> Pool {
+// Whether the pool asks no more than it takes to adopt these answers, and has someone who is as
+// much help as any consistent voter.
+pub spec fn Pool.is_for(self, wanted: [Size?], group: Ballot) -> Bool {
+  opaque
+
+  are_demands_of(@demands, group.questions, wanted) and every voter: Answers {
+    if is_consistent_on(group, voter) {
+      any kind in @kinds.kinds { stands_for(kind, voter, @demands) }
+    }
+  }
+}
+
+fn all_demands(questions: [Question], wanted: [Size?]) -> List<Demand> {
+  claim are_demands_of(result, questions, wanted)
+
   var demands = List<Demand>()
   for at, answer in wanted {
+    invariant are_demands_of(demands, questions, wanted)
+
     if answer is some(option) {
       demands.append(demands_for(questions[at], Choice { question: at, option }))
     }
   }
 
-  budget.spend(consistent.size * (demands.size + 8))
+  demands
+}
+
+// The index of the first position that gives each list of points.
+fn first_with_points(positions: [Answers], demands: [Demand]) -> Map<Points, Size> {
+  claim every position in positions {
+    any given, _ in result { stands_for(given, position, demands) }
+  }
+
+  claim every given, _ in result { given.size == demands.size }
+
   var first_with = Map<Points, Size>(), points = List.filled(demands.size, u8(0))
-  for index, position in consistent {
-    for at, demand in demands { points[at] = demand.points(position) }
+  for index, position in positions {
+    invariant points.size == demands.size
+    invariant every given, _ in first_with { given.size == demands.size }
+    invariant every earlier in positions[..index] {
+      any given, _ in first_with { stands_for(given, earlier, demands) }
+    }
+
+    for at, demand in demands {
+      invariant points.size == demands.size
+      invariant every done in 0..at { points[done] == points_from(position, demands[done]) }
+
+      points[at] = demand.points(position)
+    }
+
+    prove stands_for(points, position, demands)
     if not first_with.has(points) { first_with[points] = index }
   }
 
-  kinds = Kinds.new(first_with.keys(), edit budget)
+  first_with
+}
+
+pub fn Pool.new(
+  group: Ballot,
+  consistent: [Answers],
+  wanted: [Size?],
+  edit budget: Budget,
+) -> Pool {
+  claim if succeeds and has_all_consistent(consistent, group) { result.is_for(wanted, group) }
+
+  demands = all_demands(group.questions, wanted)
+  budget.spend(consistent.size * (demands.size + 8))
+  first_with = first_with_points(consistent, demands)
+  candidates = first_with.keys()
+  kinds = Kinds.new(candidates, edit budget)
+  prove every voter in consistent {
+    any kind in kinds.kinds { stands_for(kind, voter, demands) }
+  } by {
+    has_a_kind(voter, demands, candidates, kinds.kinds)
+  }
+
   voters = Map.of(kinds.kinds, kind => (kind, consistent[first_with[kind]]))
   Pool { demands, kinds, voters }
 }
 
 // Returns so many voters who adopt all of the wanted answers that are asked, if there are any.
 pub fn Pool.electorate(self, size: Size, edit budget: Budget) -> List<Answers>? {
+  claim if succeeds and result is none { @is_exhausted(size) }
+
   needs = @demands.map(demand => demand.points_needed(size))
+  prove are_needed(needs, @demands, size)
   seated = try @kinds.seat(needs, size, edit budget)
   seated.map(kind => @voters[kind]).sorted_by(voter => voter.filter_map(answer => answer))
 }

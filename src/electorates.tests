@@ -4,7 +4,7 @@ fn electorate(text: Str, wanted: [Size?], size: Size) -> List<Answers>? {
   group = read_ballot(text)
   consistent = group.all_positions().filter(position => group.is_consistent(position))
   var budget = Budget.new(1_000_000)
-  Pool.new(group.questions, consistent, wanted, edit budget).electorate(size, edit budget)
+  Pool.new(group, consistent, wanted, edit budget).electorate(size, edit budget)
 }
 
 test "two majorities always share a voter" {

@@ -53,6 +53,8 @@ pub fn Kinds.new(candidates: [Points], edit budget: Budget) -> Kinds {
     }
   }
 
+  claim if succeeds { are_among(result.kinds, candidates) }
+
   need_count = candidates[0].size
   var kinds = List<Points>()
   best_first = candidates.sorted_by(points => -total(points))

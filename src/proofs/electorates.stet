@@ -1,0 +1,170 @@
+// Why no electorate adopts some answers, if no seating of their pool meets its demands.
+part of electorates
+
+spec fn vote_from(voter: [Size?], at: Int, option: Int) -> Int {
+  if voter.get(at) is some(some(answer)) and answer == option { 1 } else { 0 }
+}
+
+spec fn points_from(voter: [Size?], demand: Demand) -> Int {
+  match demand {
+    :passes(choice, _) => vote_from(voter, choice.question, choice.option)
+    :falls_short(choice, _) => 1 - vote_from(voter, choice.question, choice.option)
+    :leads(choice, _) if vote_from(voter, choice.question, choice.option) == 1 => 2
+    :leads(choice, rival) => 1 - vote_from(voter, choice.question, rival)
+  }
+}
+
+// Whether the question at `at` can't adopt this option unless the demand is met.
+spec fn is_demand_of(demand: Demand, question: Question, at: Int, option: Int) -> Bool {
+  is_fallback = question.fallback is some(fallback) and fallback == option
+  match demand {
+    :passes(choice, share) => choice.question == at
+      and choice.option == option
+      and question.threshold == :share(share)
+      and not is_fallback
+    :falls_short(rival, share) => rival.question == at
+      and rival.option != option
+      and rival.option < question.options.size
+      and question.threshold == :share(share)
+      and is_fallback
+    :leads(choice, rival) => choice.question == at
+      and choice.option == option
+      and rival != option
+      and rival < question.options.size
+      and question.threshold is :most_votes
+  }
+}
+
+spec fn is_wanted(demand: Demand, questions: [Question], wanted: [Size?]) -> Bool {
+  at = match demand {
+    :passes(choice, _) | :falls_short(choice, _) | :leads(choice, _) => choice.question
+  }
+
+  at < questions.size
+    and wanted.get(at) is some(some(option))
+    and is_demand_of(demand, questions[at], at, option)
+}
+
+spec fn are_demands_of(demands: [Demand], questions: [Question], wanted: [Size?]) -> Bool {
+  every demand in demands { is_wanted(demand, questions, wanted) }
+}
+
+// Whether so many voters can't meet the demand with fewer points than these.
+spec fn is_needed(points: Int, demand: Demand, voters: Int) -> Bool {
+  match demand {
+    :passes(_, share) => not is_enough(points - 1, share, voters)
+    :falls_short(_, share) => is_enough(voters - points + 1, share, voters)
+    :leads(_, _) => points <= voters + 1
+  }
+}
+
+spec fn are_needed(needs: [Size], demands: [Demand], voters: Int) -> Bool {
+  needs.size == demands.size
+    and every at, demand in demands { is_needed(needs[at], demand, voters) }
+}
+
+spec fn stands_for(kind: [u8], voter: [Size?], demands: [Demand]) -> Bool {
+  every at, demand in demands { toward(kind, at) >= points_from(voter, demand) }
+}
+
+proof fn has_a_kind(voter: [Size?], demands: [Demand], candidates: [Points], kinds: [Points]) {
+  require any candidate in candidates { stands_for(candidate, voter, demands) }
+  require every candidate in candidates {
+    any kind in kinds { matches(kind, candidate) }
+  }
+
+  require every kind in kinds { kind.size == demands.size }
+  claim any kind in kinds { stands_for(kind, voter, demands) }
+
+  if candidates.first_where(each => stands_for(each, voter, demands)) is some(candidate) {
+    if kinds.first_where(each => matches(each, candidate)) is some(kind) {
+      prove stands_for(kind, voter, demands)
+    }
+  }
+}
+
+proof fn points_follow_the_tally(voters: [Answers], demand: Demand) {
+  require not (demand is :leads(choice, rival) and rival == choice.option)
+  claim voters.sum(voter => points_from(voter, demand)) == match demand {
+    :passes(choice, _) => votes_for(voters, choice.question, choice.option)
+    :falls_short(choice, _) => voters.size - votes_for(voters, choice.question, choice.option)
+    :leads(choice, rival) => voters.size
+      + votes_for(voters, choice.question, choice.option)
+      - votes_for(voters, choice.question, rival)
+  }
+
+  if voters.size > 0 { points_follow_the_tally(voters[..voters.size - 1], demand) }
+}
+
+proof fn adopting_meets(demand: Demand, need: Int, wanted: [Size?], group: Ballot, vote: Vote) {
+  require count.is_count(vote.count, group.questions, vote.voters),
+    agrees(vote.count.results, wanted)
+  require is_wanted(demand, group.questions, wanted), is_needed(need, demand, vote.voters.size)
+  claim vote.voters.sum(voter => points_from(voter, demand)) >= need
+
+  points_follow_the_tally(vote.voters, demand)
+}
+
+// Whether no seating of this size meets the pool's demands.
+pub spec fn Pool.is_exhausted(self, size: Int) -> Bool {
+  opaque
+
+  any needs: List<Size> {
+    are_needed(needs, @demands, size) and is_out_of_reach(@kinds.kinds, needs, size)
+  }
+}
+
+spec fn kind_of(voter: [Size?], pool: Pool) -> Points {
+  pool.kinds.kinds.first_where(kind => stands_for(kind, voter, pool.demands)) else []
+}
+
+// If some voters adopted the answers, seating the kind of each would meet the demands.
+proof fn voters_give_a_seating(
+  pool: Pool,
+  needs: [Size],
+  wanted: [Size?],
+  group: Ballot,
+  vote: Vote,
+) {
+  require pool.is_for(wanted, group), are_needed(needs, pool.demands, vote.voters.size)
+  require is_vote_on(group, vote), agrees(vote.count.results, wanted)
+  claim not is_out_of_reach(pool.kinds.kinds, needs, vote.voters.size)
+
+  seated = vote.voters.map(voter => kind_of(voter, pool))
+  prove every voter in vote.voters {
+    pool.kinds.kinds.has(kind_of(voter, pool))
+      and stands_for(kind_of(voter, pool), voter, pool.demands)
+  }
+
+  prove every at, need in needs { seated.sum(points => toward(points, at)) >= need } by {
+    adopting_meets(pool.demands[at], need, wanted, group, vote)
+    sum_le(
+      vote.voters,
+      voter => points_from(voter, pool.demands[at]),
+      voter => toward(kind_of(voter, pool), at),
+    )
+  }
+
+  prove meet(seated, needs) and are_among(seated, pool.kinds.kinds)
+}
+
+pub proof fn exhausted_is_never_adopted(pool: Pool, wanted: [Size?], group: Ballot, size: Int) {
+  require pool.is_for(wanted, group), pool.is_exhausted(size)
+  claim is_never_adopted(wanted, group, size)
+
+  prove every vote: Vote {
+    if is_vote_on(group, vote) and vote.voters.size == size {
+      not agrees(vote.count.results, wanted)
+    }
+  } by {
+    if agrees(vote.count.results, wanted) {
+      prove every needs: List<Size> {
+        if are_needed(needs, pool.demands, size) {
+          not is_out_of_reach(pool.kinds.kinds, needs, size)
+        }
+      } by {
+        voters_give_a_seating(pool, needs, wanted, group, vote)
+      }
+    }
+  }
+}
