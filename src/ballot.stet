@@ -21,7 +21,7 @@ pub data Question {
   fallback: Size? = 1,  // This option is adopted if no other one passes the threshold.
   condition: Formula = formula.always_true,
   condition_source: Source? = none,
-} where threshold is not :most_votes or fallback is none
+} where if fallback is some(option) { option < options.size and threshold is not :most_votes }
 
 // A line of the ballot's file, for quoting in a report.
 pub data Source { line: Size, text: Text }
@@ -66,6 +66,32 @@ pub spec fn has_all_consistent(positions: [Answers], ballot: Ballot) -> Bool {
 pub spec fn agrees(position: [Size?], answers: [Size?]) -> Bool {
   every at, answer in answers {
     answer is none or (at < position.size and position[at] == answer)
+  }
+}
+
+// Whether two lists have the same answers to the first so many questions.
+pub spec fn begin_alike(one: [Size?], other: [Size?], count: Int) -> Bool {
+  count <= one.size and count <= other.size and every at in 0..count { one[at] == other[at] }
+}
+
+// Results fit together if a consistent position has them all. Otherwise they're contradictory.
+pub spec fn fit_together(results: [Size?], ballot: Ballot) -> Bool {
+  any position: Answers {
+    is_consistent_on(ballot, position) and agrees(position, results)
+  }
+}
+
+// Whether each question has one of its options, or no answer.
+pub spec fn are_answers(answers: [Size?], questions: [Question]) -> Bool {
+  answers.size == questions.size and every at, answer in answers {
+    if answer is some(option) { option < questions[at].options.size }
+  }
+}
+
+// Whether each question that has an answer would be asked, given the answers before it.
+pub spec fn are_results(answers: [Size?], questions: [Question]) -> Bool {
+  are_answers(answers, questions) and every at, answer in answers {
+    answer is none or is_true(questions[at].condition, answers[..at])
   }
 }
 
