@@ -166,3 +166,10 @@ fn with_each_option(beginnings: [Answers], first: Size, end: Size) -> List<Answe
 pub fn Ballot.no_answers(self) -> Answers { List.filled(@questions.size, none) }
 
 pub fn Ballot.all_positions(self) -> List<Answers> { @completions(@no_answers()) }
+
+pub fn Ballot.consistent_positions(self) -> List<Answers> {
+  claim has_all_consistent(result, self)
+  claim every position in result { is_consistent_on(self, position) }
+
+  @all_positions().filter(position => @is_consistent(position))
+}

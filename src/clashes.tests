@@ -3,7 +3,7 @@ import ./draft { read_ballot }
 // The clashes on the questions a, b and c. Yes is 0, and no is 1.
 fn clashes_of(rest: Str) -> List<Answers> {
   group = read_ballot("question a:\nquestion b:\nquestion c:\n{rest}")
-  minimal_clashes(group, group.all_positions().filter(position => group.is_consistent(position)))
+  minimal_clashes(group, group.consistent_positions())
 }
 
 test "there's no clash without a statement" { expect clashes_of("ask if: a and b").is_empty() }

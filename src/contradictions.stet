@@ -20,7 +20,7 @@ type Target { clash: Answers, pool: Pool? = none }
 pub fn find_contradictions(group: Ballot, max_voters: MaxVoters, steps: Size) -> Contradictions {
   claim every found in result.examples { is_sound(found, group) }
 
-  consistent = group.all_positions().filter(position => group.is_consistent(position))
+  consistent = group.consistent_positions()
   if consistent.is_empty() { return Contradictions {} }
 
   var targets = minimal_clashes(group, consistent).map(clash => Target { clash })

@@ -2,7 +2,7 @@ import ./draft { read_ballot }
 
 fn electorate(text: Str, wanted: [Size?], size: Size) -> List<Answers>? {
   group = read_ballot(text)
-  consistent = group.all_positions().filter(position => group.is_consistent(position))
+  consistent = group.consistent_positions()
   var budget = Budget.new(1_000_000)
   Pool.new(group, consistent, wanted, edit budget).electorate(size, edit budget)
 }
