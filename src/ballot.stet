@@ -119,8 +119,20 @@ pub fn Ballot.completions(self, answers: [Size?]) -> List<Answers> {
     if is_position(position, @questions) and agrees(position, answers) { result.has(position) }
   }
 
+  claim if are_answers(answers, @questions) {
+    every position in result {
+      is_position(position, @questions) and agrees(position, answers)
+    }
+  }
+
   var beginnings: List<Answers> = [[]]
   for at, question in @questions {
+    invariant if are_answers(answers, @questions) {
+      every beginning in beginnings {
+        is_position(beginning, @questions[..at]) and agrees(beginning, answers[..at])
+      }
+    }
+
     // Every wanted position's beginning is listed, so in the end every such position is.
     invariant every position: Answers {
       if is_position(position, @questions) and agrees(position, answers) {
@@ -153,6 +165,12 @@ pub fn Ballot.completions(self, answers: [Size?]) -> List<Answers> {
 fn with_each_option(beginnings: [Answers], first: Size, end: Size) -> List<Answers> {
   claim every beginning in beginnings {
     every option in first..end { result.has(beginning + [some(option)]) }
+  }
+
+  claim every listed in result {
+    listed.last() is some(some(option))
+      and first <= option < end
+      and beginnings.has(listed[..listed.size - 1])
   }
 
   var longer = List<Answers>()

@@ -1,5 +1,5 @@
 // Finds the few statements that explain why something can't be.
-import ./ballot { Ballot, Question, Statement, agrees, is_position, keeps, keeps_all }
+import ./ballot { Ballot, Question, Statement, agrees, are_answers, is_position, keeps, keeps_all }
 import ./formula { Answers }
 
 // Whether every position with these answers breaks one of these statements.
@@ -7,6 +7,21 @@ pub spec fn contradicts(answers: [Size?], statements: [Statement], questions: [Q
   every position: Answers {
     if is_position(position, questions) and agrees(position, answers) {
       not keeps_all(position, statements)
+    }
+  }
+}
+
+spec fn keeps_all_but(position: [Size?], spared: Statement, statements: [Statement]) -> Bool {
+  every statement in statements { statement == spared or keeps(position, statement) }
+}
+
+// Whether these answers would stop contradicting the statements if any one of them were dropped.
+pub spec fn needs_each(answers: [Size?], statements: [Statement], questions: [Question]) -> Bool {
+  every spared in statements {
+    any position: Answers {
+      is_position(position, questions)
+        and agrees(position, answers)
+        and keeps_all_but(position, spared, statements)
     }
   }
 }
@@ -20,6 +35,14 @@ pub fn contradicted(group: Ballot, suspects: [Statement], answers: [Size?]) -> L
       and every statement in blamed { suspects.has(statement) }
   }
 
+  claim if are_answers(answers, group.questions) {
+    if result is some(blamed) {
+      needs_each(answers, blamed, group.questions)
+    } else {
+      not contradicts(answers, suspects, group.questions)
+    }
+  }
+
   blame(suspects, group.completions(answers))
 }
 
@@ -30,6 +53,12 @@ pub fn blame(statements: [Statement], positions: [Answers]) -> List<Statement>? 
   claim if result is some(blamed) {
     (every position in positions { not keeps_all(position, blamed) })
       and every statement in blamed { statements.has(statement) }
+  }
+
+  claim if result is some(blamed) {
+    every spared in blamed {
+      any position in positions { keeps_all_but(position, spared, blamed) }
+    }
   }
 
   // Each position has a culprit, which is the index of a statement that it breaks.
@@ -45,13 +74,41 @@ pub fn blame(statements: [Statement], positions: [Answers]) -> List<Statement>? 
     if positions.all(position => not statement.allows(position)) { return [statement] }
   }
 
-  for spare in distinct(culprits) {
+  suspects = distinct(culprits)
+  for at, spare in suspects {
     invariant are_broken(culprits, statements, positions)
+    invariant every culprit in culprits {
+      suspects[at..].has(culprit) or is_needed(culprit, culprits, statements, positions)
+    }
 
     if without(spare, culprits, statements, positions) is some(others) { culprits = others }
   }
 
+  statements_at(culprits, statements)
+}
+
+fn statements_at(culprits: [Size], statements: [Statement]) -> List<Statement> {
+  proved require every culprit in culprits { culprit < statements.size }
+  claim every culprit in culprits { result.has(statements[culprit]) }
+  claim every statement in result {
+    any culprit in culprits { statement == statements[culprit] }
+  }
+
   distinct(culprits).map(culprit => statements[culprit])
+}
+
+// Whether some position breaks none of the other culprits.
+spec fn is_needed(
+  culprit: Int,
+  culprits: [Size],
+  statements: [Statement],
+  positions: [Answers],
+) -> Bool {
+  any position in positions {
+    every other in culprits {
+      other == culprit or (other < statements.size and keeps(position, statements[other]))
+    }
+  }
 }
 
 spec fn are_broken(culprits: [Size], statements: [Statement], positions: [Answers]) -> Bool {
@@ -69,6 +126,11 @@ fn without(
 ) -> List<Size>? {
   proved require are_broken(culprits, statements, positions)
   claim if result is some(replaced) { are_broken(replaced, statements, positions) }
+  claim if result is some(replaced) {
+    every culprit in replaced { culprit != spare and culprits.has(culprit) }
+  } else {
+    is_needed(spare, culprits, statements, positions)
+  }
 
   others = distinct(culprits).filter(culprit => culprit != spare)
   var replaced = copy culprits
