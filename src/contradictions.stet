@@ -1,9 +1,12 @@
 // Searches one group for small electorates that contradict themselves.
-import ./ballot { Ballot }
-import ./blame { contradicted }
+part proofs/contradictions
+
+import ./ballot { Ballot, Statement, agrees, are_answers, fit_together }
+import ./blame { contradicted, contradicts, needs_each }
 import ./budget { Budget, OutOfSteps }
-import ./clashes { minimal_clashes }
-import ./electorates { Pool }
+import ./clashes { is_minimal_clash, minimal_clashes }
+import ./count { Vote, is_vote_on }
+import ./electorates { Pool, is_never_adopted }
 import ./example { Example, example_of, is_sound }
 import ./formula { Answers }
 
@@ -15,39 +18,136 @@ pub data Contradictions { examples: List<Example> = [], stopped_at: Size? = none
 // A clash that no electorate has adopted so far. Its pool is made when it's first tried.
 type Target { clash: Answers, pool: Pool? = none }
 
+spec fn is_shown(clash: [Size?], examples: [Example], group: Ballot) -> Bool {
+  any shown in examples { shows(shown, clash, group) }
+}
+
+// Whether the example quotes nothing but statements that this clash rests on.
+spec fn shows(shown: Example, clash: [Size?], group: Ballot) -> Bool {
+  opaque
+
+  any grounds: List<Statement> {
+    contradicts(clash, grounds, group.questions)
+      and needs_each(clash, grounds, group.questions)
+      and (every statement in grounds { group.statements.has(statement) })
+      and every statement in shown.statements { grounds.has(statement) }
+  }
+}
+
+// Whether each separate contradiction that up to so many voters could adopt has an example.
+pub spec fn miss_nothing(examples: [Example], group: Ballot, max_voters: Int) -> Bool {
+  every clash: Answers {
+    if is_minimal_clash(clash, group) and not is_shown(clash, examples, group) {
+      every size in 2..=max_voters { is_never_adopted(clash, group, size) }
+    }
+  }
+}
+
+// Whether every electorate of up to so many consistent voters gets results that fit together.
+pub spec fn is_safe(group: Ballot, max_voters: Int) -> Bool {
+  every vote: Vote {
+    if is_vote_on(group, vote) and vote.voters.size <= max_voters {
+      fit_together(vote.count.results, group)
+    }
+  }
+}
+
 // Tries the smallest electorates first. A clash gets no example of its own if it rests on all the
 // statements of an earlier example, since it's then the same fault seen from further away.
 pub fn find_contradictions(group: Ballot, max_voters: MaxVoters, steps: Size) -> Contradictions {
   claim every found in result.examples { is_sound(found, group) }
+  claim if result.stopped_at is none { miss_nothing(result.examples, group, max_voters) }
 
   consistent = group.consistent_positions()
-  if consistent.is_empty() { return Contradictions {} }
+  if consistent.is_empty() {
+    prove every vote: Vote {
+      if vote.voters.size > 0 { not ballot.is_consistent_on(group, vote.voters[0]) }
+    }
 
-  var targets = minimal_clashes(group, consistent).map(clash => Target { clash })
+    return Contradictions {}
+  }
+
+  all_clashes = minimal_clashes(group, consistent)
+  var targets = all_clashes.map(clash => Target { clash })
   var examples = List<Example>(), budget = Budget.new(steps)
-  for size in sizes_to_try(max_voters) {
-    for target in replace(edit targets, []) {
-      {
-        pool = target.pool else Pool.new(group, consistent, target.clash, edit budget)
-        if pool.electorate(size, edit budget) is some(voters) {
-          if new_example(group, voters, target.clash, examples, edit budget) is some(found) {
-            examples.push(found)
-          }
-        } else {
-          targets.push(Target { clash: target.clash, pool })
-        }
-      } catch OutOfSteps(_) {
-        return Contradictions { examples, stopped_at: size }
-      }
+  sizes = sizes_to_try(max_voters)
+  for round, size in sizes {
+    invariant have_their_pools(targets, group)
+    invariant every found in examples { is_sound(found, group) }
+    invariant every target in targets {
+      every tried in sizes[..round] { is_never_adopted(target.clash, group, tried) }
+    }
+
+    invariant every clash in all_clashes { is_accounted_for(clash, targets, examples, group) }
+
+    targets = try_size(
+      group,
+      consistent,
+      size,
+      targets,
+      edit examples,
+      edit budget,
+    ) catch OutOfSteps(_) {
+      return Contradictions { examples, stopped_at: size }
     }
   }
 
   Contradictions { examples }
 }
 
+// Adds the examples that have so many voters, and returns the targets that they can't adopt.
+fn try_size(
+  group: Ballot,
+  consistent: [Answers],
+  size: Size,
+  take targets: List<Target>,
+  edit examples: List<Example>,
+  edit budget: Budget,
+) -> List<Target> {
+  proved require ballot.has_all_consistent(consistent, group) and have_their_pools(targets, group)
+  proved require every found in examples { is_sound(found, group) }
+  claim every found in examples { is_sound(found, group) }
+  claim if succeeds {
+    have_their_pools(result, group)
+      and (every found in old examples { examples.has(found) })
+      and (every target in old targets { is_accounted_for(target.clash, result, examples, group) })
+      and every left in result {
+        is_target(left.clash, old targets) and is_never_adopted(left.clash, group, size)
+      }
+  }
+
+  var remaining = List<Target>()
+  for at, target in take targets {
+    invariant have_their_pools(remaining, group)
+    invariant every found in examples { is_sound(found, group) }
+    invariant every found in old examples { examples.has(found) }
+    invariant every tried in (old targets)[..at] {
+      is_accounted_for(tried.clash, remaining, examples, group)
+    }
+
+    invariant every left in remaining {
+      is_target(left.clash, old targets) and is_never_adopted(left.clash, group, size)
+    }
+
+    pool = target.pool else Pool.new(group, consistent, target.clash, edit budget)
+    if pool.electorate(size, edit budget) is some(voters) {
+      if new_example(group, voters, target.clash, examples, edit budget) is some(found) {
+        examples.push(found)
+      }
+    } else {
+      proof electorates.exhausted_is_never_adopted(pool, target.clash, group, size)
+      remaining.push(Target { clash: target.clash, pool })
+    }
+  }
+
+  remaining
+}
+
 // One voter can't contradict themselves. Two can only disagree by a tie, which makes a less telling
 // example, so three come first.
 fn sizes_to_try(max_voters: MaxVoters) -> List<Size> {
+  claim every size in 2..=max_voters { result.has(size) }
+
   var sizes: List<Size> = [3, 2]
   for size in 4..=max_voters { sizes.push(size) }
   sizes
@@ -62,6 +162,9 @@ fn new_example(
   edit budget: Budget,
 ) -> Example? {
   claim if succeeds and result is some(found) { is_sound(found, group) }
+  claim if succeeds and are_answers(clash, group.questions) {
+    if result is some(found) { shows(found, clash, group) } else { is_shown(clash, earlier, group) }
+  }
 
   budget.spend(completion_count(group, clash) * (64 + 4 * group.statements.size))
 

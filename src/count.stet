@@ -148,3 +148,34 @@ pub fn count_votes(questions: [Question], voters: [Answers]) -> Count {
 
   Count { tallies, results }
 }
+
+pub proof fn only_asked_questions_have_results(
+  count: Count,
+  questions: [Question],
+  voters: [Answers],
+) {
+  require is_count(count, questions, voters)
+  claim ballot.are_results(count.results, questions)
+}
+
+// A lone voter gets their way on every question that's asked, whatever its threshold.
+pub proof fn lone_voter_decides(count: Count, questions: [Question], voters: [Answers]) {
+  require voters.size == 1,
+    ballot.is_position(voters[0], questions),
+    is_count(count, questions, voters)
+  claim every at, question in questions {
+    count.results[at]
+      == if is_true(question.condition, count.results[..at]) { voters[0][at] } else { none }
+  } by {
+    if count.tallies[at] is some(tally) and voters[0][at] is some(held) {
+      prove every option, votes in tally {
+        votes == if option == held { 1 } else { 0 }
+      }
+
+      prove is_passed(question.threshold, tally, held, 1)
+      prove every option in 0..tally.size {
+        option == held or not is_passed(question.threshold, tally, option, 1)
+      }
+    }
+  }
+}

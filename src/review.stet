@@ -1,6 +1,6 @@
 // Runs every check on a ballot.
 import ./ballot { Ballot }
-import ./contradictions { MaxVoters, find_contradictions }
+import ./contradictions { MaxVoters, find_contradictions, miss_nothing }
 import ./example { Example, is_sound }
 import ./groups
 import ./impossible { Impossible, is_borne_out }
@@ -37,6 +37,9 @@ pub fn review_ballot(
 }
 
 fn review_group(group: Ballot, max_voters: MaxVoters, steps: Size) -> Review {
+  claim result.group == group
+  claim if result.coverage is :complete { miss_nothing(result.examples, group, max_voters) }
+
   later_votes = order.later_votes(group.questions)
   if is_too_large(group) { return Review { group, coverage: :too_large, later_votes } }
 
