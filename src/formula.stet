@@ -40,6 +40,19 @@ pub fn Formula.holds(self, answers: [Size?]) -> Bool {
   }
 }
 
+pub proof fn stays_true(formula: Formula, fewer: [Size?], more: [Size?]) {
+  require every at, answer in fewer { answer is none or (at < more.size and more[at] == answer) }
+  claim if is_true(formula, fewer) { is_true(formula, more) }
+
+  if formula is :all_of(parts) | :any_of(parts) {
+    prove every part in parts {
+      if is_true(part, fewer) { is_true(part, more) }
+    } by {
+      stays_true(part, fewer, more)
+    }
+  }
+}
+
 pub spec fn names(formula: Formula, question: Int) -> Bool {
   match formula {
     :chosen(choice) | :other_than(choice) => choice.question == question

@@ -3,7 +3,7 @@ import ./ballot { Ballot }
 import ./contradictions { MaxVoters, find_contradictions, miss_nothing }
 import ./example { Example, is_sound }
 import ./groups
-import ./impossible { Impossible, is_borne_out }
+import ./impossible { Impossible, is_borne_out, name_just_the_impossible }
 import ./order { LaterVote }
 
 // The most ways to answer a group's questions that are examined, which is 14 yes-or-no questions.
@@ -27,6 +27,7 @@ pub type Review {
 }
   claim every found in @examples { is_sound(found, @group) }
   claim every found in @impossible { is_borne_out(found, @group) }
+  claim @coverage is :too_large or name_just_the_impossible(@impossible, @group)
 
 pub fn review_ballot(
   whole: Ballot,
