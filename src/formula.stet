@@ -70,8 +70,37 @@ pub fn Formula.questions(self) -> List<Size> {
   }
 }
 
+// Whether two formulas are the same, once each question of the first is looked up in `places`.
+pub spec fn is_copy(local: Formula, original: Formula, places: [Size]) -> Bool {
+  match local {
+    :chosen(choice) => original is :chosen(other) and is_same_choice(choice, other, places)
+    :other_than(choice) => original is :other_than(other) and is_same_choice(choice, other, places)
+    :all_of(parts) => original is :all_of(others)
+      and others.size == parts.size
+      and every at, part in parts { is_copy(part, others[at], places) }
+    :any_of(parts) => original is :any_of(others)
+      and others.size == parts.size
+      and every at, part in parts { is_copy(part, others[at], places) }
+  }
+}
+
+spec fn is_same_choice(local: Choice, original: Choice, places: [Size]) -> Bool {
+  places.get(local.question) == some(original.question) and local.option == original.option
+}
+
+// Whether `places` undoes `numbers` for each question that the formula names.
+pub spec fn lead_back(places: [Size], numbers: [Size], formula: Formula) -> Bool {
+  every question, number in numbers {
+    if names(formula, question) { number < places.size and places[number] == question }
+  }
+}
+
 // The same formula, with each question replaced by its item in `numbers`.
 pub fn Formula.renumbered(self, numbers: [Size]) -> Formula {
+  claim every places: List<Size> {
+    if lead_back(places, numbers, self) { is_copy(result, self, places) }
+  }
+
   match self {
     :chosen(choice) => :chosen(Choice { ..choice, question: numbers[choice.question] })
     :other_than(choice) => :other_than(Choice { ..choice, question: numbers[choice.question] })

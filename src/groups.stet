@@ -1,48 +1,224 @@
 // Splits a ballot into groups of linked questions, which can't affect each other.
+part proofs/groups
+
 import graph
 import ./ballot { Ballot, Question, Statement }
+import ./formula { Formula, is_copy, lead_back, names }
+
+// Where a group's questions and statements are in the whole ballot.
+pub data Origin { questions: List<Size>, statements: List<Size> }
+
+// Whether each question and statement is in just one of the groups, and they have nothing else.
+pub spec fn is_split(groups: [Ballot], whole: Ballot, origins: [Origin]) -> Bool {
+  groups.size == origins.size
+    and share_out(origins, whole)
+    and every at, group in groups { is_part(group, whole, origins[at]) }
+}
+
+spec fn share_out(origins: [Origin], whole: Ballot) -> Bool {
+  (every at in 0..whole.questions.size {
+    any origin in origins { origin.questions.has(at) }
+  })
+    and (every at in 0..whole.statements.size {
+      any origin in origins { origin.statements.has(at) }
+    })
+    and every first, one in origins {
+      every second, other in origins { first == second or are_apart(one, other) }
+    }
+}
+
+spec fn are_apart(one: Origin, other: Origin) -> Bool {
+  (every at in one.questions { not other.questions.has(at) })
+    and every at in one.statements { not other.statements.has(at) }
+}
+
+// Whether the group has these questions and statements, in order, and changed only in numbering.
+spec fn is_part(group: Ballot, whole: Ballot, origin: Origin) -> Bool {
+  opaque
+
+  places = origin.questions
+  is_in_order(origin, whole)
+    and group.questions.size == places.size
+    and group.statements.size == origin.statements.size
+    and (every at, question in group.questions {
+      is_same_question(question, whole.questions[places[at]], places)
+    })
+    and every at, statement in group.statements {
+      is_same_statement(statement, whole.statements[origin.statements[at]], places)
+    }
+}
+
+spec fn is_in_order(origin: Origin, whole: Ballot) -> Bool {
+  rise_below(origin.questions, whole.questions.size)
+    and rise_below(origin.statements, whole.statements.size)
+}
+
+spec fn rise_below(places: [Size], end: Int) -> Bool {
+  every at, place in places {
+    place < end and every earlier in 0..at { places[earlier] < place }
+  }
+}
+
+spec fn is_same_question(local: Question, original: Question, places: [Size]) -> Bool {
+  local == Question { ..original, condition: local.condition }
+    and is_copy(local.condition, original.condition, places)
+}
+
+spec fn is_same_statement(local: Statement, original: Statement, places: [Size]) -> Bool {
+  local == Statement { ..original, left: local.left, right: local.right }
+    and is_copy(local.left, original.left, places)
+    and is_copy(local.right, original.right, places)
+}
 
 // Each group is a ballot of its own, with its questions and statements in their original order. Two
 // questions are linked if a statement names both, or if one's condition names the other.
 pub fn split(whole: Ballot) -> List<Ballot> {
+  claim any found: List<Origin> { is_split(result, whole, found) }
+
+  origins = origins_of(whole, labels_of(whole))
+  numbers = numbers_within(origins, whole)
+  groups = origins.map(origin => extract(whole, origin, numbers))
+  prove is_split(groups, whole, origins)
+  groups
+}
+
+// A label for each question and statement. Those that are linked have the same one.
+data Labels { questions: List<Size>, statements: List<Size> }
+
+fn labels_of(whole: Ballot) -> Labels {
+  claim follow_links(result, whole)
+
   var links = graph.UnionFind.new()
   for at, question in whole.questions {
-    for other in question.condition.questions() { _ = links.union(at, other) }
+    invariant every done in 0..at { is_linked(whole.questions[done].condition, done, links) }
+
+    link(edit links, at, question.condition)
   }
 
-  for statement in whole.statements {
-    first = first_question(statement)
-    for other in statement.left.questions() + statement.right.questions() {
-      _ = links.union(first, other)
+  firsts = whole.statements.map(statement => first_question(statement))
+  for at, statement in whole.statements {
+    invariant every done, question in whole.questions { is_linked(question.condition, done, links) }
+    invariant every done in 0..at {
+      is_linked(whole.statements[done].left, firsts[done], links)
+        and is_linked(whole.statements[done].right, firsts[done], links)
+    }
+
+    link(edit links, firsts[at], statement.left)
+    link(edit links, firsts[at], statement.right)
+  }
+
+  questions = links.labels(whole.questions.size)
+  Labels { questions, statements: firsts.map(first => questions[first]) }
+}
+
+fn link(edit links: graph.UnionFind, question: Size, formula: Formula) {
+  claim is_linked(formula, question, links) and keep_links(links, old links)
+
+  others = formula.questions()
+  for at, other in others {
+    invariant keep_links(links, old links)
+    invariant every done in others[..at] {
+      links.smallest_in_set(done) == links.smallest_in_set(question)
+    }
+
+    _ = links.union(question, other)
+  }
+}
+
+fn first_question(statement: Statement) -> Size {
+  statement.left.questions().first() else panic("each side of a statement names a question")
+}
+
+fn origins_of(whole: Ballot, labels: Labels) -> List<Origin> {
+  proved require follow_links(labels, whole)
+  claim share_out(result, whole)
+  claim every origin in result { is_closed(origin, whole) }
+
+  questions = places_by_label(labels.questions)
+  statements = places_by_label(labels.statements)
+  distinct = questions.keys()
+  origins = distinct.map(label => Origin {
+    questions: questions[label],
+    statements: statements.get(label) else [],
+  })
+
+  prove every at, origin in origins {
+    are_places_of(origin.questions, distinct[at], labels.questions)
+      and are_places_of(origin.statements, distinct[at], labels.statements)
+  }
+
+  prove every label in labels.questions { distinct.has(label) }
+  origins
+}
+
+fn places_by_label(labels: [Size]) -> Map<Size, List<Size>> {
+  claim every label in labels { result.has(label) }
+  claim every label, places in result { are_places_of(places, label, labels) }
+
+  var by_label = Map<Size, List<Size>>()
+  for at, label in labels {
+    invariant every seen in labels[..at] { by_label.has(seen) }
+    invariant every seen, places in by_label { are_places_of(places, seen, labels[..at]) }
+
+    by_label.get_or_insert(label, []).push(at)
+  }
+
+  by_label
+}
+
+// Each question's number within its own group.
+fn numbers_within(origins: [Origin], whole: Ballot) -> List<Size> {
+  proved require share_out(origins, whole)
+    and every origin in origins { is_in_order(origin, whole) }
+  claim result.size == whole.questions.size
+  claim every origin in origins { are_numbers_in(result, origin.questions) }
+
+  var numbers = List.filled(whole.questions.size, Size(0))
+  for index, origin in origins {
+    invariant every done in 0..index { are_numbers_in(numbers, origins[done].questions) }
+
+    for number, at in origin.questions {
+      invariant every done in 0..index { are_numbers_in(numbers, origins[done].questions) }
+      invariant are_numbers_in(numbers, origin.questions[..number])
+
+      numbers[at] = number
     }
   }
 
-  var sizes = Map<Size, Size>(), numbers = List<Size>()
-  for at in 0..whole.questions.size {
-    edit size = sizes.get_or_insert(links.find(at), 0)
-    numbers.push(size)
-    size += 1
+  numbers
+}
+
+fn extract(whole: Ballot, origin: Origin, numbers: [Size]) -> Ballot {
+  proved require is_closed(origin, whole)
+  proved require numbers.size == whole.questions.size and are_numbers_in(numbers, origin.questions)
+  claim is_part(result, whole, origin)
+
+  prove every named: Formula {
+    if stays_in(named, origin, whole) { lead_back(origin.questions, numbers, named) }
   }
 
-  var groups = Map<Size, Ballot>()
-  for at, question in whole.questions {
-    edit group = groups.get_or_insert(links.find(at), Ballot { questions: [], statements: [] })
-    group.questions.push(Question { ..question, condition: question.condition.renumbered(numbers) })
+  var questions = List<Question>(), statements = List<Statement>()
+  for number, at in origin.questions {
+    invariant questions.size == number and every done, local in questions {
+      is_same_question(local, whole.questions[origin.questions[done]], origin.questions)
+    }
+
+    question = whole.questions[at]
+    questions.push(Question { ..question, condition: question.condition.renumbered(numbers) })
   }
 
-  for statement in whole.statements {
-    edit group =
-      groups.get(links.find(first_question(statement))) else panic("every question has a group")
-    group.statements.push(Statement {
+  for number, at in origin.statements {
+    invariant statements.size == number and every done, local in statements {
+      is_same_statement(local, whole.statements[origin.statements[done]], origin.questions)
+    }
+
+    statement = whole.statements[at]
+    statements.push(Statement {
       ..statement,
       left: statement.left.renumbered(numbers),
       right: statement.right.renumbered(numbers),
     })
   }
 
-  groups.values()
-}
-
-fn first_question(statement: Statement) -> Size {
-  statement.left.questions().first() else panic("each side of a statement names a question")
+  Ballot { questions, statements }
 }

@@ -1,4 +1,5 @@
 import ./draft { read_ballot }
+import ./model { realistic_model }
 
 const six_questions = """
   question a:
@@ -13,9 +14,9 @@ const six_questions = """
   """
 
 test "statements and conditions link questions, in either direction" {
-  names = split(read_ballot(six_questions))
+  members = split(read_ballot(six_questions))
     .map(group => group.questions.map(question => question.name).join(" "))
-  expect names == ["a c e", "b", "d f"]
+  expect members == ["a c e", "b", "d f"]
 }
 
 test "a group reads like a ballot of just its questions" {
@@ -25,4 +26,11 @@ test "a group reads like a ballot of just its questions" {
   expect groups[0].statements[0].left == alone.statements[0].left
   expect groups[0].statements[0].right == alone.statements[0].right
   expect groups[2].questions[0].condition.questions() == [1]
+}
+
+test "questions share a group only if they're linked" (seed: Int) {
+  modeled = realistic_model(seed, List.filled(20, 2), 6)
+  expect split(read_ballot(modeled.draft()))
+      .map(group => group.questions.map(question => question.name))
+    == modeled.groups().map(group => group.map(at => "q{at}"))
 }
