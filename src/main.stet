@@ -4,7 +4,7 @@
 import cli
 import io
 import system
-import ./contradictions { MaxVoters }
+import ./contradictions { MaxVoters, is_safe }
 import ./draft
 import ./report
 import ./review
@@ -29,6 +29,19 @@ fn give_up(message: Str) -> u8 {
 }
 
 fn main() -> u8 {
+  // What's reviewed is the draft that was read, for as many voters as were asked for.
+  claim before review.review_ballot(reviewed, voters, _) {
+    (any draft.read_ballot(_) returned drafted { drafted == reviewed })
+      and any cli.read<Options>(_, _, _, _, _) returned asked { asked.voters == voters }
+  }
+
+  // Apart from --help, the command only succeeds on a ballot that those voters can't contradict.
+  claim if result == 0 and cli.report never called {
+    any review.review_ballot(drafted, voters, _) returned found {
+      is_safe(drafted, voters) and every reviewed in found { reviewed.is_clean() }
+    }
+  }
+
   options = cli.read<Options>("ballotcheck") catch e { return cli.report(e) }
   bytes = io.reader_or_stdin(options.file.path()).read_all() catch e { return give_up("{e}") }
   text = bytes.utf8() else return give_up("the draft isn't plain text in UTF-8")

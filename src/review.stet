@@ -1,10 +1,10 @@
 // Runs every check on a ballot.
 import ./ballot { Ballot }
-import ./contradictions { MaxVoters, find_contradictions, miss_nothing }
+import ./contradictions { MaxVoters, find_contradictions, is_safe, miss_nothing }
 import ./example { Example, is_sound }
-import ./groups
+import ./groups { Origin, is_split }
 import ./impossible { Impossible, is_borne_out, name_just_the_impossible }
-import ./order { LaterVote }
+import ./order { LaterVote, are_the_later_votes }
 
 // The most ways to answer a group's questions that are examined, which is 14 yes-or-no questions.
 pub const max_positions = 16_384
@@ -25,6 +25,7 @@ pub type Review {
   pub readonly impossible: List<Impossible> = [],
   pub readonly examples: List<Example> = [],
 }
+  claim are_the_later_votes(@later_votes, @group.questions)
   claim every found in @examples { is_sound(found, @group) }
   claim every found in @impossible { is_borne_out(found, @group) }
   claim @coverage is :too_large or name_just_the_impossible(@impossible, @group)
@@ -34,7 +35,43 @@ pub fn review_ballot(
   max_voters: MaxVoters,
   steps: Size = max_steps,
 ) -> List<Review> {
-  groups.split(whole).map(group => review_group(group, max_voters, steps))
+  claim any origins: List<Origin> {
+    is_split(result.map(reviewed => reviewed.group), whole, origins)
+  }
+
+  claim every reviewed in result {
+    if reviewed.coverage is :complete {
+      miss_nothing(reviewed.examples, reviewed.group, max_voters)
+    }
+  }
+
+  // An assembly that trusts a clean review never ends up with results that don't fit together.
+  claim if every reviewed in result {
+    reviewed.coverage is :complete and reviewed.examples.is_empty()
+  } {
+    is_safe(whole, max_voters)
+  }
+
+  parts = groups.split(whole)
+  reviews = parts.map(group => review_group(group, max_voters, steps))
+  prove reviews.map(reviewed => reviewed.group) == parts
+  prove if every reviewed in reviews {
+    reviewed.coverage is :complete and reviewed.examples.is_empty()
+  } {
+    is_safe(whole, max_voters)
+  } by {
+    prove every at, group in parts { is_safe(group, max_voters) } by {
+      contradictions.safe_without_examples(reviews[at].examples, group, max_voters)
+    }
+
+    prove every origins: List<Origin> {
+      if is_split(parts, whole, origins) { is_safe(whole, max_voters) }
+    } by {
+      groups.safe_if_its_groups_are(parts, whole, origins, max_voters)
+    }
+  }
+
+  reviews
 }
 
 fn review_group(group: Ballot, max_voters: MaxVoters, steps: Size) -> Review {
@@ -67,3 +104,11 @@ fn is_too_large(group: Ballot) -> Bool {
 pub fn Review.problem_count(self) -> Int { @later_votes.size + @impossible.size + @examples.size }
 
 pub fn Review.is_unchecked(self) -> Bool { @coverage is not :complete }
+
+// Whether the group was examined in full, and nothing was found.
+pub spec fn Review.is_clean(self) -> Bool {
+  @coverage is :complete
+    and @later_votes.size == 0
+    and @impossible.size == 0
+    and @examples.size == 0
+}
