@@ -1,3 +1,5 @@
+import random
+
 fn statement(text: Str) -> Statement {
   names = Names.new([
     Question { name: "a" },
@@ -48,4 +50,39 @@ test "mistakes are explained" {
   expect refusal("(a requires b") == "expected ')', but found 'requires'"
   expect refusal("a requires b b") == "expected the end of the line, but found 'b'"
   expect refusal("(".repeat(5000)) == "the parentheses are nested too deeply"
+}
+
+// A formula on the question Größe and the yes-or-no questions, with how a draft would word it.
+fn drawn_formula(edit rng: random.Rng, depth: Int) -> (Formula, Text) {
+  if depth == 0 or rng.chance(0.3) {
+    option = rng.below(3)
+    word = ["low", "mid", "high"][option]
+    return match rng.below(4) {
+      0 => (chosen(0, 0), "a")
+      1 => (chosen(1, 1), "b is no")
+      2 => (chosen(2, option), "größe is {word}")
+      else => (:other_than(Choice { question: 2, option }), "größe is not {word}")
+    }
+  }
+
+  var parts = List<Formula>(), words = List<Text>()
+  for _ in 0..rng.between(2, 4) {
+    (inner, wording) = drawn_formula(edit rng, depth - 1)
+    parts.push(inner)
+    words.push(wording)
+  }
+
+  if rng.chance(0.5) {
+    (:all_of(parts), "({words.join(" and ")})")
+  } else {
+    (:any_of(parts), "({words.join(" or ")})")
+  }
+}
+
+test "a nested statement reads back as it was meant" (seed: Int, relation: ballot.Relation) {
+  var rng = random.new(seed)
+  (left, left_words) = drawn_formula(edit rng, 3)
+  (right, right_words) = drawn_formula(edit rng, 3)
+  read_back = statement("{left_words} {relation.name} {right_words}")
+  expect read_back.left == left and read_back.relation == relation and read_back.right == right
 }

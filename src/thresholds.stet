@@ -61,6 +61,16 @@ test "fractions and percentages are read exactly" {
   expect threshold_of("at least 100.0000 %") is :share(_)
 }
 
+test "any percentage of up to four decimals is that many millionths" (millionths: Term) {
+  decimals = (millionths % 10_000).zero_pad(4)
+  for places in 0..=4 {
+    if decimals[places..].bytes.any(digit => digit != '0') { continue }
+    percent = "{millionths / 10_000}.{decimals[..places]}"
+    expect threshold_of("at least {percent.trim_suffix(".")}%") is :share(share)
+      and share.numerator * 1_000_000 == millionths * share.denominator
+  }
+}
+
 test "a threshold that's vague, empty or out of reach is refused" {
   text = each(
     "",
