@@ -127,12 +127,6 @@ pub fn Ballot.completions(self, answers: [Size?]) -> List<Answers> {
 
   var beginnings: List<Answers> = [[]]
   for at, question in @questions {
-    invariant if are_answers(answers, @questions) {
-      every beginning in beginnings {
-        is_position(beginning, @questions[..at]) and agrees(beginning, answers[..at])
-      }
-    }
-
     // Every wanted position's beginning is listed, so in the end every such position is.
     invariant every position: Answers {
       if is_position(position, @questions) and agrees(position, answers) {

@@ -63,9 +63,7 @@ pub fn blame(statements: [Statement], positions: [Answers]) -> List<Statement>? 
 
   // Each position has a culprit, which is the index of a statement that it breaks.
   var culprits = List<Size>()
-  for at, position in positions {
-    invariant are_broken(culprits, statements, positions[..at])
-
+  for position in positions {
     culprits.push(try statements.find_where(statement => not statement.allows(position)))
   }
 
@@ -76,6 +74,7 @@ pub fn blame(statements: [Statement], positions: [Answers]) -> List<Statement>? 
 
   suspects = distinct(culprits)
   for at, spare in suspects {
+    // Every position still has a culprit, and those that have been tried and kept are needed.
     invariant are_broken(culprits, statements, positions)
     invariant every culprit in culprits {
       suspects[at..].has(culprit) or is_needed(culprit, culprits, statements, positions)

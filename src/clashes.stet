@@ -57,7 +57,6 @@ fn extend(
   spec given = answers
   for at in first..group.questions.size {
     invariant answers == given
-    invariant every clash in old found { found.has(clash) }
     invariant every clash: Answers {
       if is_minimal_clash(clash, group) and begin_alike(clash, given, first) {
         found.has(clash) or begin_alike(clash, given, at)
@@ -66,10 +65,7 @@ fn extend(
 
     proof next_answer_is_tried(group, given, at)
     if not is_asked(group, answers, at) { continue }
-    spec found_before = found
     for option in 0..group.questions[at].options.size {
-      invariant answers.size == given.size and answers.with_item_at(at, none) == given
-      invariant every clash in found_before { found.has(clash) }
       invariant every clash: Answers {
         if is_minimal_clash(clash, group) and begin_alike(clash, given, at) {
           if clash.get(at) is some(some(tried)) and tried < option { found.has(clash) }
@@ -87,12 +83,6 @@ fn extend(
 
     answers[at] = none
   }
-
-  prove every clash: Answers {
-    if is_minimal_clash(clash, group) { not begin_alike(clash, given, given.size) }
-  } by {
-    prove clash != given and clash.size == given.size
-  }
 }
 
 fn is_asked(group: Ballot, answers: [Size?], at: Size) -> Bool {
@@ -105,11 +95,8 @@ fn is_minimal(group: Ballot, tenable: Tenable, clash: [Size?]) -> Bool {
 
   var fewer = copy clash
   for at, answer in clash {
-    invariant fewer == clash
-
     if answer is none { continue }
     fewer[at] = none
-    prove fewer == clash.with_item_at(at, none) and are_answers(fewer, group.questions)
     if not tenable.has(fewer) and meets_its_conditions(group, fewer) { return false }
     fewer[at] = answer
   }

@@ -72,8 +72,6 @@ pub fn find_contradictions(group: Ballot, max_voters: MaxVoters, steps: Size) ->
   var examples = List<Example>(), budget = Budget.new(steps)
   sizes = sizes_to_try(max_voters)
   for round, size in sizes {
-    invariant have_their_pools(targets, group)
-    invariant every found in examples { is_sound(found, group) }
     invariant every target in targets {
       every tried in sizes[..round] { is_never_adopted(target.clash, group, tried) }
     }
@@ -117,18 +115,7 @@ fn try_size(
   }
 
   var remaining = List<Target>()
-  for at, target in take targets {
-    invariant have_their_pools(remaining, group)
-    invariant every found in examples { is_sound(found, group) }
-    invariant every found in old examples { examples.has(found) }
-    invariant every tried in (old targets)[..at] {
-      is_accounted_for(tried.clash, remaining, examples, group)
-    }
-
-    invariant every left in remaining {
-      is_target(left.clash, old targets) and is_never_adopted(left.clash, group, size)
-    }
-
+  for target in take targets {
     pool = target.pool else Pool.new(group, consistent, target.clash, edit budget)
     if pool.electorate(size, edit budget) is some(voters) {
       if new_example(group, voters, target.clash, examples, edit budget) is some(found) {

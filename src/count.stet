@@ -173,9 +173,6 @@ pub proof fn lone_voter_decides(count: Count, questions: [Question], voters: [An
       }
 
       prove is_passed(question.threshold, tally, held, 1)
-      prove every option in 0..tally.size {
-        option == held or not is_passed(question.threshold, tally, option, 1)
-      }
     }
   }
 }

@@ -78,8 +78,6 @@ fn all_demands(questions: [Question], wanted: [Size?]) -> List<Demand> {
 
   var demands = List<Demand>()
   for at, answer in wanted {
-    invariant are_demands_of(demands, questions, wanted)
-
     if answer is some(option) {
       demands.append(demands_for(questions[at], Choice { question: at, option }))
     }
@@ -98,20 +96,8 @@ fn first_with_points(positions: [Answers], demands: [Demand]) -> Map<Points, Siz
 
   var first_with = Map<Points, Size>(), points = List.filled(demands.size, u8(0))
   for index, position in positions {
-    invariant points.size == demands.size
-    invariant every given, _ in first_with { given.size == demands.size }
-    invariant every earlier in positions[..index] {
-      any given, _ in first_with { stands_for(given, earlier, demands) }
-    }
+    for at, demand in demands { points[at] = demand.points(position) }
 
-    for at, demand in demands {
-      invariant points.size == demands.size
-      invariant every done in 0..at { points[done] == points_from(position, demands[done]) }
-
-      points[at] = demand.points(position)
-    }
-
-    prove stands_for(points, position, demands)
     if not first_with.has(points) { first_with[points] = index }
   }
 
@@ -133,8 +119,6 @@ pub fn Pool.new(
   kinds = Kinds.new(candidates, edit budget)
   prove every voter in consistent {
     any kind in kinds.kinds { stands_for(kind, voter, demands) }
-  } by {
-    has_a_kind(voter, demands, candidates, kinds.kinds)
   }
 
   voters = Map.of(kinds.kinds, kind => (kind, consistent[first_with[kind]]))
@@ -146,7 +130,6 @@ pub fn Pool.electorate(self, size: Size, edit budget: Budget) -> List<Answers>? 
   claim if succeeds and result is none { @is_exhausted(size) }
 
   needs = @demands.map(demand => demand.points_needed(size))
-  prove are_needed(needs, @demands, size)
   seated = try @kinds.seat(needs, size, edit budget)
   seated.map(kind => @voters[kind]).sorted_by(voter => voter.filter_map(answer => answer))
 }

@@ -81,9 +81,7 @@ pub fn split(whole: Ballot) -> List<Ballot> {
 
   origins = origins_of(whole, labels_of(whole))
   numbers = numbers_within(origins, whole)
-  groups = origins.map(origin => extract(whole, origin, numbers))
-  prove is_split(groups, whole, origins)
-  groups
+  origins.map(origin => extract(whole, origin, numbers))
 }
 
 // A label for each question and statement. Those that are linked have the same one.
@@ -118,15 +116,7 @@ fn labels_of(whole: Ballot) -> Labels {
 fn link(edit links: graph.UnionFind, question: Size, formula: Formula) {
   claim is_linked(formula, question, links) and keep_links(links, old links)
 
-  others = formula.questions()
-  for at, other in others {
-    invariant keep_links(links, old links)
-    invariant every done in others[..at] {
-      links.smallest_in_set(done) == links.smallest_in_set(question)
-    }
-
-    _ = links.union(question, other)
-  }
+  for other in formula.questions() { _ = links.union(question, other) }
 }
 
 fn first_question(statement: Statement) -> Size {
@@ -179,11 +169,8 @@ fn numbers_within(origins: [Origin], whole: Ballot) -> List<Size> {
 
   var numbers = List.filled(whole.questions.size, Size(0))
   for index, origin in origins {
-    invariant every done in 0..index { are_numbers_in(numbers, origins[done].questions) }
-
     for number, at in origin.questions {
       invariant every done in 0..index { are_numbers_in(numbers, origins[done].questions) }
-      invariant are_numbers_in(numbers, origin.questions[..number])
 
       numbers[at] = number
     }
@@ -202,20 +189,12 @@ fn extract(whole: Ballot, origin: Origin, numbers: [Size]) -> Ballot {
   }
 
   var questions = List<Question>(), statements = List<Statement>()
-  for number, at in origin.questions {
-    invariant questions.size == number and every done, local in questions {
-      is_same_question(local, whole.questions[origin.questions[done]], origin.questions)
-    }
-
+  for at in origin.questions {
     question = whole.questions[at]
     questions.push(Question { ..question, condition: question.condition.renumbered(numbers) })
   }
 
-  for number, at in origin.statements {
-    invariant statements.size == number and every done, local in statements {
-      is_same_statement(local, whole.statements[origin.statements[done]], origin.questions)
-    }
-
+  for at in origin.statements {
     statement = whole.statements[at]
     statements.push(Statement {
       ..statement,

@@ -48,8 +48,6 @@ pub proof fn what_is_adopted_is_possible(group: Ballot, vote: Vote, at: Int, opt
   require count.is_vote_on(group, vote), ballot.fit_together(vote.count.results, group)
   require has_option(vote.count.results, at, option)
   claim is_possible(at, option, group)
-
-  count.only_asked_questions_have_results(vote.count, group.questions, vote.voters)
 }
 
 // Whether anyone who held this position would show the finding to be wrong.
@@ -144,11 +142,6 @@ fn by_result(
 
   var adopting = List.filled(options, List<Answers>())
   for index, position in positions {
-    invariant adopting.size == options
-    invariant every option, adopters in adopting {
-      are_adopters(adopters, positions[..index], results, at, option)
-    }
-
     if results[index][at] is some(option) { adopting[option].push(position) }
   }
 
@@ -174,11 +167,6 @@ fn findings_on(group: Ballot, at: Size, adopting: [List<Answers>]) -> List<Impos
 
   var found = List<Impossible>()
   for option, adopters in adopting {
-    invariant every finding in found { is_borne_out(finding, group) }
-    invariant every done in 0..option {
-      is_called_impossible(at, done, found) or is_possible(at, done, group)
-    }
-
     choice = Choice { question: at, option }
     if ruling_out(group, choice) is some(statements) {
       found.push(Impossible { obstacle: :ruled_out(choice), statements })

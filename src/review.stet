@@ -54,7 +54,6 @@ pub fn review_ballot(
 
   parts = groups.split(whole)
   reviews = parts.map(group => review_group(group, max_voters, steps))
-  prove reviews.map(reviewed => reviewed.group) == parts
   prove if every reviewed in reviews {
     reviewed.coverage is :complete and reviewed.examples.is_empty()
   } {

@@ -138,7 +138,6 @@ fn Kinds.fill(
   var rest = copy needs
   spec with_this = dead_ends
   for index, kind in @kinds {
-    invariant rest.size == needs.size
     invariant every tried in dead_ends {
       with_this.has(tried) or is_out_of_reach(@kinds, tried.1, tried.0)
     }
@@ -148,12 +147,7 @@ fn Kinds.fill(
     }
 
     if kind[greatest] == 0 { continue }
-    for at, need in needs {
-      invariant rest.size == needs.size
-      invariant every done in 0..at { rest[done] == max(needs[done] - toward(kind, done), 0) }
-
-      rest[at] = max(need - kind[at], 0)
-    }
+    for at, need in needs { rest[at] = max(need - kind[at], 0) }
 
     if @fill(rest, seats - 1, edit dead_ends, edit budget) is some(others) {
       return others + [kind]
@@ -162,7 +156,6 @@ fn Kinds.fill(
     proof rest_is_out_of_reach(kind, @kinds, needs, rest, seats)
   }
 
-  proof nobody_can_help(@kinds, needs, greatest, seats)
   none
 }
 

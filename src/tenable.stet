@@ -30,21 +30,14 @@ pub fn Tenable.new(group: Ballot, consistent: [Answers]) -> Tenable {
   var place_values = List<Size>(), sets: Size = 1
   for at, question in group.questions {
     invariant sets == place_value(group.questions, at) and place_values.size == at
-    invariant every done, value in place_values { value == place_value(group.questions, done) }
 
     place_values.push(sets)
     sets *= question.options.size + 1
   }
 
   var tenable = Tenable { place_values, is_tenable: List.filled(sets, false) }
-  for at, position in consistent {
+  for position in consistent {
     invariant tenable.is_for(group.questions)
-    invariant every answers: Answers {
-      if are_answers(answers, group.questions) {
-        tenable.lists(answers, group.questions)
-          == any earlier in consistent[..at] { agrees(earlier, answers) }
-      }
-    }
 
     spec whole = Branch { questions: group.questions, top: position }
     tenable.add_with_subsets(position, tenable.number_of(position), 0, proof_only(whole))
@@ -82,7 +75,6 @@ fn Tenable.add_with_subsets(
   }
 
   for at in kept..position.size {
-    invariant @place_values == old @place_values
     invariant every answers: Answers {
       if are_answers(answers, branch.questions) {
         @lists(answers, branch.questions)
@@ -117,13 +109,7 @@ fn Tenable.number_of(self, answers: [Size?]) -> Size {
   }
 
   var number: Size = 0
-  for at, answer in answers {
-    invariant every questions: List<Question> {
-      if @is_for(questions) { number == numbered(answers, questions, at) }
-    }
-
-    number += digit(answer) * @place_values[at]
-  }
+  for at, answer in answers { number += digit(answer) * @place_values[at] }
 
   number
 }

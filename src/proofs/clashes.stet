@@ -24,10 +24,6 @@ proof fn next_answer_is_tried(group: Ballot, given: [Size?], at: Int) {
           and option < group.questions[at].options.size)
     }
   }
-
-  prove every clash: Answers {
-    if begin_alike(clash, given, at) { clash[..at] == given[..at] }
-  }
 }
 
 proof fn one_answer_further(group: Ballot, given: [Size?], at: Int, option: Size, longer: [Size?]) {
@@ -61,13 +57,8 @@ proof fn beginning_fits(group: Ballot, clash: [Size?], beginning: [Size?], size:
     if clash[end - 1] is none {
       beginning_fits(group, clash, beginning, size, end - 1)
     } else {
-      fewer = clash.with_item_at(end - 1, none)
-      prove every at in 0..end { fewer[..at] == clash[..at] }
-      prove are_results(fewer, group.questions)
-      prove fit_together(fewer, group)
-      prove every position: Answers {
-        if agrees(position, fewer) { agrees(position, beginning) }
-      }
+      // This is the last answer, and the beginning lies within the rest.
+      prove fit_together(clash.with_item_at(end - 1, none), group)
     }
   }
 }

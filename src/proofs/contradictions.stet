@@ -33,11 +33,10 @@ pub proof fn safe_without_examples(examples: [Example], group: Ballot, max_voter
   } by {
     if vote.voters.size == 1 {
       count.lone_voter_decides(vote.count, group.questions, vote.voters)
-      prove agrees(vote.voters[0], vote.count.results)
     } else if not fit_together(vote.count.results, group) {
+      // The results would hold a minimal clash, which has no example and so is never adopted.
       count.only_asked_questions_have_results(vote.count, group.questions, vote.voters)
       clash = clashes.minimized(vote.count.results, group)
-      prove is_minimal_clash(clash, group) and clash.size == group.questions.size
       prove is_never_adopted(clash, group, vote.voters.size)
     }
   }

@@ -67,22 +67,6 @@ spec fn stands_for(kind: [u8], voter: [Size?], demands: [Demand]) -> Bool {
   every at, demand in demands { toward(kind, at) >= points_from(voter, demand) }
 }
 
-proof fn has_a_kind(voter: [Size?], demands: [Demand], candidates: [Points], kinds: [Points]) {
-  require any candidate in candidates { stands_for(candidate, voter, demands) }
-  require every candidate in candidates {
-    any kind in kinds { matches(kind, candidate) }
-  }
-
-  require every kind in kinds { kind.size == demands.size }
-  claim any kind in kinds { stands_for(kind, voter, demands) }
-
-  if candidates.first_where(each => stands_for(each, voter, demands)) is some(candidate) {
-    if kinds.first_where(each => matches(each, candidate)) is some(kind) {
-      prove stands_for(kind, voter, demands)
-    }
-  }
-}
-
 proof fn points_follow_the_tally(voters: [Answers], demand: Demand) {
   require not (demand is :leads(choice, rival) and rival == choice.option)
   claim voters.sum(voter => points_from(voter, demand)) == match demand {
@@ -138,14 +122,7 @@ proof fn voters_give_a_seating(
 
   prove every at, need in needs { seated.sum(points => toward(points, at)) >= need } by {
     adopting_meets(pool.demands[at], need, wanted, group, vote)
-    sum_le(
-      vote.voters,
-      voter => points_from(voter, pool.demands[at]),
-      voter => toward(kind_of(voter, pool), at),
-    )
   }
-
-  prove meet(seated, needs) and are_among(seated, pool.kinds.kinds)
 }
 
 pub proof fn exhausted_is_never_adopted(pool: Pool, wanted: [Size?], group: Ballot, size: Int) {

@@ -41,7 +41,6 @@ proof fn statements_mean_the_same(group: Ballot, whole: Ballot, origin: Origin, 
   }
 
   seen = view(position, origin.questions)
-  prove is_position(seen, group.questions)
   prove every at, local in group.statements {
     keeps(seen, local) == keeps(position, whole.statements[origin.statements[at]])
   } by {
@@ -60,8 +59,6 @@ proof fn condition_means_the_same(
 ) {
   require is_copy(local, original, places), rise_below(places, results.size), 0 <= at < places.size
   claim is_true(local, view(results, places)[..at]) == is_true(original, results[..places[at]])
-
-  copy_means_the_same(local, original, places, view(results, places)[..at], results[..places[at]])
 }
 
 // Whether the first vote is the second, with just one group's questions.
@@ -148,8 +145,6 @@ proof fn safe_group_fits(
   prove every voter in vote.voters { is_consistent_on(group, view(voter, places)) } by {
     statements_mean_the_same(group, whole, origin, voter)
   }
-
-  prove is_vote_on(group, seen)
 }
 
 // The position, with its answers to one group's questions replaced.
@@ -235,13 +230,6 @@ proof fn parts_join(
 
   if done == groups.size {
     consistent_if_its_parts_are(groups, whole, origins, position)
-    prove every at, origin in origins {
-      every number, place in origin.questions {
-        answer_to(results, place) is none or answer_to(position, place) == answer_to(results, place)
-      }
-    }
-
-    prove agrees(position, results)
   } else {
     places = origins[done].questions
     prove every local: Answers {

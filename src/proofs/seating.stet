@@ -30,28 +30,8 @@ proof fn rest_is_out_of_reach(
   } by {
     if seated.find(kind) is some(seat) {
       others = seated.without(seat)
-      prove every at, need in rest { others.sum(points => toward(points, at)) >= need } by {
-        sum_without(seated, seat, points => toward(points, at))
-        sum_bounds(others, points => toward(points, at), 0, 255)
-      }
-
-      prove meet(others, rest) and are_among(others, kinds)
+      prove every at, need in rest { others.sum(points => toward(points, at)) >= need }
     }
-  }
-}
-
-proof fn nobody_can_help(kinds: [Points], needs: [Size], at: Int, seats: Int) {
-  require 0 <= at < needs.size and needs[at] > 0
-  require every kind in kinds {
-    toward(kind, at) == 0 or is_of_no_use(kind, kinds, needs, seats)
-  }
-
-  claim is_out_of_reach(kinds, needs, seats)
-
-  prove every seated: List<Points> {
-    if seated.size == seats and are_among(seated, kinds) { not meet(seated, needs) }
-  } by {
-    if meet(seated, needs) { sum_bounds(seated, points => toward(points, at), 0, 0) }
   }
 }
 
@@ -59,21 +39,6 @@ proof fn pair_is_limited(kinds: [Points], limit: PairLimit, needs: [Size], seats
   require is_limit(limit, kinds), limit.first < needs.size, limit.second < needs.size
   claim needs[limit.first] + needs[limit.second] <= seats * limit.points
     or is_out_of_reach(kinds, needs, seats)
-
-  prove every seated: List<Points> {
-    if seated.size == seats and are_among(seated, kinds) and meet(seated, needs) {
-      needs[limit.first] + needs[limit.second] <= seats * limit.points
-    }
-  } by {
-    pair_sum(seated, limit)
-  }
-}
-
-proof fn pair_sum(seated: [Points], limit: PairLimit) {
-  require is_limit(limit, seated)
-  claim seated.sum(points => toward(points, limit.first))
-      + seated.sum(points => toward(points, limit.second))
-    <= seated.size * limit.points
 }
 
 proof fn total_is_limited(kinds: [Points], limit: Int, needs: [Size], seats: Int) {
@@ -102,10 +67,5 @@ proof fn needs_sum(seated: [Points], needs: [Size], count: Int) {
   require meet(seated, needs), 0 <= count <= needs.size
   claim needs[..count].sum() <= seated.sum(points => toward_first(points, count))
 
-  if count > 0 {
-    needs_sum(seated, needs, count - 1)
-    prove seated.sum(points => toward_first(points, count))
-      == seated.sum(points => toward_first(points, count - 1))
-        + seated.sum(points => toward(points, count - 1))
-  }
+  if count > 0 { needs_sum(seated, needs, count - 1) }
 }

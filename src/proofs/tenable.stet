@@ -37,7 +37,6 @@ proof fn numbers_differ(one: [Size?], other: [Size?], questions: [Question], dig
   if digits > 0 {
     numbers_differ(one, other, questions, digits - 1)
     number_fits(one, questions, digits - 1)
-    number_fits(other, questions, digits - 1)
   }
 }
 
