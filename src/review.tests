@@ -131,6 +131,15 @@ test "two questions match the model on every electorate of up to 100 voters" {
   expect drawn.any(sizes => sizes.is_empty()) and drawn.any(sizes => sizes.any(size => size > 25))
 }
 
+test "a contradiction that takes nearly a whole assembly is found" {
+  // The first majority that's short of 50.51% is 50 of 99.
+  whole =
+    read_ballot("question a:\nquestion b:\nthreshold: at least 50.51%\nstatement: a requires b")
+  expect review_ballot(whole, 98)[0].examples.is_empty()
+  expect review_ballot(whole, 100)[0].examples.map(found => found.count.tallies[0])
+    == [some([50, 49])]
+}
+
 test "on a long ballot, no drawn electorate of up to 100 voters finds what the review missed" (
   seed: Int,
 ) {
