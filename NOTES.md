@@ -19,11 +19,16 @@
 6. Every condition that depends on a later vote is reported.
 7. A group is never passed unless it was examined in full: if it's too large it's named as
    unchecked, and if it's passed, no electorate of the stated size contradicts itself on it.
+8. Splitting a draft into groups keeps every question, condition and statement, with its meaning and
+   its order. So if every group passes, the whole ballot is safe.
+9. In a group that's examined in full, each separate contradiction has an example, and each
+   impossible option is reported.
 
 ## Other rules that a user would notice
 - Examples are tried with 3 voters, then 2, then 4 and up. Two voters can only disagree by a tie.
 - A contradiction gets no example of its own if it rests on all the statements that an earlier
-  example quotes. So mending one fault can bring another to light.
+  example quotes, or if its results include a smaller contradiction. If several sets of statements
+  would each explain one, just one set is quoted. So mending one fault can bring another to light.
 - An invented voter's position covers only the questions of one group.
 - If nobody can keep all of a group's statements, that's one finding, and the group has no examples.
 - A test of a later vote counts as not met, so its question may also be reported as never asked.

@@ -85,19 +85,54 @@ its search takes more than a fixed amount of work, which is a few seconds' worth
 
 ## How far to trust it
 
-These are proved of each group, as the program has read it:
+### Proved
 
-- Votes are tallied exactly, each result follows from its tally and threshold, and a question whose
-  condition isn't met by the earlier results has no tally and no result.
-- When the report says that no consistent position includes an option, or that nobody can keep some
-  statements, that's so, and the quoted statements are enough to show it.
-- Every later vote that a condition names is found, and nothing else is taken for one.
+The proofs start from the ballot as the program has read it, and end at its findings and its exit
+code, before they're put into words. They cover any ballot and any `--voters`, but only runs that
+finish: they don't rule out stopping with an error.
+
+- **A pass can be trusted.** If the command exits with 0 on a draft, every group was examined in
+  full with no findings, and every electorate of consistent voters, up to the size asked for, gets
+  results that fit together on the whole ballot.
+- **Splitting loses nothing.** Each question, with its condition, and each statement is in exactly
+  one group, where it has the same meaning and comes in the same order.
+- **The count is exact.** Each tally is the voters' votes, each result follows from its tally and
+  threshold, and a question whose condition isn't met by the earlier results has no tally and no
+  result.
+- **No separate contradiction is missed,** in a group that isn't unchecked. Take any contradictory
+  results that an electorate within the limit could adopt, and pare them down until each is needed,
+  for the contradiction or to have another's question asked. Some example then quotes nothing but
+  statements that those results rest on. So one example can stand for several contradictions.
+- **Exactly the impossible options are found,** in a group that has no more than 16,384 ways to be
+  answered. Those are the options for which no consistent position both has the option and leads to
+  its question being asked. No electorate of any size adopts one in results that fit together. The
+  quoted statements, with the group's conditions, are enough to show each finding.
+- **Every later vote that a condition names is found,** in every group, and nothing else is taken
+  for one.
+
+`stet prove --list-claims` prints the claims. Their longer arguments are in src/proofs/.
+
+### Checked on every run
 
 Every example is checked before it's reported, and the program stops with an error if one fails. The
 check is proved to accept only consistent voters, with their exact count, whose results contradict
 the quoted statements.
 
-The rest is only tested: reading the draft, splitting it into groups, wording the report, naming the
-unchecked groups, options that are impossible because of a condition, and that no impossible option
-or contradiction is missed. The findings are compared with a separate model, which tries every
-electorate of up to five voters on small random ballots.
+The proofs also rely on two facts that are checked as a question is made: a unanimous vote meets its
+threshold, and its `otherwise` is one of its options and doesn't go with `most votes`. (With two
+options and an `otherwise`, that's read as more than half.)
+
+### Only tested
+
+- Reading the draft, which includes refusing a threshold that two options could both meet.
+- The printed report, which includes naming the unchecked groups, and the choice among the exit
+  codes 1, 2 and 3. On drawn ballots, the tests read the report back, and recount its votes, voter
+  ranges, tallies and results, for up to 100 voters.
+- That the search's examples pass their check, and that they're the smallest, counting three voters
+  before two.
+- That questions share a group only if they're linked, and that a group is unchecked only if it's
+  too large.
+
+The findings are also compared with a separate model. It tries every electorate of up to 5 voters on
+ballots of up to four questions, of up to 25 on three, and of up to 100 on two. On eight questions it
+tries drawn electorates of up to 100.
