@@ -39,6 +39,8 @@ proof fn unanimity_goes_furthest(unanimous: Answers, position: [Size?], question
   require follow(unanimous, position, questions)
   claim are_unanimous_results(unanimous, position, questions)
 
+  // The unanimous results lead to their own questions, and no other results lead to more.
+  prove are_results(unanimous, questions) and agrees(position, unanimous)
   prove every at, question in questions {
     leads_to(position, at, questions) == is_true(question.condition, unanimous[..at])
   } by {
