@@ -89,7 +89,7 @@ its search takes more than a fixed amount of work, which is a few seconds' worth
 
 The proofs start from the ballot as the program has read it, and end at its findings and its exit
 code, before they're put into words. They cover any ballot and any `--voters`, but only runs that
-finish: they don't rule out stopping with an error.
+finish: they don't rule out stopping with an error. They assume the claims of Stet's own libraries.
 
 - **A pass can be trusted.** If the command exits with 0 on a draft, every group was examined in
   full with no findings, and every electorate of consistent voters, up to the size asked for, gets
@@ -128,6 +128,7 @@ options and an `otherwise`, that's read as more than half.)
 - The printed report, which includes naming the unchecked groups, and the choice among the exit
   codes 1, 2 and 3. On drawn ballots, the tests read the report back, and recount its votes, voter
   ranges, tallies and results, for up to 100 voters.
+- That a sound draft does pass.
 - That the search's examples pass their check, and that they're the smallest, counting three voters
   before two.
 - That questions share a group only if they're linked, and that a group is unchecked only if it's
