@@ -33,6 +33,22 @@ test "a draft that can't be read is refused" with scenarios {
   })
 }
 
+test "a draft whose lines end with a carriage return is checked in full" with scenarios {
+  text = "question a: A?\nquestion b: B?\nquestion c: C?\nstatement: a and b requires c\n"
+  with_draft(text, () => {
+    expect run_command("draft").exit_code == 1
+    expect run_command("-", input: text.replace("\n", "\r")) == run_command("draft")
+  })
+}
+
+test "a word processor's line break doesn't hide a threshold" with scenarios {
+  text = "question a:\nquestion b: B?\u{2028}threshold: at least 2/3\nstatement: a requires b"
+  with_draft(text, () => {
+    expect run_command("draft")
+      == refused("line 2: there's an unusual line break (U+2028), so retype it or remove it")
+  })
+}
+
 test "each later vote that a condition depends on is reported once" with scenarios {
   expected = """
     LATER VOTE: asking b depends on c, which is voted on after it
