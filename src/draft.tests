@@ -1,3 +1,4 @@
+import random
 import ./formula { Choice }
 
 const whole_draft = """
@@ -34,6 +35,30 @@ test "every part of a draft is read" {
 
 test "a file that was saved on Windows reads the same" {
   expect read_ballot("\u{FEFF}" + whole_draft.replace("\n", "\r\n")) == read_ballot(whole_draft)
+}
+
+const line_endings: List<Text> = ["\n", "\r\n", "\r"]
+
+// The rest of what Unicode counts as a line break.
+const other_breaks: List<Text> = ["\u{B}", "\u{C}", "\u{85}", "\u{2028}", "\u{2029}"]
+
+test "whatever breaks its lines, a draft is read in full or refused" (seed: Int) {
+  var rng = random.new(seed), text = "", is_ordinary = true
+  lines = whole_draft.lines().filter(line => not line.is_empty())
+  for line in lines {
+    breaks = if rng.chance(0.1) { other_breaks } else { line_endings }
+    text.add(line + breaks[rng.below(breaks.size)])
+    if breaks == other_breaks { is_ordinary = false }
+  }
+
+  if is_ordinary or refusal(text) == "accepted" {
+    expect read_ballot(text) == read_ballot(lines.join("\n"))
+  }
+}
+
+test "a break at either end of a line, as between pages, changes nothing" {
+  mark = other_breaks[each(0..other_breaks.size)]
+  expect read_ballot(whole_draft.replace("\n", "{mark}\n{mark}")) == read_ballot(whole_draft)
 }
 
 test "only a yes-or-no question has a fallback unasked" {
