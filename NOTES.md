@@ -44,5 +44,7 @@
   `or`, `is`, `not`, `requires` or `excludes`.
 - A share is above zero, with terms up to 1,000,000 or a percentage of up to four decimals.
   Parentheses nest fewer than 200 deep.
+- A line ends with LF, CR LF or CR. Any other line break, such as a word processor's, is refused in
+  the middle of a line, even in a comment, and is ignored at either end of one.
 - Only the first mistake in a draft is reported. A draft with no questions is refused.
 - Control characters in a draft are printed as U+FFFD.

@@ -24,8 +24,10 @@ type Outline {
 // Conditions and statements are read last, since they may name a question that comes below them.
 pub fn read_ballot(text: Str) -> Ballot {
   var outline = Outline {}
-  for index, untrimmed in text.trim_prefix("\u{FEFF}").lines() {
+  with_line_feeds = text.trim_prefix("\u{FEFF}").replace("\r\n", "\n").replace("\r", "\n")
+  for index, untrimmed in with_line_feeds.lines() {
     line = unicode.trim(untrimmed)
+    refuse_inner_break(line, index + 1)
     if line.is_empty() or line.starts_with("#") { continue }
     (label, some(value)) = line.cut(':') else fail Mistake {
       line: index + 1,
@@ -45,6 +47,21 @@ pub fn read_ballot(text: Str) -> Ballot {
 
   statements = outline.statements.map(source => clauses.read_statement(names, source))
   Ballot { questions, statements }
+}
+
+// Some editors start a new line at these characters, and others don't. So there's no telling
+// whether the text after one is a line of its own, or just more of a comment or a question's
+// wording.
+fn refuse_inner_break(line: Str, line_number: Size) {
+  for c in line.chars {
+    if c is '\u{B}' | '\u{C}' | '\u{85}' | '\u{2028}' | '\u{2029}' {
+      code = Int(c).hex(4).upper_ascii()
+      fail Mistake {
+        line: line_number,
+        message: "there's an unusual line break (U+{code}), so retype it or remove it",
+      }
+    }
+  }
 }
 
 fn Outline.add(edit self, label: Str, value: Source) {
