@@ -49,6 +49,26 @@ test "a word processor's line break doesn't hide a threshold" with scenarios {
   })
 }
 
+test "the second option in a list isn't taken for a question of the same name" with scenarios {
+  text = """
+    question charge:
+    question buses:
+    question funding:
+      options: levy, charge, grant
+      threshold: most votes
+    statement: buses excludes funding is levy or charge
+    """
+
+  with_draft(text, () => {
+    expect run_command("draft") == refused(
+      "line 6: 'charge' is an option of 'funding', so write 'funding is charge', or 'charge is yes' if you mean a question"
+    )
+
+    spelled_out = text.replace("or charge", "or funding is charge")
+    expect run_command("-", input: spelled_out).exit_code == 0
+  })
+}
+
 test "each later vote that a condition depends on is reported once" with scenarios {
   expected = """
     LATER VOTE: asking b depends on c, which is voted on after it
