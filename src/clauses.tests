@@ -86,3 +86,27 @@ test "a nested statement reads back as it was meant" (seed: Int, relation: ballo
   read_back = statement("{left_words} {relation.name} {right_words}")
   expect read_back.left == left and read_back.relation == relation and read_back.right == right
 }
+
+// Each option of funding is also the name of a yes-or-no question.
+fn condition_among_namesakes(text: Str) -> Formula? {
+  options: List<Text> = ["levy", "charge", "Grant"]
+  questions = [Question { name: "funding", options }] + options.map(name => Question { name })
+  names = Names.new(questions + [Question { name: "buses" }])
+  some(read_condition(names, Source { line: 1, text })) catch _ { none }
+}
+
+test "a list of options is read as those options or refused, whatever the questions are named" {
+  verb = each("is", "is not")
+  joiner = each("or", "AND")
+  listed = each("levy", "Charge", "grant")
+  (before, after) = each(("", ""), ("buses {joiner} ", " {joiner} buses"), ("(", ") or buses"))
+  start = "{before}funding {verb} charge {joiner}"
+
+  meant = condition_among_namesakes("{start} funding {verb} {listed}{after}")
+  short = condition_among_namesakes("{start} {listed}{after}")
+  expect meant is not none and (short is none or short == meant)
+
+  // The question of that name can still be meant, and any other needs no 'is yes'.
+  expect condition_among_namesakes("{start} {listed} is yes{after}") is not none
+  expect condition_among_namesakes("{start} buses{after}") is not none
+}
