@@ -40,6 +40,8 @@
   The exception is a question with two options, one of which is its `otherwise`. Only the other is
   then held to the threshold, and `most votes` means more than half.
 - `a excludes b and c` is refused as unclear. It has to be `b or c`, or `(b and c)`.
+- `funding is levy or charge` is refused if `charge` is an option of `funding`, even if a question
+  has that name too. Write `funding is charge` or `charge is yes`. The same goes after `and`.
 - Names and labels ignore case. A name can't hold a space or any of `( ) , :`, and can't be `and`,
   `or`, `is`, `not`, `requires` or `excludes`.
 - A share is above zero, with terms up to 1,000,000 or a percentage of up to four decimals.

@@ -67,8 +67,12 @@ fn Reader.new(names: Names, source: Source) -> Reader {
   Reader { names, source, words: unicode.words(spaced).map(word => copy word) }
 }
 
+fn Reader.is_ahead(self, distance: Size, keyword: Str) -> Bool {
+  @words.get(@at + distance) is some(word) and word.lower_ascii() == keyword
+}
+
 fn Reader.eat(edit self, keyword: Str) -> Bool {
-  is_next = @words.get(@at) is some(word) and word.lower_ascii() == keyword
+  is_next = @is_ahead(0, keyword)
   if is_next { @at += 1 }
   is_next
 }
@@ -138,6 +142,23 @@ fn Reader.comparison(edit self) -> Formula {
     fail mistake(@source, "'{name}' has no option '{option_name}'{hint}")
   }
 
+  // In "funding is levy or charge", charge mustn't be taken for a question of that name.
+  if has_option
+      and @joined_name() is some(next)
+      and @names.options[question].has(unicode.name_key(next)) {
+    verb = if is_negated { "is not" } else { "is" }
+    fail mistake(
+      @source,
+      "'{next}' is an option of '{name}', so write '{name} {verb} {next}', or '{next} is yes' if you mean a question",
+    )
+  }
+
   choice = Choice { question, option }
   if is_negated { :other_than(choice) } else { :chosen(choice) }
+}
+
+// Looks ahead for 'and' or 'or', and returns the word after it, unless that has an 'is' of its own.
+fn Reader.joined_name(self) -> Text? {
+  if not @is_ahead(0, "and") and not @is_ahead(0, "or") { return none }
+  if @is_ahead(2, "is") { none } else { @words.get(@at + 1) }
 }
