@@ -256,3 +256,26 @@ test "a group whose search runs out of steps is named as unchecked" {
 
     """
 }
+
+// A motion that needs a large majority, and rules out the first of several sites.
+fn motion_and_sites(percent: Int, sites: Size) -> Text {
+  """
+    question park:
+      threshold: at least {percent}%
+    question site:
+      options: {List.filled_by(sites, at => "site{at + 1}").join(", ")}
+      threshold: most votes
+    statement: park excludes site is site1
+    """
+}
+
+test "two questions aren't too large to examine for a whole assembly" with scenarios {
+  // The park's opponents are a fifth at most, so they can't outvote each of four other sites.
+  with_draft(motion_and_sites(80, 5), () => {
+    expect run_command("draft --voters 100").exit_code == 0
+
+    // Six opponents can beat 54 voters who are spread over eleven sites.
+    run = run_command("- --voters 100", input: motion_and_sites(90, 12))
+    expect run.exit_code == 1 and run.stdout.starts_with("CONTRADICTION: 60 consistent voters")
+  })
+}
