@@ -279,3 +279,21 @@ test "two questions aren't too large to examine for a whole assembly" with scena
     expect run.exit_code == 1 and run.stdout.starts_with("CONTRADICTION: 60 consistent voters")
   })
 }
+
+type Percent = Int where 51 <= it <= 100
+type Sites = Int where 2 <= it <= 20
+
+test "a motion and its sites get the verdict that arithmetic gives" (
+  percent: Percent,
+  sites: Sites,
+) {
+  // The first site can only win if the park's opponents outvote an even spread of its supporters.
+  expected = List.filled_by(999, at => at + 2).filter(voters => {
+    supporters = (voters * percent).ceil_div(100)
+    voters - supporters > supporters.ceil_div(sites - 1)
+  })
+
+  reviews = review.review_ballot(draft.read_ballot(motion_and_sites(percent, sites)), 1000)
+  expect not reviews[0].is_unchecked()
+  expect reviews[0].examples.map(found => Int(found.voters.size)) == expected.first_items(1)
+}

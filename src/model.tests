@@ -94,6 +94,17 @@ pub fn Model.with_close_bars(take self, seed: Int) -> Model {
   self
 }
 
+// The same ballot, where a motion needs a large majority, and a longer list goes by most votes.
+pub fn Model.with_high_bars(take self, seed: Int) -> Model {
+  var rng = random.new(seed)
+  for edit item in @items {
+    item.bar = if item.options == 2 { :at_least(5 * rng.between(14, 19), 100) } else { :most_votes }
+    if item.options > 2 { item.otherwise = none }
+  }
+
+  self
+}
+
 fn random_items(edit rng: random.Rng, shape: [Int], condition_chance: F64) -> List<Item> {
   var items = List<Item>()
   for at, options in shape {

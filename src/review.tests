@@ -148,3 +148,8 @@ test "on a long ballot, no drawn electorate of up to 100 voters finds what the r
     _ = expect_nothing_missed(variant, 100, variant.drawn_results_by_size(100, seed))
   }
 }
+
+test "a short ballot with high thresholds and many options is examined in full" (seed: Int) {
+  modeled = realistic_model(seed, [2, 6, 2, 4], 3).with_high_bars(seed)
+  _ = expect_nothing_missed(modeled, 1000, modeled.drawn_results_by_size(100, seed))
+}
