@@ -3,6 +3,7 @@
 part proofs/seating
 
 import ./budget { Budget }
+import ./weights { most_demanding }
 
 // What one voter gives toward each need.
 pub type Points = List<u8>
@@ -12,6 +13,9 @@ const steps_to_remember = 200
 
 // A limit on the points that any one voter gives toward two needs together. They may be the same.
 data PairLimit { first: Size, second: Size, points: Int }
+
+// A limit on the points that any one voter gives in all, if those toward each need are weighted.
+data WeightedLimit { weights: List<Size>, points: Int }
 
 pub spec fn toward(points: [u8], need: Int) -> Int { points.get(need) else 0 }
 
@@ -40,9 +44,19 @@ spec fn is_limit(limit: PairLimit, kinds: [Points]) -> Bool {
   }
 }
 
-pub type Kinds { pub readonly kinds: List<Points>, pair_limits: List<PairLimit>, total_limit: Int }
+spec fn is_weighted_limit(limit: WeightedLimit, kinds: [Points]) -> Bool {
+  every kind in kinds {
+    weighted_points(kind, limit.weights, limit.weights.size) <= limit.points
+  }
+}
+
+pub type Kinds {
+  pub readonly kinds: List<Points>,
+  pair_limits: List<PairLimit>,
+  total_limit: WeightedLimit,
+}
   claim every limit in @pair_limits { is_limit(limit, @kinds) }
-  claim every kind in @kinds { kind.sum(point => Int(point)) <= @total_limit }
+  claim is_weighted_limit(@total_limit, @kinds)
 
 // Keeps just the kinds that are worth seating: those that no other kind matches on every need.
 pub fn Kinds.new(candidates: [Points], edit budget: Budget) -> Kinds {
@@ -68,7 +82,7 @@ pub fn Kinds.new(candidates: [Points], edit budget: Budget) -> Kinds {
   }
 
   budget.spend(need_count * need_count * (kinds.size + 16))
-  total_limit = kinds.map(kind => total(kind)).max() else panic("the first candidate is kept")
+  total_limit = WeightedLimit.new(kinds, List.filled(need_count, Size(1)))
   Kinds { kinds, pair_limits: pair_limits_of(kinds, need_count), total_limit }
 }
 
@@ -87,6 +101,47 @@ fn pair_limits_of(kinds: [Points], need_count: Size) -> List<PairLimit> {
   pair_limits
 }
 
+fn WeightedLimit.new(kinds: [Points], take weights: List<Size>) -> WeightedLimit {
+  claim is_weighted_limit(result, kinds)
+
+  var points = 0
+  for kind in kinds {
+    var given = 0
+    for at, weight in weights {
+      invariant given == weighted_points(kind, weights, at)
+
+      given += weight * kind[at]
+    }
+
+    points = max(points, given)
+  }
+
+  WeightedLimit { weights, points }
+}
+
+fn WeightedLimit.allows(self, needs: [Size], seats: Size) -> Bool {
+  claim every kinds: List<Points> {
+    if is_weighted_limit(self, kinds) { result or is_out_of_reach(kinds, needs, seats) }
+  }
+
+  var needed = 0
+  for at, weight in @weights {
+    invariant at <= needs.size and needed == weighted_needs(needs, @weights, at)
+
+    needed += weight * needs[at]
+  }
+
+  prove every kinds: List<Points> {
+    if is_weighted_limit(self, kinds) {
+      needed <= seats * @points or is_out_of_reach(kinds, needs, seats)
+    }
+  } by {
+    weighted_total_is_limited(kinds, self, needs, seats)
+  }
+
+  needed <= seats * @points
+}
+
 fn total(points: [u8]) -> Int { points.sum(point => Int(point)) }
 
 fn gives_as_much(kind: [u8], other: [u8]) -> Bool {
@@ -103,8 +158,13 @@ fn gives_as_much(kind: [u8], other: [u8]) -> Bool {
 pub fn Kinds.seat(self, needs: [Size], seats: Size, edit budget: Budget) -> List<Points>? {
   claim if succeeds and result is none { is_out_of_reach(@kinds, needs, seats) }
 
+  budget.spend(@pair_limits.size + 16)
+  if not @is_within_reach(needs, seats) { return none }
+
+  // Without this limit, showing that there's no seating can take a step for every possible tally.
+  tightest = WeightedLimit.new(@kinds, most_demanding(@kinds, needs, edit budget))
   var dead_ends = Set<(Size, List<Size>)>()
-  @fill(needs, seats, edit dead_ends, edit budget)
+  @fill(needs, seats, tightest, edit dead_ends, edit budget)
 }
 
 // `dead_ends` also has the attempts that are still under way, but those have more seats.
@@ -112,9 +172,11 @@ fn Kinds.fill(
   self,
   needs: [Size],
   seats: Size,
+  tightest: WeightedLimit,
   edit dead_ends: Set<(Size, List<Size>)>,
   edit budget: Budget,
 ) -> List<Points>? {
+  proved require is_weighted_limit(tightest, @kinds)
   proved require every tried in dead_ends {
     tried.0 > seats or is_out_of_reach(@kinds, tried.1, tried.0)
   }
@@ -129,7 +191,7 @@ fn Kinds.fill(
   budget.spend(@pair_limits.size + 16)
   greatest = needs.find_max_by(need => need) else panic("there's at least one need")
   if needs[greatest] == 0 { return List.filled(seats, @kinds[0]) }
-  if not @is_within_reach(needs, seats) { return none }
+  if not tightest.allows(needs, seats) or not @is_within_reach(needs, seats) { return none }
 
   budget.spend(steps_to_remember + 8 * needs.size + @kinds.size)
   if not dead_ends.add((seats, copy needs)) { return none }
@@ -149,7 +211,7 @@ fn Kinds.fill(
     if kind[greatest] == 0 { continue }
     for at, need in needs { rest[at] = max(need - kind[at], 0) }
 
-    if @fill(rest, seats - 1, edit dead_ends, edit budget) is some(others) {
+    if @fill(rest, seats - 1, tightest, edit dead_ends, edit budget) is some(others) {
       return others + [kind]
     }
 
@@ -163,7 +225,6 @@ fn Kinds.fill(
 fn Kinds.is_within_reach(self, needs: [Size], seats: Size) -> Bool {
   claim result or is_out_of_reach(@kinds, needs, seats)
 
-  proof total_is_limited(@kinds, @total_limit, needs, seats)
   prove every limit in @pair_limits {
     if limit.first < needs.size and limit.second < needs.size {
       needs[limit.first] + needs[limit.second] <= seats * limit.points
@@ -173,6 +234,6 @@ fn Kinds.is_within_reach(self, needs: [Size], seats: Size) -> Bool {
     pair_is_limited(@kinds, limit, needs, seats)
   }
 
-  needs.sum() <= seats * @total_limit
+  @total_limit.allows(needs, seats)
     and @pair_limits.all(limit => needs[limit.first] + needs[limit.second] <= seats * limit.points)
 }

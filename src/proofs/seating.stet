@@ -41,31 +41,57 @@ proof fn pair_is_limited(kinds: [Points], limit: PairLimit, needs: [Size], seats
     or is_out_of_reach(kinds, needs, seats)
 }
 
-proof fn total_is_limited(kinds: [Points], limit: Int, needs: [Size], seats: Int) {
-  require every kind in kinds { kind.sum(point => Int(point)) <= limit }
-  claim needs.sum() <= seats * limit or is_out_of_reach(kinds, needs, seats)
+// What one voter gives toward the first so many needs, with their weights.
+spec fn weighted_points(points: [u8], weights: [Size], count: Int) -> Int {
+  if count <= 0 { return 0 }
+  weighted_points(points, weights, count - 1)
+    + (weights.get(count - 1) else 0) * toward(points, count - 1)
+}
 
+spec fn weighted_needs(needs: [Size], weights: [Size], count: Int) -> Int {
+  if count <= 0 { return 0 }
+  weighted_needs(needs, weights, count - 1)
+    + (weights.get(count - 1) else 0) * (needs.get(count - 1) else 0)
+}
+
+proof fn weighted_total_is_limited(
+  kinds: [Points],
+  limit: WeightedLimit,
+  needs: [Size],
+  seats: Int,
+) {
+  require is_weighted_limit(limit, kinds), limit.weights.size <= needs.size
+  claim weighted_needs(needs, limit.weights, limit.weights.size) <= seats * limit.points
+    or is_out_of_reach(kinds, needs, seats)
+
+  count = limit.weights.size
   prove every seated: List<Points> {
     if seated.size == seats and are_among(seated, kinds) and meet(seated, needs) {
-      needs.sum() <= seats * limit
+      weighted_needs(needs, limit.weights, count) <= seats * limit.points
     }
   } by {
-    needs_sum(seated, needs, needs.size)
-    sum_bounds(seated, points => toward_first(points, needs.size), 0, limit)
+    needs_sum(seated, needs, limit.weights, count)
+    sum_bounds(seated, points => weighted_points(points, limit.weights, count), 0, limit.points)
   }
 }
 
-// What one voter gives toward the first so many needs.
-spec fn toward_first(points: [u8], count: Int) -> Int {
-  claim result == points[..count.clamp(0, points.size)].sum(point => Int(point))
-  claim 0 <= result <= points.sum(point => Int(point))
+proof fn needs_sum(seated: [Points], needs: [Size], weights: [Size], count: Int) {
+  require meet(seated, needs), 0 <= count <= weights.size <= needs.size
+  claim weighted_needs(needs, weights, count)
+    <= seated.sum(points => weighted_points(points, weights, count))
 
-  if count <= 0 { 0 } else { toward_first(points, count - 1) + toward(points, count - 1) }
+  if count > 0 {
+    needs_sum(seated, needs, weights, count - 1)
+    one_more_need(seated, weights, count - 1)
+    prove seated.sum(points => toward(points, count - 1)) >= needs[count - 1]
+  }
 }
 
-proof fn needs_sum(seated: [Points], needs: [Size], count: Int) {
-  require meet(seated, needs), 0 <= count <= needs.size
-  claim needs[..count].sum() <= seated.sum(points => toward_first(points, count))
+proof fn one_more_need(seated: [Points], weights: [Size], at: Int) {
+  require 0 <= at < weights.size
+  claim seated.sum(points => weighted_points(points, weights, at + 1))
+    == seated.sum(points => weighted_points(points, weights, at))
+      + weights[at] * seated.sum(points => toward(points, at))
 
-  if count > 0 { needs_sum(seated, needs, count - 1) }
+  if seated.size > 0 { one_more_need(seated[..seated.size - 1], weights, at) }
 }
