@@ -63,6 +63,7 @@ fn extend(
       }
     }
 
+    // A minimal clash either leaves this question out, or has one of the options tried below.
     proof next_answer_is_tried(group, given, at)
     if not is_asked(group, answers, at) { continue }
     for option in 0..group.questions[at].options.size {

@@ -230,8 +230,6 @@ fn Kinds.is_within_reach(self, needs: [Size], seats: Size) -> Bool {
       needs[limit.first] + needs[limit.second] <= seats * limit.points
         or is_out_of_reach(@kinds, needs, seats)
     }
-  } by {
-    pair_is_limited(@kinds, limit, needs, seats)
   }
 
   @total_limit.allows(needs, seats)

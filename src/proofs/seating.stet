@@ -35,12 +35,6 @@ proof fn rest_is_out_of_reach(
   }
 }
 
-proof fn pair_is_limited(kinds: [Points], limit: PairLimit, needs: [Size], seats: Int) {
-  require is_limit(limit, kinds), limit.first < needs.size, limit.second < needs.size
-  claim needs[limit.first] + needs[limit.second] <= seats * limit.points
-    or is_out_of_reach(kinds, needs, seats)
-}
-
 // What one voter gives toward the first so many needs, with their weights.
 spec fn weighted_points(points: [u8], weights: [Size], count: Int) -> Int {
   if count <= 0 { return 0 }
@@ -83,7 +77,6 @@ proof fn needs_sum(seated: [Points], needs: [Size], weights: [Size], count: Int)
   if count > 0 {
     needs_sum(seated, needs, weights, count - 1)
     one_more_need(seated, weights, count - 1)
-    prove seated.sum(points => toward(points, count - 1)) >= needs[count - 1]
   }
 }
 
