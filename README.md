@@ -118,9 +118,9 @@ Every example is checked before it's reported, and the program stops with an err
 check is proved to accept only consistent voters, with their exact count, whose results contradict
 the quoted statements.
 
-The proofs also rely on two facts that are checked as a question is made: a unanimous vote meets its
-threshold, and its `otherwise` is one of its options and doesn't go with `most votes`. (With two
-options and an `otherwise`, that's read as more than half.)
+The proofs also rely on three facts that are checked as a question is made: it has two options or
+more, a unanimous vote meets its threshold, and its `otherwise` is one of its options and doesn't go
+with `most votes`. (With two options and an `otherwise`, that's read as more than half.)
 
 ### Only tested
 
@@ -131,8 +131,9 @@ options and an `otherwise`, that's read as more than half.)
 - That a sound draft does pass.
 - That the search's examples pass their check, and that they're the smallest, counting three voters
   before two.
-- That questions share a group only if they're linked, and that a group is unchecked only if it's
-  too large.
+- That questions share a group only if they're linked.
+- That the search of a small group finishes within its limit of work. The tests try short ballots
+  with up to 1,000 voters.
 
 The findings are also compared with a separate model. It tries every electorate of up to 5 voters on
 ballots of up to four questions, of up to 25 on three, and of up to 100 on two. On eight questions it

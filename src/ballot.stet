@@ -21,7 +21,9 @@ pub data Question {
   fallback: Size? = 1,  // This option is adopted if no other one passes the threshold.
   condition: Formula = formula.always_true,
   condition_source: Source? = none,
-} where if fallback is some(option) { option < options.size and threshold is not :most_votes }
+}
+  where options.size >= 2
+    and if fallback is some(option) { option < options.size and threshold is not :most_votes }
 
 // A line of the ballot's file, for quoting in a report.
 pub data Source { line: Size, text: Text }

@@ -1,5 +1,5 @@
 // Runs every check on a ballot.
-import ./ballot { Ballot }
+import ./ballot { Ballot, Question }
 import ./contradictions { MaxVoters, find_contradictions, is_safe, miss_nothing }
 import ./example { Example, is_sound }
 import ./groups { Origin, is_split }
@@ -29,6 +29,27 @@ pub type Review {
   claim every found in @examples { is_sound(found, @group) }
   claim every found in @impossible { is_borne_out(found, @group) }
   claim @coverage is :too_large or name_just_the_impossible(@impossible, @group)
+  // The limit is README.md's, so a slip in max_positions can't move it.
+  claim (@coverage is :too_large)
+    == (ways_to_answer(@group.questions, @group.questions.size) > 16_384)
+
+// The ways to answer the first so many questions.
+spec fn ways_to_answer(questions: [Question], count: Int) -> Int {
+  claim result >= 1
+
+  if 0 < count <= questions.size {
+    ways_to_answer(questions, count - 1) * questions[count - 1].options.size
+  } else {
+    1
+  }
+}
+
+proof fn ways_only_grow(questions: [Question], fewer: Int, more: Int) {
+  require 0 <= fewer <= more <= questions.size
+  claim ways_to_answer(questions, fewer) <= ways_to_answer(questions, more)
+
+  if fewer < more { ways_only_grow(questions, fewer, more - 1) }
+}
 
 pub fn review_ballot(
   whole: Ballot,
@@ -91,9 +112,14 @@ fn review_group(group: Ballot, max_voters: MaxVoters, steps: Size) -> Review {
 }
 
 fn is_too_large(group: Ballot) -> Bool {
+  claim result == (ways_to_answer(group.questions, group.questions.size) > max_positions)
+
   var positions = 1
-  for question in group.questions {
+  for at, question in group.questions {
+    invariant positions == ways_to_answer(group.questions, at) and positions <= max_positions
+
     positions *= question.options.size
+    proof ways_only_grow(group.questions, at + 1, group.questions.size)
     if positions > max_positions { return true }
   }
 
