@@ -1,13 +1,26 @@
 # Notes
 
 ## Open questions
-- **Is an unmet requirement a contradiction when the required question has no result?** Say that
-  A requires B, A is adopted, and B is skipped or left undecided. SPEC.md says that a skipped
-  question contributes no result, so this isn't reported: B could still be done. It is reported if
-  the other results rule B out.
+- **Is an unmet requirement a contradiction when the required question has no result?** Say that A
+  requires B, A is adopted, and B is skipped or left undecided. SPEC.md says that a skipped question
+  contributes no result, so this isn't reported: B could still be done. It is reported if the other
+  results rule B out. SPEC.md doesn't speak of undecided questions, and that case is easy to meet.
+  If A needs a majority and B needs 2/3, the draft fails when B's options are `yes, no`, but passes
+  when they're `for, against`, unless it adds `otherwise: against`. The alternative is to report an
+  unmet requirement as a finding of its own.
+- **Do statements bind a question that's skipped?** Here they do: a position has an option for every
+  question, even one that wouldn't be asked. Say that `hours` is asked if `charge`, and each of its
+  options requires `charge`. Then `charge is no` is called impossible, although an assembly could
+  reject the charge and skip `hours`. A contradiction can likewise rest on a skipped question, if
+  none of its options would fit. The alternative is to let a position leave such a question out,
+  which needs an answer to the next question.
 - **May voters abstain?** SPEC.md doesn't say. Here they don't: each invented voter has an answer to
   every question of the group, and gives it whenever the assembly's results lead to that question.
+  So a pass says nothing about a vote with abstentions.
 - **What do "small" and "too large" mean?** SPEC.md gives no numbers. README.md has the ones chosen.
+  The default of 25 voters is below many assemblies' size. If A needs 66% and requires B, which
+  needs 2/3, the draft passes by default, but 50 voters can contradict themselves on it. The
+  alternative is a larger default, or to make `--voters` required.
 
 ## Rules that must always hold
 1. Every invented voter holds a consistent position.
@@ -49,4 +62,4 @@
 - A line ends with LF, CR LF or CR. Any other line break, such as a word processor's, is refused in
   the middle of a line, even in a comment, and is ignored at either end of one.
 - Only the first mistake in a draft is reported. A draft with no questions is refused.
-- Control characters in a draft are printed as U+FFFD.
+- Control characters and marks of text direction in a draft are printed as U+FFFD.

@@ -65,13 +65,16 @@ A draft is plain text, with the questions in the order of voting.
 
 A condition, and each side of a statement, is made of `QUESTION is OPTION` and
 `QUESTION is not OPTION`, joined by `and` or `or`. Mixing those two takes parentheses. A question's
-name alone means `is yes`. A question with no result meets neither `is` nor `is not`.
+name alone means `is yes`, so `a or b is no` means `a is yes or b is no`. A question with no result
+meets neither `is` nor `is not`.
 
 ## What's checked
 
 Questions that share a statement or a condition form a group. A **consistent position** has one
 option for every question of its group, and keeps every statement. Voters don't abstain, so someone
-who opposes the charge and the levy still votes on fares if the assembly gets that far.
+who opposes the charge and the levy still votes on fares if the assembly gets that far. For the same
+reason, don't write statements that only repeat an `ask if`: if every fare required the charge or
+the levy, nobody could consistently oppose both.
 
 Results are **contradictory** if no consistent position includes them all. A skipped or undecided
 question contributes nothing: if A requires B, adopting A and skipping B isn't a contradiction,
@@ -81,7 +84,7 @@ Every electorate of up to 25 voters is covered, and `--voters` sets that limit f
 larger assembly may go wrong in ways that no smaller one does, so give it your assembly's size.
 
 A group is unchecked if it can be answered in more than 16,384 ways (14 yes-or-no questions), or if
-its search takes more than a fixed amount of work, which is a few seconds' worth.
+its search takes more than a fixed amount of work, which is a few seconds' worth at most.
 
 ## How far to trust it
 
@@ -93,7 +96,8 @@ finish: they don't rule out stopping with an error. They assume the claims of St
 
 - **A pass can be trusted.** If the command exits with 0 on a draft, every group was examined in
   full with no findings, and every electorate of consistent voters, up to the size asked for, gets
-  results that fit together on the whole ballot.
+  results that fit together on the whole ballot. It doesn't mean that whatever an adopted option
+  requires is adopted too, since that question may be skipped or undecided.
 - **Splitting loses nothing.** Each question, with its condition, and each statement is in exactly
   one group, where it has the same meaning and comes in the same order.
 - **The count is exact.** Each tally is the voters' votes, each result follows from its tally and
