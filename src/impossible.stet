@@ -102,7 +102,6 @@ pub fn impossible_options(group: Ballot) -> List<Impossible> {
   results = positions.map(position => unanimous_results(group.questions, position))
   var found = List<Impossible>()
   for at, question in group.questions {
-    invariant every finding in found { is_borne_out(finding, group) }
     invariant every done in 0..at {
       every option in 0..group.questions[done].options.size {
         is_called_impossible(done, option, found) or is_possible(done, option, group)

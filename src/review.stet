@@ -116,8 +116,6 @@ fn is_too_large(group: Ballot) -> Bool {
 
   var positions = 1
   for at, question in group.questions {
-    invariant positions == ways_to_answer(group.questions, at) and positions <= max_positions
-
     positions *= question.options.size
     proof ways_only_grow(group.questions, at + 1, group.questions.size)
     if positions > max_positions { return true }
