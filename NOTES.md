@@ -1,32 +1,14 @@
 # Notes
 
 ## Open questions
-- **Is an unmet requirement a contradiction when the required question has no result?** Say that A
-  requires B, A is adopted, and B is skipped or left undecided. SPEC.md says that a skipped question
-  contributes no result, so this isn't reported: B could still be done. It is reported if the other
-  results rule B out. SPEC.md doesn't speak of undecided questions, and that case is easy to meet.
-  If A needs a majority and B needs 2/3, the draft fails when B's options are `yes, no`, but passes
-  when they're `for, against`, unless it adds `otherwise: against`. The alternative is to report an
-  unmet requirement as a finding of its own.
-- **Do statements bind a question that's skipped?** Here they do: a position has an option for every
-  question, even one that wouldn't be asked. Say that `hours` is asked if `charge`, and each of its
-  options requires `charge`. Then `charge is no` is called impossible, although an assembly could
-  reject the charge and skip `hours`. A contradiction can likewise rest on a skipped question, if
-  none of its options would fit. The alternative is to let a position leave such a question out,
-  which needs an answer to the next question.
-- **May voters abstain?** SPEC.md doesn't say. Here they don't: each invented voter has an answer to
-  every question of the group, and gives it whenever the assembly's results lead to that question.
-  So a pass says nothing about a vote with abstentions.
-- **What do "small" and "too large" mean?** SPEC.md gives no numbers. README.md has the ones chosen.
-  The default of 25 voters is below many assemblies' size. If A needs 66% and requires B, which
-  needs 2/3, the draft passes by default, but 50 voters can contradict themselves on it. The
-  alternative is a larger default, or to make `--voters` required.
+None.
 
 ## Rules that must always hold
 1. Every invented voter holds a consistent position.
 2. An example's tallies are exactly its voters' votes, and its results follow from those tallies and
    the thresholds, with no rounding.
-3. The results of an example really contradict the statements that it quotes.
+3. The results of a CONTRADICTION really contradict the statements that it quotes, and those of an
+   UNMET really leave its statement unmet.
 4. A question that would be skipped contributes no result.
 5. An option is called impossible only if no result that fits together could adopt it.
 6. Every condition that depends on a later vote is reported.
@@ -36,9 +18,18 @@
    its order. So if every group passes, the whole ballot is safe.
 9. In a group that's examined in full, each separate contradiction has an example, and each
    impossible option is reported.
+10. If a draft passes, no electorate of consistent voters within the limit gets results that meet
+    the left side of a `requires` statement without meeting its right side.
+11. In a group that's examined in full, each statement that can be left unmet has one UNMET example,
+    unless a CONTRADICTION quotes it.
 
 ## Other rules that a user would notice
 - Examples are tried with 3 voters, then 2, then 4 and up. Two voters can only disagree by a tie.
+  What a lone voter could leave unmet is shown with three who agree.
+- A group's UNMET findings follow its contradictions, in the order of the statements. Each names all
+  of its statement's questions that have no result, on either side.
+- An UNMET example's results may be contradictory too. It's left out only if a CONTRADICTION quotes
+  its own statement.
 - A contradiction gets no example of its own if it rests on all the statements that an earlier
   example quotes, or if its results include a smaller contradiction. If several sets of statements
   would each explain one, just one set is quoted. So mending one fault can bring another to light.
@@ -48,6 +39,8 @@
 - A condition that names its own question counts as depending on a later vote.
 - Later votes are reported even in an unchecked group. If a search stops early, what it had found is
   reported too, and so are all of the group's impossible options.
+- The searches for contradictions and for unmet requirements each have their own limit of work, and
+  the second runs even if the first stops early. If both do, UNCHECKED gives only the first's reason.
 - A tie for `most votes` is undecided.
 - A threshold that two options could both meet is refused, and so is `most votes` with `otherwise`.
   The exception is a question with two options, one of which is its `otherwise`. Only the other is
