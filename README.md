@@ -80,7 +80,7 @@ Results are **contradictory** if no consistent position includes them all. A ski
 question contributes nothing: if A requires B, adopting A and skipping B isn't a contradiction,
 unless the other results rule B out.
 
-Every electorate of up to 25 voters is covered, and `--voters` sets that limit from 3 to 1,000. A
+Every electorate of up to 200 voters is covered, and `--voters` sets that limit from 3 to 1,000. A
 larger assembly may go wrong in ways that no smaller one does, so give it your assembly's size.
 
 A group is unchecked if it can be answered in more than 16,384 ways (14 yes-or-no questions), or if

@@ -11,8 +11,8 @@ import ./review
 
 // Checks a draft ballot for ways that consistent voters could adopt incompatible recommendations.
 data Options {
-  file: cli.FileOrDash,    // the draft ballot, or - for standard input
-  voters: MaxVoters = 25,  // try electorates of up to N voters
+  file: cli.FileOrDash,     // the draft ballot, or - for standard input
+  voters: MaxVoters = 200,  // try electorates of up to N voters
 }
 
 Options is cli.Cli { file as "FILE", voters as "--voters N" }

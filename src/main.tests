@@ -13,7 +13,7 @@ fn refused(message: Str) -> CommandResult {
 test "a sound draft passes, from a file or from standard input" with scenarios {
   text = "question a:\nquestion b:\nask if: a\nquestion c:"
   passed = CommandResult {
-    stdout: "3 questions in 2 groups: 0 problems, 0 groups unchecked.\nThe search was for electorates of up to 25 voters.\n",
+    stdout: "3 questions in 2 groups: 0 problems, 0 groups unchecked.\nThe search was for electorates of up to 200 voters.\n",
   }
 
   with_draft(text, () => {
@@ -80,7 +80,7 @@ test "each later vote that a condition depends on is reported once" with scenari
       There's no such result yet when it comes up, so that part counts as not met.
 
     3 questions in 1 group: 2 problems, 0 groups unchecked.
-    The search was for electorates of up to 25 voters.
+    The search was for electorates of up to 200 voters.
 
     """
 
@@ -131,7 +131,7 @@ test "impossible options are reported with the lines behind them" with scenarios
         line 10: e or e is no requires e and e is no
 
     5 questions in 2 groups: 4 problems, 0 groups unchecked.
-    The search was for electorates of up to 25 voters.
+    The search was for electorates of up to 200 voters.
 
     """
 
@@ -156,7 +156,7 @@ test "a group that's too large is named, and doesn't pass" with scenarios {
       This group can be answered in more than 16,384 ways, so only the order of its votes was checked.
 
     16 questions in 2 groups: 0 problems, 1 group unchecked.
-    The search was for electorates of up to 25 voters.
+    The search was for electorates of up to 200 voters.
 
     """
 
@@ -195,7 +195,7 @@ test "a contradiction is shown with every vote" with scenarios {
       levy      yes      no       no       yes 1, no 2  more than 1/2, or else no  no
 
     3 questions in 1 group: 1 problem, 0 groups unchecked.
-    The search was for electorates of up to 25 voters.
+    The search was for electorates of up to 200 voters.
 
     """
 
@@ -242,6 +242,36 @@ test "a contradiction can run through a question that has no result" with scenar
     expect run_command("draft --voters 5") == CommandResult { exit_code: 1, stdout: expected }
     expect run_command("draft --voters 4").exit_code == 0
     expect run_command("draft --voters 2").exit_code == 2
+  })
+}
+
+test "by default, the search covers an assembly that can tell 66% from two thirds" with scenarios {
+  text = """
+    question trams: Should the city build two tram lines?
+      threshold: at least 66%
+    question bonds: Should it borrow to pay for them?
+      threshold: at least 2/3
+    statement: trams requires bonds
+    """
+
+  expected = """
+    CONTRADICTION: 50 consistent voters could adopt
+        trams is yes  (Should the city build two tram lines?)
+        bonds is no  (Should it borrow to pay for them?)
+      although the draft says
+        line 5: trams requires bonds
+
+      Question  Voters 1-33  Voters 34-50  Tally          Threshold                 Result
+      trams     yes          no            yes 33, no 17  at least 66%, or else no  yes
+      bonds     yes          no            yes 33, no 17  at least 2/3, or else no  no
+
+    2 questions in 1 group: 1 problem, 0 groups unchecked.
+    The search was for electorates of up to 200 voters.
+
+    """
+
+  with_draft(text, () => {
+    expect run_command("draft") == CommandResult { exit_code: 1, stdout: expected }
   })
 }
 
