@@ -1,4 +1,4 @@
-// Invents an electorate that adopts a given set of answers.
+// Invents an electorate that adopts a given set of answers, or meets other demands on its tallies.
 part proofs/electorates
 
 import ./ballot { Ballot, Question, Share, agrees, has_all_consistent, is_consistent_on }
@@ -17,9 +17,13 @@ pub spec fn is_never_adopted(wanted: [Size?], group: Ballot, size: Int) -> Bool 
 }
 
 // Something that the tallies have to show. An option is adopted exactly when its demands are met.
-type Demand = passes(Choice, Share) | falls_short(Choice, Share) | leads(Choice, rival: Size)
+pub type Demand =
+  | passes(Choice, Share)
+  | falls_short(Choice, Share)
+  | leads(Choice, rival: Size)
+  | keeps_up(Choice, rival: Size)  // It leads the rival, or ties with it.
 
-fn demands_for(question: Question, choice: Choice) -> List<Demand> {
+pub fn demands_for(question: Question, choice: Choice) -> List<Demand> {
   claim every demand in result {
     is_demand_of(demand, question, choice.question, choice.option)
   }
@@ -42,8 +46,10 @@ fn Demand.points(self, voter: [Size?]) -> u8 {
   match self {
     :passes(choice, _) => if voter[choice.question] == some(choice.option) { 1 } else { 0 }
     :falls_short(choice, _) => if voter[choice.question] == some(choice.option) { 0 } else { 1 }
-    :leads(choice, _) if voter[choice.question] == some(choice.option) => 2
-    :leads(choice, rival) => if voter[choice.question] == some(rival) { 0 } else { 1 }
+    :leads(choice, rival) | :keeps_up(choice, rival) => {
+      answer = voter[choice.question]
+      if answer == some(choice.option) { 2 } else if answer == some(rival) { 0 } else { 1 }
+    }
   }
 }
 
@@ -54,10 +60,11 @@ fn Demand.points_needed(self, voters: Size) -> Size {
     :passes(_, share) => votes_needed(share, voters)
     :falls_short(_, share) => voters - votes_needed(share, voters) + 1
     :leads(_, _) => voters + 1
+    :keeps_up(_, _) => voters
   }
 }
 
-// The voters who could help to adopt some answers. One position stands for all of those that give
+// The voters who could help to meet some demands. One position stands for all of those that give
 // the same points.
 pub type Pool { demands: List<Demand>, kinds: Kinds, voters: Map<Points, Answers> }
 
@@ -112,7 +119,14 @@ pub fn Pool.new(
 ) -> Pool {
   claim if succeeds and has_all_consistent(consistent, group) { result.is_for(wanted, group) }
 
-  demands = all_demands(group.questions, wanted)
+  Pool.meeting(all_demands(group.questions, wanted), consistent, edit budget)
+}
+
+pub fn Pool.meeting(
+  take demands: List<Demand>,
+  consistent: [Answers],
+  edit budget: Budget,
+) -> Pool {
   budget.spend(consistent.size * (demands.size + 8))
   first_with = first_with_points(consistent, demands)
   candidates = first_with.keys()
@@ -125,7 +139,7 @@ pub fn Pool.new(
   Pool { demands, kinds, voters }
 }
 
-// Returns so many voters who adopt all of the wanted answers that are asked, if there are any.
+// Returns so many voters who meet all of the demands, if there are any.
 pub fn Pool.electorate(self, size: Size, edit budget: Budget) -> List<Answers>? {
   claim if succeeds and result is none { @is_exhausted(size) }
 

@@ -28,3 +28,23 @@ test "the most votes can be a minority, but not a tie" {
   expect electorate(text, [0, 1], 3) is none
   expect electorate(text, [0, 1], 4) == some([[0, 0], [0, 0], [1, 1], [2, 1]])
 }
+
+fn meeting(text: Str, demands: [Demand], size: Size) -> List<Answers>? {
+  consistent = read_ballot(text).consistent_positions()
+  var budget = Budget.new(1_000_000)
+  Pool.meeting(demands, consistent, edit budget).electorate(size, edit budget)
+}
+
+test "two options tie only among an even number of voters" {
+  tie: List<Demand> = [
+    :keeps_up(Choice { question: 0, option: 0 }, 1),
+    :keeps_up(Choice { question: 0, option: 1 }, 0),
+  ]
+
+  expect meeting("question a:", tie, 4) == some([[0], [0], [1], [1]])
+  expect meeting("question a:", tie, each(3, 5, 199)) is none
+}
+
+test "any consistent voters will do if nothing is demanded" {
+  expect meeting("question a:\nstatement: a excludes a", [], 3) == some([[1], [1], [1]])
+}

@@ -189,7 +189,7 @@ fn Kinds.fill(
   }
 
   budget.spend(@pair_limits.size + 16)
-  greatest = needs.find_max_by(need => need) else panic("there's at least one need")
+  greatest = needs.find_max_by(need => need) else return List.filled(seats, @kinds[0])
   if needs[greatest] == 0 { return List.filled(seats, @kinds[0]) }
   if not tightest.allows(needs, seats) or not @is_within_reach(needs, seats) { return none }
 

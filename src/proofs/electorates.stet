@@ -9,8 +9,10 @@ spec fn points_from(voter: [Size?], demand: Demand) -> Int {
   match demand {
     :passes(choice, _) => vote_from(voter, choice.question, choice.option)
     :falls_short(choice, _) => 1 - vote_from(voter, choice.question, choice.option)
-    :leads(choice, _) if vote_from(voter, choice.question, choice.option) == 1 => 2
-    :leads(choice, rival) => 1 - vote_from(voter, choice.question, rival)
+    :leads(choice, rival) | :keeps_up(choice, rival) => {
+      if vote_from(voter, choice.question, choice.option) == 1 { return 2 }
+      1 - vote_from(voter, choice.question, rival)
+    }
   }
 }
 
@@ -32,12 +34,14 @@ spec fn is_demand_of(demand: Demand, question: Question, at: Int, option: Int) -
       and rival != option
       and rival < question.options.size
       and question.threshold is :most_votes
+    :keeps_up(_, _) => false
   }
 }
 
 spec fn is_wanted(demand: Demand, questions: [Question], wanted: [Size?]) -> Bool {
   at = match demand {
-    :passes(choice, _) | :falls_short(choice, _) | :leads(choice, _) => choice.question
+    :passes(choice, _) | :falls_short(choice, _) | :leads(choice, _) | :keeps_up(choice, _) =>
+      choice.question
   }
 
   at < questions.size
@@ -55,6 +59,7 @@ spec fn is_needed(points: Int, demand: Demand, voters: Int) -> Bool {
     :passes(_, share) => not is_enough(points - 1, share, voters)
     :falls_short(_, share) => is_enough(voters - points + 1, share, voters)
     :leads(_, _) => points <= voters + 1
+    :keeps_up(_, _) => points <= voters
   }
 }
 
@@ -68,11 +73,12 @@ spec fn stands_for(kind: [u8], voter: [Size?], demands: [Demand]) -> Bool {
 }
 
 proof fn points_follow_the_tally(voters: [Answers], demand: Demand) {
-  require not (demand is :leads(choice, rival) and rival == choice.option)
+  require not (demand is :leads(choice, rival) | :keeps_up(choice, rival)
+    and rival == choice.option)
   claim voters.sum(voter => points_from(voter, demand)) == match demand {
     :passes(choice, _) => votes_for(voters, choice.question, choice.option)
     :falls_short(choice, _) => voters.size - votes_for(voters, choice.question, choice.option)
-    :leads(choice, rival) => voters.size
+    :leads(choice, rival) | :keeps_up(choice, rival) => voters.size
       + votes_for(voters, choice.question, choice.option)
       - votes_for(voters, choice.question, rival)
   }
