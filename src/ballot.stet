@@ -1,5 +1,5 @@
 // A ballot, and what it means for a position on it to be consistent.
-import ./formula { Answers, Formula, is_true }
+import ./formula { Answers, Formula, is_true, names }
 
 pub type Term = Int where 1 <= it <= 1_000_000
 
@@ -44,6 +44,15 @@ pub spec fn keeps(position: [Size?], statement: Statement) -> Bool {
 
 pub spec fn keeps_all(position: [Size?], statements: [Statement]) -> Bool {
   every statement in statements { keeps(position, statement) }
+}
+
+// Whether the results call for a requirement that they don't meet, and have no result for one of
+// the questions that it requires.
+pub spec fn leave_unmet(results: [Size?], statement: Statement) -> Bool {
+  statement.relation is :requires
+    and is_true(statement.left, results)
+    and not is_true(statement.right, results)
+    and any at, answer in results { answer is none and names(statement.right, at) }
 }
 
 // A position has one of the options for each question.
@@ -101,6 +110,14 @@ pub fn Statement.allows(self, position: [Size?]) -> Bool {
   claim result == keeps(position, self)
 
   not @left.holds(position) or @right.holds(position) == (@relation is :requires)
+}
+
+pub fn Statement.is_unmet_by(self, results: [Size?]) -> Bool {
+  claim result == leave_unmet(results, self)
+
+  @relation is :requires
+    and not @allows(results)
+    and @right.questions().any(at => results.get(at) is some(none))
 }
 
 pub fn Ballot.is_consistent(self, position: [Size?]) -> Bool {

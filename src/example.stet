@@ -1,8 +1,8 @@
-// An invented electorate that contradicts itself. The search only proposes voters, and this module
-// decides whether they're an example.
-import ./ballot { Ballot, Statement, is_position, keeps_all }
+// An invented electorate that contradicts itself, or leaves a requirement unmet. The searches only
+// propose voters, and this module decides whether they're an example.
+import ./ballot { Ballot, Statement, is_position, keeps_all, leave_unmet }
 import ./blame { contradicted, contradicts }
-import ./count { Count, count_votes, is_count }
+import ./count { Count, Vote, count_votes, is_count, is_vote_on }
 import ./formula { Answers }
 
 pub data Example { voters: List<Answers>, count: Count, statements: List<Statement> }
@@ -29,4 +29,26 @@ pub fn example_of(group: Ballot, voters: [Answers], suspects: [Statement]) -> Ex
   count = count_votes(group.questions, voters)
   statements = try contradicted(group, suspects, count.results)
   Example { voters, count, statements }
+}
+
+// Whether these are consistent voters with their exact count, which leaves one statement of the
+// ballot unmet.
+pub spec fn shows_unmet(example: Example, group: Ballot) -> Bool {
+  is_vote_on(group, Vote { voters: example.voters, count: example.count })
+    and example.statements.size == 1
+    and group.statements.has(example.statements[0])
+    and leave_unmet(example.count.results, example.statements[0])
+}
+
+// Returns none unless the voters are consistent and their results leave the statement unmet.
+pub fn unmet_example(group: Ballot, voters: [Answers], statement: Statement) -> Example? {
+  proved require group.statements.has(statement)
+  claim if result is some(example) {
+    shows_unmet(example, group) and example.statements == [statement]
+  }
+
+  if voters.is_empty() or not voters.all(voter => group.is_consistent(voter)) { return none }
+  count = count_votes(group.questions, voters)
+  if not statement.is_unmet_by(count.results) { return none }
+  Example { voters, count, statements: [statement] }
 }

@@ -29,3 +29,36 @@ test "a vote that would be skipped contradicts nothing" {
 test "an empty room is no example" {
   expect example_on("question a:\nstatement: a is no requires a", []) is none
 }
+
+// The statement is about a motion, a choice of x or y that needs every vote, and a second motion.
+fn is_unmet(statement: Str, voters: [Answers]) -> Bool {
+  group = read_ballot(
+    "question a:\nquestion b:\noptions: x, y\nthreshold: at least 100%\nquestion c:\nstatement: {statement}"
+  )
+
+  unmet_example(group, voters, group.statements[0]) is not none
+}
+
+// These voters adopt a, leave b undecided and reject c.
+const undecided: List<Answers> = [[0, 0, 1], [0, 0, 1], [1, 1, 1]]
+
+test "a question with no result meets no requirement" {
+  expect is_unmet(each("a requires b is x", "a requires b is not y"), undecided)
+  expect is_unmet("a requires b is x or b is y", undecided)
+}
+
+test "a statement isn't unmet if it's an exclusion, isn't called for, or is met another way" {
+  expect not is_unmet("a excludes b is y", undecided)
+  expect not is_unmet("c requires b is x", undecided)
+  expect not is_unmet("a requires b is x or c is no", undecided)
+}
+
+test "only the right side's missing results leave a statement unmet" {
+  // The motions tie and fail, which contradicts the statement.
+  expect not is_unmet("a is no or b is y requires c", [[1, 0, 0], [0, 0, 1], [1, 1, 0], [0, 0, 1]])
+}
+
+test "an inconsistent voter, or an empty room, leaves nothing unmet" {
+  expect not is_unmet("a requires b is x", undecided + [[0, 1, 1]])
+  expect not is_unmet("a is no requires b is x", [])
+}
