@@ -106,6 +106,10 @@ pub spec fn are_results(answers: [Size?], questions: [Question]) -> Bool {
   }
 }
 
+pub fn Question.rivals_of(self, option: Size) -> List<Size> {
+  List.filled_by(@options.size, rival => Size(rival)).filter(rival => rival != option)
+}
+
 pub fn Statement.allows(self, position: [Size?]) -> Bool {
   claim result == keeps(position, self)
 

@@ -28,9 +28,7 @@ pub fn demands_for(question: Question, choice: Choice) -> List<Demand> {
     is_demand_of(demand, question, choice.question, choice.option)
   }
 
-  rivals = List
-    .filled_by(question.options.size, option => Size(option))
-    .filter(option => option != choice.option)
+  rivals = question.rivals_of(choice.option)
   match question.threshold {
     :most_votes => rivals.map(rival => Demand.leads(choice, rival))
     :share(share) if question.fallback == some(choice.option) =>

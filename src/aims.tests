@@ -1,0 +1,53 @@
+import ./count { count_votes }
+import ./draft { read_ballot }
+import ./formula { Answers }
+
+// The next aims toward leaving the first statement unmet, after a unanimous vote for a position.
+fn aims_after(text: Str, position: Answers, plan: Plan = Plan {}) -> List<Aim> {
+  group = read_ballot(text)
+  plan.next_aims(group.statements[0], group.questions, count_votes(group.questions, [position]))
+}
+
+fn choice(question: Size, option: Size) -> Choice { Choice { question, option } }
+
+const sites = "question a:\nquestion b:\noptions: x, y, z\nstatement: a requires b is x\n"
+
+test "the required option has to miss its share, or else be caught by a rival" {
+  expect aims_after(sites, [0, 0]) == [:misses(choice(1, 0))]
+  expect aims_after(sites + "threshold: most votes", [0, 0])
+    == [:tops(choice(1, 1)), :tops(choice(1, 2))]
+}
+
+test "a question that always has a result gives nothing to aim for" {
+  expect aims_after(sites + "otherwise: z", [0, 0]).is_empty()
+}
+
+test "a question is skipped by undoing any part of its condition, however far back" {
+  text = """
+    question a:
+    question b:
+      ask if: a is no
+    question c:
+      ask if: b
+    question d:
+    statement: d requires c
+    """
+
+  expect aims_after(text, [1, 0, 0, 0]) == [:wins(choice(0, 0)), :misses(choice(1, 0))]
+}
+
+test "of the things that all have to change, the one with the fewest aims goes first" {
+  expect aims_after(sites + "threshold: most votes", [1, 0]) == [:wins(choice(0, 0))]
+}
+
+test "a plan leaves out the aims that it avoids or rules out" {
+  text = sites + "threshold: most votes"
+  expect aims_after(text, [0, 0], Plan { avoided: [:tops(choice(1, 1))] }) == [:tops(choice(1, 2))]
+  expect aims_after(text, [0, 0], Plan { reached: [:wins(choice(1, 0))] }).is_empty()
+}
+
+test "an option tops the poll by keeping up with each rival" {
+  questions = read_ballot(sites + "threshold: most votes").questions
+  expect Plan { reached: [:tops(choice(1, 1))] }.demands(questions)
+    == [:keeps_up(choice(1, 1), 0), :keeps_up(choice(1, 1), 2)]
+}
