@@ -132,7 +132,7 @@ fn try_size(
 
 // One voter can't contradict themselves. Two can only disagree by a tie, which makes a less telling
 // example, so three come first.
-fn sizes_to_try(max_voters: MaxVoters) -> List<Size> {
+pub fn sizes_to_try(max_voters: MaxVoters) -> List<Size> {
   claim every size in 2..=max_voters { result.has(size) }
 
   var sizes: List<Size> = [3, 2]
