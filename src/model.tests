@@ -340,6 +340,16 @@ pub fn Model.explanations(self, results: [Int]) -> List<List<Int>> {
 
 fn Rule.questions(self) -> List<Int> { (@left.tests + @right.tests).map(named => named.question) }
 
+// Whether the results meet the left side of a requirement and not its right side.
+pub fn Model.breaks(self, rule: Int, results: [Int]) -> Bool {
+  not @rules[rule].is_exclusion and not @rules[rule].is_kept(results)
+}
+
+// The same, with no result for some question that the right side names.
+pub fn Model.leaves_unmet(self, rule: Int, results: [Int]) -> Bool {
+  @breaks(rule, results) and @rules[rule].right.tests.any(named => results[named.question] == blank)
+}
+
 // The indexes of the rules that name any of these questions.
 pub fn Model.rules_on(self, questions: [Int]) -> List<Int> {
   numbers(@rules.size).filter(rule => @rules[rule].questions().any(at => questions.has(at)))

@@ -9,12 +9,22 @@ import ./impossible { Impossible }
 import ./order { LaterVote }
 import ./review { Review }
 
+// What an example shows, and what it says of the questions that have no result.
+table Fault     | heading: Str    | remark: Str {
+  contradiction | "CONTRADICTION" | "and none would fit"
+  unmet         | "UNMET"         | "so that isn't met"
+}
+
 pub fn report(reviews: [Review], max_voters: Size) -> Text {
   var sections = List<List<Text>>()
   for reviewed in reviews {
     for later in reviewed.later_votes { sections.push(later_vote_lines(reviewed.group, later)) }
     for found in reviewed.impossible { sections.push(impossible_lines(reviewed.group, found)) }
-    for found in reviewed.examples { sections.push(example_lines(reviewed.group, found)) }
+    for found in reviewed.examples {
+      sections.push(example_lines(reviewed.group, found, :contradiction))
+    }
+
+    for found in reviewed.unmet { sections.push(example_lines(reviewed.group, found, :unmet)) }
   }
 
   for reviewed in reviews {
@@ -79,7 +89,7 @@ fn path_lines(group: Ballot, last: Size) -> List<Text> {
   lines
 }
 
-fn example_lines(group: Ballot, found: Example) -> List<Text> {
+fn example_lines(group: Ballot, found: Example, fault: Fault) -> List<Text> {
   named = Set.of(
     found.statements.flat_map(statement => statement.left.questions() + statement.right.questions())
   )
@@ -94,12 +104,12 @@ fn example_lines(group: Ballot, found: Example) -> List<Text> {
     }
   }
 
-  var lines: List<Text> = ["CONTRADICTION: {found.voters.size} consistent voters could adopt"]
+  var lines: List<Text> = ["{fault.heading}: {found.voters.size} consistent voters could adopt"]
   lines.append(adopted)
   lines.push("  although the draft says")
   lines.append(statement_lines(found.statements))
   if not open.is_empty() {
-    lines.push("  There's no result for {open.join(", ")}, and none would fit.")
+    lines.push("  There's no result for {open.join(", ")}, {fault.remark}.")
   }
 
   lines.push("")
@@ -149,6 +159,7 @@ fn unchecked_reason(reviewed: Review) -> Text? {
   match reviewed.coverage {
     :complete => none
     :stopped(voters) => "The search for contradictions grew too large at {voters} voters, so some may have been missed."
+    :stopped_on_unmet(voters) => "The search for unmet requirements grew too large at {voters} voters, so some may have been missed."
     :too_large => "This group can be answered in more than {review.max_positions.with_commas()} ways, so only the order of its votes was checked."
   }
 }

@@ -91,19 +91,28 @@ fn check_example(modeled: Model, finding: Str, votes: Str, most_voters: Int) {
   }
 
   rules = quoted_rules(modeled, finding)
-  expect modeled.explanations(results).any(needed => needed == rules.sorted())
+  is_unmet = finding.starts_with("UNMET: ")
+  if is_unmet {
+    expect rules is [rule] and modeled.leaves_unmet(rule, results)
+  } else {
+    expect modeled.explanations(results).any(needed => needed == rules.sorted())
+  }
 
   named = numbers(results.size).filter(at => modeled.rules_on([at]).any(rule => rules.has(rule)))
-  var expected: List<Text> = ["CONTRADICTION: {sizes.sum()} consistent voters could adopt"]
+  (heading, remark) = if is_unmet {
+    ("UNMET", "so that isn't met")
+  } else {
+    ("CONTRADICTION", "and none would fit")
+  }
+
+  var expected: List<Text> = ["{heading}: {sizes.sum()} consistent voters could adopt"]
   for at in named.filter(at => results[at] != blank) {
     expected.push("    q{at} is o{results[at]}")
   }
 
   expected.push("  although the draft says")
   open = named.filter(at => results[at] == blank).map(at => "q{at}").join(", ")
-  if open != "" {
-    expected.push("  There's no result for {open}, and none would fit.")
-  }
+  if open != "" { expected.push("  There's no result for {open}, {remark}.") }
 
   expect finding.lines().filter(line => not line.starts_with("    line ")).join("\n")
     == expected.join("\n")
@@ -132,7 +141,7 @@ fn check_report(modeled: Model, most_voters: Int) -> Text {
   var later_votes = List<Text>(), impossible_options = List<Text>(), problems = 0, at = 0
   while at < sections.size - 1 {
     section = sections[at]
-    if section.starts_with("CONTRADICTION: ") {
+    if section.starts_with("CONTRADICTION: ") or section.starts_with("UNMET: ") {
       at += 1
       check_example(modeled, section, sections[at], most_voters)
     } else if section.starts_with("IMPOSSIBLE: ") {
@@ -184,6 +193,7 @@ test "the recounted reports have every kind of finding and of cell" with scenari
       "(undecided)",
       "most votes",
       "none would fit",
+      "so that isn't met",
       "its own result",
       "voted on after it",
       "Nobody can hold",

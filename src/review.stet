@@ -5,17 +5,20 @@ import ./example { Example, is_sound }
 import ./groups { Origin, is_split }
 import ./impossible { Impossible, is_borne_out, name_just_the_impossible }
 import ./order { LaterVote, are_the_later_votes }
+import ./unmet { find_unmet }
 
 // The most ways to answer a group's questions that are examined, which is 14 yes-or-no questions.
 pub const max_positions = 16_384
 
-// The most work that's spent on one group's electorates, which takes a few seconds.
+// The most work that's spent on each search of one group's electorates, which takes a few seconds.
 const max_steps = 2_000_000_000
 
 pub type Coverage =
   | complete
   | too_large
-  | stopped(voters: Size)  // The search ran out of steps on electorates of this size.
+  | stopped(voters: Size)  // The search for contradictions ran out of steps at this many voters.
+  // That search finished, but the one for unmet requirements didn't.
+  | stopped_on_unmet(voters: Size)
 
 // What was found in one group of linked questions.
 pub type Review {
@@ -24,6 +27,7 @@ pub type Review {
   pub readonly later_votes: List<LaterVote>,
   pub readonly impossible: List<Impossible> = [],
   pub readonly examples: List<Example> = [],
+  pub readonly unmet: List<Example> = [],
 }
   claim are_the_later_votes(@later_votes, @group.questions)
   claim every found in @examples { is_sound(found, @group) }
@@ -102,12 +106,18 @@ fn review_group(group: Ballot, max_voters: MaxVoters, steps: Size) -> Review {
   if is_too_large(group) { return Review { group, coverage: :too_large, later_votes } }
 
   search = find_contradictions(group, max_voters, steps)
+  requirements = find_unmet(group, search.examples, max_voters, steps)
   Review {
     group,
-    coverage: if search.stopped_at is some(voters) { :stopped(voters) } else { :complete },
+    coverage: match (search.stopped_at, requirements.stopped_at) {
+      (some(voters), _) => :stopped(voters)
+      (none, some(voters)) => :stopped_on_unmet(voters)
+      (none, none) => :complete
+    },
     later_votes,
     impossible: impossible.impossible_options(group),
     examples: search.examples,
+    unmet: requirements.examples,
   }
 }
 
@@ -124,7 +134,9 @@ fn is_too_large(group: Ballot) -> Bool {
   false
 }
 
-pub fn Review.problem_count(self) -> Int { @later_votes.size + @impossible.size + @examples.size }
+pub fn Review.problem_count(self) -> Int {
+  @later_votes.size + @impossible.size + @examples.size + @unmet.size
+}
 
 pub fn Review.is_unchecked(self) -> Bool { @coverage is not :complete }
 
@@ -134,4 +146,5 @@ pub spec fn Review.is_clean(self) -> Bool {
     and @later_votes.size == 0
     and @impossible.size == 0
     and @examples.size == 0
+    and @unmet.size == 0
 }

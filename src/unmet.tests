@@ -36,9 +36,9 @@ test "a condition on a later vote leaves its question skipped" {
 }
 
 test "three voters are preferred to a tie between two" {
-  text = "question a:\nquestion b:\noptions: x, y\nthreshold: most votes\nstatement: a requires b is x or b is y"
-  expect outline(search(text)) == ["2: a requires b is x or b is y"]
-  expect outline(search(text.replace("x, y", "x, y, z"))) == ["3: a requires b is x or b is y"]
+  text = "question a:\nquestion b:\noptions: x, y\nthreshold: most votes\nstatement: a requires b is x or b is not x"
+  expect outline(search(text)) == ["2: a requires b is x or b is not x"]
+  expect outline(search(text.replace("x, y", "x, y, z"))) == ["3: a requires b is x or b is not x"]
 }
 
 test "a statement that a contradiction quotes gets no second example" {
