@@ -105,12 +105,25 @@ pub fn Model.with_high_bars(take self, seed: Int) -> Model {
   self
 }
 
+// The same ballot with only requirements, and with no `otherwise` unless the bar is too low for
+// that.
+pub fn Model.with_open_questions(take self) -> Model {
+  for edit rule in @rules { rule.is_exclusion = false }
+  for edit item in @items {
+    if not item.bar.is_low() { item.otherwise = none }
+  }
+
+  self
+}
+
+// Whether two options could both pass it.
+fn Bar.is_low(self) -> Bool { self == :at_least(1, 3) or self == :at_least(1, 2) }
+
 fn random_items(edit rng: random.Rng, shape: [Int], condition_chance: F64) -> List<Item> {
   var items = List<Item>()
   for at, options in shape {
     bar = bars[rng.below(if options == 2 { bars.size } else { bars.size - 2 })]
-    is_low = bar == :at_least(1, 3) or bar == :at_least(1, 2)
-    has_otherwise = is_low or (rng.chance(0.6) and (options == 2 or bar != :most_votes))
+    has_otherwise = bar.is_low() or (rng.chance(0.6) and (options == 2 or bar != :most_votes))
     otherwise: Int? = if has_otherwise { rng.below(options) } else { none }
 
     // Now and then a condition names a later vote.

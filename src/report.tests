@@ -171,11 +171,12 @@ fn check_report(modeled: Model, most_voters: Int) -> Text {
   run.stdout
 }
 
-// Returns the three reports.
+// Returns the four reports.
 fn check_drawn_reports(seed: Int) -> Text {
   long = realistic_model(seed, [2, 3, 2, 2, 4, 2], 3)
   check_report(random_model(seed), 25)
     + check_report(long, 25)
+    + check_report(long.with_open_questions(), 25)
     + check_report(long.with_close_bars(seed), 100)
 }
 

@@ -44,8 +44,39 @@ fn expect_each_shown(modeled: Model, reviews: [Review], results: [Int], size: In
   }
 }
 
+// The rules that some examples quote.
+fn quoted_in(modeled: Model, examples: [Example]) -> List<Int> {
+  examples.flat_map(
+    found => found.statements.map(statement => modeled.rule_on(statement.source.line))
+  )
+}
+
+// Each rule that these results of so many voters leave unmet needs an example from no later in the
+// search, unless a contradiction quotes it.
+fn expect_unmet_shown(modeled: Model, reviews: [Review], results: [Int], size: Int) {
+  // However it comes about, a vote that breaks a requirement can't go without a finding.
+  for rule in numbers(modeled.rules.size).filter(rule => modeled.breaks(rule, results)) {
+    expect reviews.any(reviewed => reviewed.problem_count() > 0)
+    if not modeled.leaves_unmet(rule, results) { continue }
+    shown = reviews.flat_map(reviewed => {
+      reviewed.examples
+        + reviewed.unmet.filter(found => turn_of(found.voters.size) <= turn_of(size))
+    })
+
+    expect quoted_in(modeled, shown).has(rule)
+  }
+}
+
+// A group's unmet rules are in order, with none that's quoted twice or by a contradiction.
+fn expect_unmet_once(modeled: Model, reviewed: Review) {
+  rules = quoted_in(modeled, reviewed.unmet)
+  expect rules == Set.of(rules).keys().sorted() and rules.size == reviewed.unmet.size
+  expect not quoted_in(modeled, reviewed.examples).any(rule => rules.has(rule))
+  expect reviewed.unmet.all(found => found.voters.size >= 2)
+}
+
 // Expects the review to find all that these electorates show, which include every one of size 1.
-// Returns the sizes of the examples, in the order of the search.
+// Returns the sizes of the contradictions, in the order of the search.
 fn expect_nothing_missed(
   modeled: Model,
   most_voters: MaxVoters,
@@ -53,6 +84,7 @@ fn expect_nothing_missed(
 ) -> List<Int> {
   reviews = review_ballot(read_ballot(modeled.draft()), most_voters)
   expect not reviews.any(reviewed => reviewed.is_unchecked())
+  for reviewed in reviews { expect_unmet_once(modeled, reviewed) }
 
   later_votes = reviews.flat_map(reviewed => reviewed.later_votes.map(later => {
     "{reviewed.group.questions[later.question].name} {reviewed.group.questions[later.awaited].name}"
@@ -73,6 +105,7 @@ fn expect_nothing_missed(
   for size in results_by_size.keys().sorted_by(size => turn_of(size)) {
     for results in results_by_size[size] {
       if not seen.add(results) { continue }
+      expect_unmet_shown(modeled, reviews, results, size)
       if modeled.fits_together(results) {
         for at, option in results { _ = never_adopted.swap_remove("q{at} o{option}") }
       } else {
@@ -152,4 +185,51 @@ test "on a long ballot, no drawn electorate of up to 100 voters finds what the r
 test "a short ballot with high thresholds and many options is examined in full" (seed: Int) {
   modeled = realistic_model(seed, [2, 6, 2, 4], 3).with_high_bars(seed)
   _ = expect_nothing_missed(modeled, 1000, modeled.drawn_results_by_size(100, seed))
+}
+
+// Returns the sizes of the examples of unmet requirements, which have to be just the model's.
+fn compare_unmet_with_model(modeled: Model, most_voters: MaxVoters = 5) -> List<Int> {
+  results_by_size = modeled.results_by_size(most_voters)
+  _ = expect_nothing_missed(modeled, most_voters, results_by_size)
+  if modeled.consistent_positions().is_empty() { return [] }
+
+  examples =
+    review_ballot(read_ballot(modeled.draft()), most_voters).flat_map(reviewed => reviewed.unmet)
+  for found in examples {
+    rule = modeled.rule_on(found.statements[0].source.line)
+    expect results_by_size[found.voters.size].any(results => modeled.leaves_unmet(rule, results))
+  }
+
+  examples.map(found => Int(found.voters.size))
+}
+
+test "unmet requirements match the model" (seed: Int) {
+  _ = compare_unmet_with_model(random_model(seed).with_open_questions())
+  _ = compare_unmet_with_model(realistic_model(seed, [2, 3, 2], 2).with_open_questions())
+}
+
+test "the drawn ballots include unmet requirements that need each size of electorate" {
+  set_time_limit(120s)
+  drawn =
+    numbers(300).map(seed => compare_unmet_with_model(random_model(seed).with_open_questions()))
+  expect Set.of(drawn.flat_map(sizes => sizes)) == Set.of([2, 3, 4, 5])
+  expect drawn.any(sizes => sizes.is_empty()) and drawn.any(sizes => sizes.size > 1)
+}
+
+test "unmet requirements on two questions match the model for up to 100 voters" {
+  set_time_limit(120s)
+  drawn = numbers(30).flat_map(seed => {
+    modeled = realistic_model(seed, [2, 2], 1).with_close_bars(seed).with_open_questions()
+    compare_unmet_with_model(modeled, 100)
+  })
+
+  expect drawn.any(size => size > 25)
+}
+
+test "a longer ballot whose questions can be undecided is examined in full" (seed: Int) {
+  modeled = realistic_model(seed, [2, 3, 2, 2, 5, 2], 4)
+  for variant in [modeled, modeled.with_close_bars(seed), modeled.with_high_bars(seed)] {
+    open = variant.with_open_questions()
+    _ = expect_nothing_missed(open, 200, open.drawn_results_by_size(100, seed))
+  }
 }
