@@ -23,6 +23,24 @@ pub type Demand =
   | leads(Choice, rival: Size)
   | keeps_up(Choice, rival: Size)  // It leads the rival, or ties with it.
 
+pub spec fn is_met(demand: Demand, voters: [Answers]) -> Bool {
+  match demand {
+    :passes(choice, share) =>
+      is_enough(votes_for(voters, choice.question, choice.option), share, voters.size)
+    :falls_short(choice, share) =>
+      not is_enough(votes_for(voters, choice.question, choice.option), share, voters.size)
+    :leads(choice, rival) =>
+      votes_for(voters, choice.question, choice.option) > votes_for(voters, choice.question, rival)
+    :keeps_up(choice, rival) => rival != choice.option
+      and votes_for(voters, choice.question, choice.option)
+        >= votes_for(voters, choice.question, rival)
+  }
+}
+
+pub spec fn are_met(demands: [Demand], voters: [Answers]) -> Bool {
+  every demand in demands { is_met(demand, voters) }
+}
+
 pub fn demands_for(question: Question, choice: Choice) -> List<Demand> {
   claim every demand in result {
     is_demand_of(demand, question, choice.question, choice.option)
@@ -64,18 +82,24 @@ fn Demand.points_needed(self, voters: Size) -> Size {
 
 // The voters who could help to meet some demands. One position stands for all of those that give
 // the same points.
-pub type Pool { demands: List<Demand>, kinds: Kinds, voters: Map<Points, Answers> }
+pub type Pool { pub readonly demands: List<Demand>, kinds: Kinds, voters: Map<Points, Answers> }
 
-// Whether the pool asks no more than it takes to adopt these answers, and has someone who is as
-// much help as any consistent voter.
-pub spec fn Pool.is_for(self, wanted: [Size?], group: Ballot) -> Bool {
+// Whether the pool has someone who is as much help as any consistent voter.
+pub spec fn Pool.is_drawn_from(self, group: Ballot) -> Bool {
   opaque
 
-  are_demands_of(@demands, group.questions, wanted) and every voter: Answers {
+  every voter: Answers {
     if is_consistent_on(group, voter) {
       any kind in @kinds.kinds { stands_for(kind, voter, @demands) }
     }
   }
+}
+
+// The same, and whether it asks no more than it takes to adopt these answers.
+pub spec fn Pool.is_for(self, wanted: [Size?], group: Ballot) -> Bool {
+  opaque
+
+  are_demands_of(@demands, group.questions, wanted) and @is_drawn_from(group)
 }
 
 fn all_demands(questions: [Question], wanted: [Size?]) -> List<Demand> {
@@ -125,6 +149,11 @@ pub fn Pool.meeting(
   consistent: [Answers],
   edit budget: Budget,
 ) -> Pool {
+  claim if succeeds { result.demands == old demands }
+  claim every group: Ballot {
+    if succeeds and has_all_consistent(consistent, group) { result.is_drawn_from(group) }
+  }
+
   budget.spend(consistent.size * (demands.size + 8))
   first_with = first_with_points(consistent, demands)
   candidates = first_with.keys()

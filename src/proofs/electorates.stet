@@ -1,4 +1,5 @@
-// Why no electorate adopts some answers, if no seating of their pool meets its demands.
+// Why no electorate meets some demands, or adopts the answers that they come from, if no seating of
+// their pool does.
 part of electorates
 
 spec fn vote_from(voter: [Size?], at: Int, option: Int) -> Int {
@@ -17,7 +18,7 @@ spec fn points_from(voter: [Size?], demand: Demand) -> Int {
 }
 
 // Whether the question at `at` can't adopt this option unless the demand is met.
-spec fn is_demand_of(demand: Demand, question: Question, at: Int, option: Int) -> Bool {
+pub spec fn is_demand_of(demand: Demand, question: Question, at: Int, option: Int) -> Bool {
   is_fallback = question.fallback is some(fallback) and fallback == option
   match demand {
     :passes(choice, share) => choice.question == at
@@ -38,12 +39,15 @@ spec fn is_demand_of(demand: Demand, question: Question, at: Int, option: Int) -
   }
 }
 
-spec fn is_wanted(demand: Demand, questions: [Question], wanted: [Size?]) -> Bool {
-  at = match demand {
+spec fn question_of(demand: Demand) -> Int {
+  match demand {
     :passes(choice, _) | :falls_short(choice, _) | :leads(choice, _) | :keeps_up(choice, _) =>
       choice.question
   }
+}
 
+spec fn is_wanted(demand: Demand, questions: [Question], wanted: [Size?]) -> Bool {
+  at = question_of(demand)
   at < questions.size
     and wanted.get(at) is some(some(option))
     and is_demand_of(demand, questions[at], at, option)
@@ -86,13 +90,23 @@ proof fn points_follow_the_tally(voters: [Answers], demand: Demand) {
   if voters.size > 0 { points_follow_the_tally(voters[..voters.size - 1], demand) }
 }
 
-proof fn adopting_meets(demand: Demand, need: Int, wanted: [Size?], group: Ballot, vote: Vote) {
-  require count.is_count(vote.count, group.questions, vote.voters),
-    agrees(vote.count.results, wanted)
-  require is_wanted(demand, group.questions, wanted), is_needed(need, demand, vote.voters.size)
-  claim vote.voters.sum(voter => points_from(voter, demand)) >= need
+proof fn meeting_gives_points(demand: Demand, need: Int, voters: [Answers]) {
+  require is_met(demand, voters), is_needed(need, demand, voters.size)
+  claim voters.sum(voter => points_from(voter, demand)) >= need
 
-  points_follow_the_tally(vote.voters, demand)
+  points_follow_the_tally(voters, demand)
+}
+
+pub proof fn adopting_meets(
+  demand: Demand,
+  questions: [Question],
+  at: Int,
+  option: Size,
+  vote: Vote,
+) {
+  require count.is_count(vote.count, questions, vote.voters), 0 <= at < questions.size
+  require vote.count.results[at] == some(option), is_demand_of(demand, questions[at], at, option)
+  claim is_met(demand, vote.voters)
 }
 
 // Whether no seating of this size meets the pool's demands.
@@ -108,16 +122,10 @@ spec fn kind_of(voter: [Size?], pool: Pool) -> Points {
   pool.kinds.kinds.first_where(kind => stands_for(kind, voter, pool.demands)) else []
 }
 
-// If some voters adopted the answers, seating the kind of each would meet the demands.
-proof fn voters_give_a_seating(
-  pool: Pool,
-  needs: [Size],
-  wanted: [Size?],
-  group: Ballot,
-  vote: Vote,
-) {
-  require pool.is_for(wanted, group), are_needed(needs, pool.demands, vote.voters.size)
-  require is_vote_on(group, vote), agrees(vote.count.results, wanted)
+// If some voters met the demands, so would a seating of the kind of each.
+proof fn voters_give_a_seating(pool: Pool, needs: [Size], group: Ballot, vote: Vote) {
+  require pool.is_drawn_from(group), are_needed(needs, pool.demands, vote.voters.size)
+  require is_vote_on(group, vote), are_met(pool.demands, vote.voters)
   claim not is_out_of_reach(pool.kinds.kinds, needs, vote.voters.size)
 
   seated = vote.voters.map(voter => kind_of(voter, pool))
@@ -127,7 +135,22 @@ proof fn voters_give_a_seating(
   }
 
   prove every at, need in needs { seated.sum(points => toward(points, at)) >= need } by {
-    adopting_meets(pool.demands[at], need, wanted, group, vote)
+    meeting_gives_points(pool.demands[at], need, vote.voters)
+  }
+}
+
+pub proof fn exhausted_is_never_met(pool: Pool, group: Ballot, vote: Vote) {
+  require pool.is_drawn_from(group), pool.is_exhausted(vote.voters.size), is_vote_on(group, vote)
+  claim not are_met(pool.demands, vote.voters)
+
+  if are_met(pool.demands, vote.voters) {
+    prove every needs: List<Size> {
+      if are_needed(needs, pool.demands, vote.voters.size) {
+        not is_out_of_reach(pool.kinds.kinds, needs, vote.voters.size)
+      }
+    } by {
+      voters_give_a_seating(pool, needs, group, vote)
+    }
   }
 }
 
@@ -140,13 +163,11 @@ pub proof fn exhausted_is_never_adopted(pool: Pool, wanted: [Size?], group: Ball
       not agrees(vote.count.results, wanted)
     }
   } by {
+    exhausted_is_never_met(pool, group, vote)
     if agrees(vote.count.results, wanted) {
-      prove every needs: List<Size> {
-        if are_needed(needs, pool.demands, size) {
-          not is_out_of_reach(pool.kinds.kinds, needs, size)
-        }
-      } by {
-        voters_give_a_seating(pool, needs, wanted, group, vote)
+      prove every demand in pool.demands { is_met(demand, vote.voters) } by {
+        at = question_of(demand)
+        adopting_meets(demand, group.questions, at, wanted[at] else 0, vote)
       }
     }
   }
