@@ -2,10 +2,12 @@
 //
 // There can be millions of ways to get such results, so they aren't listed. Given one vote that
 // doesn't get them, this names a few aims, and every vote that does get them reaches one of those.
-import ./ballot { Question, Statement }
-import ./count { Count }
-import ./electorates { Demand, demands_for }
-import ./formula { Choice, Formula }
+part proofs/aims
+
+import ./ballot { Question, Statement, leave_unmet }
+import ./count { Count, Vote, is_count, is_enough, is_passed, votes_for }
+import ./electorates { Demand, are_met, demands_for, is_met }
+import ./formula { Choice, Formula, is_true, names }
 
 // Something for a vote to do with one option.
 pub type Aim =
@@ -13,15 +15,62 @@ pub type Aim =
   | misses(Choice)  // It falls short of its question's share.
   | tops(Choice)    // No rival has more votes, so it either wins or ties.
 
+pub spec fn reaches(vote: Vote, aim: Aim, questions: [Question]) -> Bool {
+  match aim {
+    :wins(choice) => is_true(:chosen(choice), vote.count.results)
+    :misses(choice) => not is_true(:chosen(choice), vote.count.results)
+      and choice.question < questions.size
+      and questions[choice.question].threshold is :share(share)
+      and not is_enough(
+        votes_for(vote.voters, choice.question, choice.option),
+        share,
+        vote.voters.size,
+      )
+    :tops(choice) => not is_true(:other_than(choice), vote.count.results)
+      and choice.question < questions.size
+      and every rival in 0..questions[choice.question].options.size {
+        votes_for(vote.voters, choice.question, rival)
+          <= votes_for(vote.voters, choice.question, choice.option)
+      }
+  }
+}
+
+pub spec fn reaches_any(vote: Vote, aims: [Aim], questions: [Question]) -> Bool {
+  any aim in aims { reaches(vote, aim, questions) }
+}
+
 // Stands for the votes that reach all of some aims, and none of some others.
 pub data Plan { reached: List<Aim> = [], avoided: List<Aim> = [] }
 
+pub spec fn Plan.has(self, vote: Vote, questions: [Question]) -> Bool {
+  vote.voters.size > 0
+    and is_count(vote.count, questions, vote.voters)
+    and (every aim in @reached { reaches(vote, aim, questions) })
+    and not reaches_any(vote, @avoided, questions)
+}
+
 // What the tallies of such a vote have to show.
 pub fn Plan.demands(self, questions: [Question]) -> List<Demand> {
+  claim every vote: Vote {
+    if @has(vote, questions) { are_met(result, vote.voters) }
+  }
+
   @reached.flat_map(aim => aim.demands(questions))
 }
 
 fn Aim.demands(self, questions: [Question]) -> List<Demand> {
+  claim every vote: Vote {
+    if is_count(vote.count, questions, vote.voters) and reaches(vote, self, questions) {
+      are_met(result, vote.voters)
+    }
+  } by {
+    if self is :wins(choice) {
+      prove every demand in result { is_met(demand, vote.voters) } by {
+        electorates.adopting_meets(demand, questions, choice.question, choice.option, vote)
+      }
+    }
+  }
+
   match self {
     :wins(choice) => demands_for(questions[choice.question], choice)
     :misses(choice) => {
@@ -35,6 +84,12 @@ fn Aim.demands(self, questions: [Question]) -> List<Demand> {
 
 // A quick test that only ever says no when none of the plan's votes reaches the aim.
 fn Plan.allows(self, aim: Aim) -> Bool {
+  claim every questions: List<Question> {
+    every vote: Vote {
+      if @has(vote, questions) and reaches(vote, aim, questions) { result }
+    }
+  }
+
   not @avoided.has(aim)
     and not @reached.any(other => rules_out(aim, other) or rules_out(other, aim))
 }
@@ -55,9 +110,18 @@ pub fn Plan.next_aims(
   questions: [Question],
   count: Count,
 ) -> List<Aim> {
+  proved require is_in_step(count, questions)
+  claim every vote: Vote {
+    if @has(vote, questions) and leave_unmet(vote.count.results, statement) {
+      reaches_any(vote, result, questions)
+    }
+  }
+
   // For each question, the aims that could have it asked if it was skipped, or the reverse.
   var switches = List<List<Aim>>()
-  for question in questions {
+  for at, question in questions {
+    invariant switches.size == at and are_switches(switches, self, questions, count)
+
     switches.push(@to_change(question.condition, questions, count, switches))
   }
 
@@ -87,31 +151,79 @@ fn Plan.to_change(
   count: Count,
   switches: [List<Aim>],
 ) -> List<Aim> {
-  seen = count.results[..switches.size]
-  is_met = formula.holds(seen)
-  match formula {
-    :chosen(choice) | :other_than(choice) => {
-      at = choice.question
-      if at >= seen.size { return [] }
-      if count.tallies[at] is none { return switches[at] }
-      if is_met { return switches[at] + @to_unseat(at, questions, count) }
+  proved require is_in_step(count, questions) and are_switches(switches, self, questions, count)
+  claim cover_changes(result, formula, switches.size, self, questions, count)
 
-      options = if formula is :chosen(_) {
-        [choice.option]
-      } else {
-        questions[at].rivals_of(choice.option)
+  match formula {
+    :chosen(choice) | :other_than(choice) =>
+      @to_change_test(formula, choice, questions, count, switches)
+    :all_of(parts) | :any_of(parts) => {
+      seen = count.results[..switches.size]
+      holds_now = formula.holds(seen)
+      alike = parts.filter(part => part.holds(seen) == holds_now)
+      changes = alike.map(part => @to_change(part, questions, count, switches))
+      prove every at, part in alike {
+        cover_changes(changes[at], part, switches.size, self, questions, count)
       }
 
-      options.map(option => Aim.wins(Choice { question: at, option })).filter(aim => @allows(aim))
-    }
-    :all_of(parts) | :any_of(parts) => {
-      // Either one of these parts has to change, or they all do, and then any one can go first.
-      alike = parts
-        .filter(part => part.holds(seen) == is_met)
-        .map(part => @to_change(part, questions, count, switches))
-      if is_met == (formula is :all_of(_)) { merged(alike) } else { shortest(alike) }
+      // Either it's enough for one of these parts to change, or they all have to.
+      if holds_now == (formula is :all_of(_)) {
+        aims = merged(changes)
+        prove every part in alike {
+          cover_changes(aims, part, switches.size, self, questions, count)
+        }
+
+        prove every part in parts { alike.has(part) }
+        return aims
+      }
+
+      aims = shortest(changes)
+      prove any part in alike {
+        cover_changes(aims, part, switches.size, self, questions, count)
+      }
+
+      aims
     }
   }
+}
+
+// The same for a formula that's a single test of this choice.
+fn Plan.to_change_test(
+  self,
+  formula: Formula,
+  choice: Choice,
+  questions: [Question],
+  count: Count,
+  switches: [List<Aim>],
+) -> List<Aim> {
+  proved require is_in_step(count, questions) and are_switches(switches, self, questions, count)
+  proved require formula == :chosen(choice) or formula == :other_than(choice)
+  claim cover_changes(result, formula, switches.size, self, questions, count)
+
+  at = choice.question
+  if at >= switches.size { return [] }
+  if count.tallies[at] is none { return switches[at] }
+  if formula.holds(count.results) { return switches[at] + @to_unseat(at, questions, count) }
+
+  options = if formula is :chosen(_) {
+    [choice.option]
+  } else {
+    questions[at].rivals_of(choice.option)
+  }
+
+  aims = options.map(option => Aim.wins(Choice { question: at, option }))
+  prove every vote: Vote {
+    if @has(vote, questions) and is_true(formula, vote.count.results) {
+      reaches_any(vote, aims, questions)
+    }
+  } by {
+    if vote.count.results[at] is some(option) {
+      prove options.has(option)
+      prove reaches(vote, :wins(Choice { question: at, option }), questions)
+    }
+  }
+
+  aims.filter(aim => @allows(aim))
 }
 
 // The aims that could leave a question with no result, though it has one.
@@ -122,12 +234,29 @@ fn Plan.to_empty(
   count: Count,
   switches: [List<Aim>],
 ) -> List<Aim> {
+  proved require is_in_step(count, questions) and are_switches(switches, self, questions, count)
+  proved require at < switches.size and count.results[at] is not none
+  claim every vote: Vote {
+    if @has(vote, questions) and vote.count.results[at] is none {
+      reaches_any(vote, result, questions)
+    }
+  }
+
   if questions[at].fallback is not none { return switches[at] }
   switches[at] + @to_unseat(at, questions, count)
 }
 
 // The aims that could stop a question's result from being adopted, while it's still asked.
 fn Plan.to_unseat(self, at: Size, questions: [Question], count: Count) -> List<Aim> {
+  proved require at < questions.size and is_in_step(count, questions)
+  claim every vote: Vote {
+    if @has(vote, questions)
+        and vote.count.tallies[at] is not none
+        and vote.count.results[at] != count.results[at] {
+      reaches_any(vote, result, questions)
+    }
+  }
+
   question = questions[at]
   winner = count.results[at] else panic("the question has a result")
   rivals = question.rivals_of(winner).map(option => Choice { question: at, option })
@@ -137,11 +266,29 @@ fn Plan.to_unseat(self, at: Size, questions: [Question], count: Count) -> List<A
     :share(_) => [:misses(Choice { question: at, option: winner })]
   }
 
+  prove every vote: Vote {
+    if @has(vote, questions)
+        and vote.count.tallies[at] is not none
+        and vote.count.results[at] != some(winner) {
+      reaches_any(vote, aims, questions)
+    }
+  } by {
+    how_an_option_loses(vote, questions, at, winner)
+  }
+
   aims.filter(aim => @allows(aim))
 }
 
-fn merged(lists: [List<Aim>]) -> List<Aim> { Set.of(lists.flat_map(aims => aims)).keys() }
+fn merged(lists: [List<Aim>]) -> List<Aim> {
+  claim every aims in lists {
+    every aim in aims { result.has(aim) }
+  }
+
+  Set.of(lists.flat_map(aims => aims)).keys()
+}
 
 fn shortest(lists: [List<Aim>]) -> List<Aim> {
+  claim lists.has(result)
+
   lists.min_by(aims => aims.size) else panic("something has to change")
 }

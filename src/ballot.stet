@@ -12,6 +12,13 @@ pub type Threshold = share(Share) | most_votes
 
 pub const majority: Threshold = :share(Share { numerator: 1, denominator: 2, is_strict: true })
 
+// Whether two options could both pass the threshold in one vote.
+pub fn can_pass_twice(threshold: Threshold) -> Bool {
+  :share(share) = threshold else return false
+  twice = 2 * share.numerator
+  twice < share.denominator or (twice == share.denominator and not share.is_strict)
+}
+
 pub data Question {
   name: Text,
   wording: Text = "",
@@ -23,6 +30,7 @@ pub data Question {
   condition_source: Source? = none,
 }
   where options.size >= 2
+    and (not can_pass_twice(threshold) or (options.size == 2 and fallback is not none))
     and if fallback is some(option) { option < options.size and threshold is not :most_votes }
 
 // A line of the ballot's file, for quoting in a report.
@@ -107,6 +115,10 @@ pub spec fn are_results(answers: [Size?], questions: [Question]) -> Bool {
 }
 
 pub fn Question.rivals_of(self, option: Size) -> List<Size> {
+  claim every rival: Size {
+    result.has(rival) == (rival < @options.size and rival != option)
+  }
+
   List.filled_by(@options.size, rival => Size(rival)).filter(rival => rival != option)
 }
 

@@ -176,3 +176,73 @@ pub proof fn lone_voter_decides(count: Count, questions: [Question], voters: [An
     }
   }
 }
+
+proof fn nobody_votes_twice(voters: [Answers], at: Int, one: Int, other: Int) {
+  require one != other
+  claim votes_for(voters, at, one) + votes_for(voters, at, other) <= voters.size
+
+  if voters.size > 0 {
+    nobody_votes_twice(voters[..voters.size - 1], at, one, other)
+  }
+}
+
+// An option that gets its question's share is adopted, since no rival can get it too.
+pub proof fn passing_is_enough(
+  question: Question,
+  at: Int,
+  voters: [Answers],
+  tally: [Size],
+  adopted: Size?,
+  option: Size,
+) {
+  require voters.size > 0, is_tally(tally, voters, at, question.options.size)
+  require is_result(question, tally, voters.size, adopted), question.fallback != some(option)
+  claim if is_passed(question.threshold, tally, option, voters.size) { adopted == some(option) }
+
+  if adopted is some(rival) and rival != option { nobody_votes_twice(voters, at, option, rival) }
+}
+
+// Two voters who agree get the same results as one.
+pub proof fn lone_voter_is_like_two(ballot: Ballot, vote: Vote) {
+  require is_vote_on(ballot, vote), vote.voters.size == 1
+  claim any pair: Vote {
+    is_vote_on(ballot, pair) and pair.voters.size == 2 and pair.count.results == vote.count.results
+  }
+
+  voter = vote.voters[0]
+  pair = Vote {
+    voters: [voter, voter],
+    count: Count {
+      tallies: vote.count.tallies.map(tally => doubled(tally)),
+      results: vote.count.results,
+    },
+  }
+
+  prove every at, question in ballot.questions {
+    is_counted(
+      question,
+      at,
+      pair.voters,
+      pair.count.results[..at],
+      pair.count.tallies[at],
+      pair.count.results[at],
+    )
+  } by {
+    if vote.count.tallies[at] is some(single) and pair.count.tallies[at] is some(double) {
+      prove every option, votes in single { votes <= 1 and double[option] == 2 * votes }
+      prove is_tally(double, pair.voters, at, question.options.size)
+      prove every option in 0..single.size {
+        is_passed(question.threshold, single, option, 1)
+          == is_passed(question.threshold, double, option, 2)
+      }
+    }
+  }
+
+  prove is_vote_on(ballot, pair)
+}
+
+// A lone voter's tally, if there were two of them.
+spec fn doubled(tally: Tally?) -> Tally? {
+  single = try tally
+  some(single.map(votes => if votes == 0 { Size(0) } else { Size(2) }))
+}

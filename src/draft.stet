@@ -1,8 +1,8 @@
 // Reads a draft ballot's file, whose format README.md describes.
 import unicode
-import ./ballot { Ballot, Question, Source }
+import ./ballot { Ballot, Question, Source, can_pass_twice }
 import ./clauses { Mistake, Names, mistake }
-import ./thresholds { can_pass_twice, read_threshold }
+import ./thresholds { read_threshold }
 
 table Setting | label: Str {
   options     | "options"

@@ -1,6 +1,6 @@
 // Reads a voting threshold, such as "at least 2/3", "more than 62.5%" or "most votes".
 import unicode
-import ./ballot { Share, Source, Term, Threshold }
+import ./ballot { Share, Source, Term, Threshold, can_pass_twice }
 import ./clauses { mistake }
 
 pub fn read_threshold(source: Source) -> Threshold {
@@ -41,13 +41,6 @@ fn read_fraction(text: Str) -> (Term, Term)? {
 }
 
 fn read_term(digits: Str) -> Term? { Term.of(try digits.parse_digits(10)) }
-
-// Whether two options could both pass the threshold in one vote.
-pub fn can_pass_twice(threshold: Threshold) -> Bool {
-  :share(share) = threshold else return false
-  twice = 2 * share.numerator
-  twice < share.denominator or (twice == share.denominator and not share.is_strict)
-}
 
 fn threshold_of(text: Str) -> Threshold { read_threshold(Source { line: 1, text }) }
 
