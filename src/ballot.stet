@@ -54,6 +54,13 @@ pub spec fn keeps_all(position: [Size?], statements: [Statement]) -> Bool {
   every statement in statements { keeps(position, statement) }
 }
 
+// Whether the results meet the right side of a requirement, if they meet its left side.
+pub spec fn fulfill(results: [Size?], statement: Statement) -> Bool {
+  if statement.relation is :requires and is_true(statement.left, results) {
+    is_true(statement.right, results)
+  }
+}
+
 // Whether the results call for a requirement that they don't meet, and have no result for one of
 // the questions that it requires.
 pub spec fn leave_unmet(results: [Size?], statement: Statement) -> Bool {

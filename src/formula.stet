@@ -60,6 +60,21 @@ pub spec fn names(formula: Formula, question: Int) -> Bool {
   }
 }
 
+pub proof fn only_named_answers_matter(formula: Formula, one: [Size?], other: [Size?]) {
+  require one.size == other.size
+  require every at, answer in one {
+    if names(formula, at) { answer == other[at] }
+  }
+
+  claim is_true(formula, one) == is_true(formula, other)
+
+  if formula is :all_of(parts) | :any_of(parts) {
+    prove every part in parts { is_true(part, one) == is_true(part, other) } by {
+      only_named_answers_matter(part, one, other)
+    }
+  }
+}
+
 // The questions that the formula names, in its own order and with repeats.
 pub fn Formula.questions(self) -> List<Size> {
   claim every question: Size { result.has(question) == names(self, question) }

@@ -3,11 +3,12 @@ part proofs/groups, proofs/independence
 
 import graph
 import ./ballot {
-  Ballot, Question, Statement, agrees, fit_together, is_consistent_on, is_position, keeps,
+  Ballot, Question, Statement, agrees, fit_together, fulfill, is_consistent_on, is_position, keeps,
 }
 import ./count { Count, Vote, is_count, is_counted, is_vote_on, votes_for }
 import ./contradictions { is_safe }
 import ./formula { Answers, Formula, is_copy, is_true, lead_back, names }
+import ./unmet { meets_requirements }
 
 // Where a group's questions and statements are in the whole ballot.
 pub data Origin { questions: List<Size>, statements: List<Size> }

@@ -8,6 +8,7 @@ import ./contradictions { MaxVoters, is_safe }
 import ./draft
 import ./report
 import ./review
+import ./unmet { meets_requirements }
 
 // Checks a draft ballot for ways that consistent voters could adopt incompatible recommendations.
 data Options {
@@ -35,10 +36,13 @@ fn main() -> u8 {
       and any cli.read<Options>(_, _, _, _, _) returned asked { asked.voters == voters }
   }
 
-  // Apart from --help, the command only succeeds on a ballot that those voters can't contradict.
+  // Apart from --help, the command only succeeds on a ballot that those voters can't contradict,
+  // and on which they can't leave a requirement unmet.
   claim if result == 0 and cli.report never called {
     any review.review_ballot(drafted, voters, _) returned found {
-      is_safe(drafted, voters) and every reviewed in found { reviewed.is_clean() }
+      is_safe(drafted, voters)
+        and meets_requirements(drafted, voters)
+        and every reviewed in found { reviewed.is_clean() }
     }
   }
 

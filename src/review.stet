@@ -1,11 +1,11 @@
 // Runs every check on a ballot.
 import ./ballot { Ballot, Question }
 import ./contradictions { MaxVoters, find_contradictions, is_safe, miss_nothing }
-import ./example { Example, is_sound }
+import ./example { Example, is_sound, shows_unmet }
 import ./groups { Origin, is_split }
 import ./impossible { Impossible, is_borne_out, name_just_the_impossible }
 import ./order { LaterVote, are_the_later_votes }
-import ./unmet { find_unmet }
+import ./unmet { find_unmet, meets_requirements, miss_no_unmet }
 
 // The most ways to answer a group's questions that are examined, which is 14 yes-or-no questions.
 pub const max_positions = 16_384
@@ -31,6 +31,7 @@ pub type Review {
 }
   claim are_the_later_votes(@later_votes, @group.questions)
   claim every found in @examples { is_sound(found, @group) }
+  claim every found in @unmet { shows_unmet(found, @group) }
   claim every found in @impossible { is_borne_out(found, @group) }
   claim @coverage is :too_large or name_just_the_impossible(@impossible, @group)
   // The limit is README.md's, so a slip in max_positions can't move it.
@@ -67,6 +68,7 @@ pub fn review_ballot(
   claim every reviewed in result {
     if reviewed.coverage is :complete {
       miss_nothing(reviewed.examples, reviewed.group, max_voters)
+        and miss_no_unmet(reviewed.unmet, reviewed.examples, reviewed.group, max_voters)
     }
   }
 
@@ -75,6 +77,11 @@ pub fn review_ballot(
     reviewed.coverage is :complete and reviewed.examples.is_empty()
   } {
     is_safe(whole, max_voters)
+  }
+
+  // Nor does it publish a recommendation without something that it requires.
+  claim if every reviewed in result { reviewed.is_clean() } {
+    meets_requirements(whole, max_voters)
   }
 
   parts = groups.split(whole)
@@ -95,12 +102,30 @@ pub fn review_ballot(
     }
   }
 
+  prove if every reviewed in reviews { reviewed.is_clean() } {
+    meets_requirements(whole, max_voters)
+  } by {
+    prove every at, group in parts { meets_requirements(group, max_voters) } by {
+      contradictions.safe_without_examples(reviews[at].examples, group, max_voters)
+      unmet.met_without_examples(reviews[at].unmet, reviews[at].examples, group, max_voters)
+    }
+
+    prove every origins: List<Origin> {
+      if is_split(parts, whole, origins) { meets_requirements(whole, max_voters) }
+    } by {
+      groups.meets_requirements_if_its_groups_do(parts, whole, origins, max_voters)
+    }
+  }
+
   reviews
 }
 
 fn review_group(group: Ballot, max_voters: MaxVoters, steps: Size) -> Review {
   claim result.group == group
-  claim if result.coverage is :complete { miss_nothing(result.examples, group, max_voters) }
+  claim if result.coverage is :complete {
+    miss_nothing(result.examples, group, max_voters)
+      and miss_no_unmet(result.unmet, result.examples, group, max_voters)
+  }
 
   later_votes = order.later_votes(group.questions)
   if is_too_large(group) { return Review { group, coverage: :too_large, later_votes } }

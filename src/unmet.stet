@@ -5,13 +5,13 @@
 part proofs/unmet
 
 import ./aims { Aim, Plan, reaches, reaches_any }
-import ./ballot { Ballot, Question, Statement, has_all_consistent, leave_unmet }
+import ./ballot { Ballot, Question, Statement, fulfill, has_all_consistent, leave_unmet }
 import ./budget { Budget, OutOfSteps }
-import ./contradictions { MaxVoters, sizes_to_try }
+import ./contradictions { MaxVoters, is_safe, sizes_to_try }
 import ./count { Vote, count_votes, is_vote_on }
 import ./electorates { Pool, are_met }
 import ./example { Example, shows_unmet, unmet_example }
-import ./formula { Answers, names }
+import ./formula { Answers, is_true }
 
 // Keeping a plan and its pool costs this many steps beyond their size, which keeps the memory
 // small.
@@ -51,6 +51,15 @@ pub spec fn miss_no_unmet(
     is_quoted(statement, examples)
       or is_quoted(statement, contradictions)
       or every size in 1..=max_voters { is_never_unmet(statement, group, size) }
+  }
+}
+
+// Whether every electorate of up to so many consistent voters adopts all that its results require.
+pub spec fn meets_requirements(group: Ballot, max_voters: Int) -> Bool {
+  every vote: Vote {
+    if is_vote_on(group, vote) and vote.voters.size <= max_voters {
+      every statement in group.statements { fulfill(vote.count.results, statement) }
+    }
   }
 }
 

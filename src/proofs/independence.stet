@@ -1,5 +1,5 @@
-// Why a group means what it did within the whole ballot, and why a ballot is safe if its groups
-// are.
+// Why a group means what it did within the whole ballot, and why a ballot is safe, and meets
+// its requirements, if that's true of its groups.
 part of groups
 
 spec fn answer_to(answers: [Size?], at: Int) -> Size? {
@@ -121,16 +121,14 @@ proof fn count_is_the_same(group: Ballot, whole: Ballot, origin: Origin, seen: V
   }
 }
 
-proof fn safe_group_fits(
-  group: Ballot,
-  whole: Ballot,
-  origin: Origin,
-  vote: Vote,
-  max_voters: Int,
-) {
-  require is_part(group, whole, origin), is_safe(group, max_voters)
-  require is_vote_on(whole, vote), vote.voters.size <= max_voters
-  claim fit_together(view(vote.count.results, origin.questions), group)
+// A vote on the whole ballot holds a vote on each group.
+proof fn group_has_a_vote(group: Ballot, whole: Ballot, origin: Origin, vote: Vote) {
+  require is_part(group, whole, origin), is_vote_on(whole, vote)
+  claim any local: Vote {
+    is_vote_on(group, local)
+      and local.voters.size == vote.voters.size
+      and local.count.results == view(vote.count.results, origin.questions)
+  }
 
   places = origin.questions
   seen = Vote {
@@ -145,6 +143,8 @@ proof fn safe_group_fits(
   prove every voter in vote.voters { is_consistent_on(group, view(voter, places)) } by {
     statements_mean_the_same(group, whole, origin, voter)
   }
+
+  prove is_vote_on(group, seen)
 }
 
 // The position, with its answers to one group's questions replaced.
@@ -258,9 +258,60 @@ pub proof fn safe_if_its_groups_are(
     prove every at, group in groups {
       fit_together(view(vote.count.results, origins[at].questions), group)
     } by {
-      safe_group_fits(group, whole, origins[at], vote, max_voters)
+      group_has_a_vote(group, whole, origins[at], vote)
     }
 
     parts_join(groups, whole, origins, vote.count.results, vote.voters[0], 0)
+  }
+}
+
+proof fn group_fulfills_its_statements(
+  group: Ballot,
+  whole: Ballot,
+  origin: Origin,
+  vote: Vote,
+  max_voters: Int,
+) {
+  require is_part(group, whole, origin), meets_requirements(group, max_voters)
+  require is_vote_on(whole, vote), vote.voters.size <= max_voters
+  claim every at in origin.statements {
+    at < whole.statements.size and fulfill(vote.count.results, whole.statements[at])
+  }
+
+  group_has_a_vote(group, whole, origin, vote)
+  results = vote.count.results
+  seen = view(results, origin.questions)
+  prove every local in group.statements { fulfill(seen, local) }
+  prove every at, local in group.statements {
+    fulfill(results, whole.statements[origin.statements[at]])
+  } by {
+    original = whole.statements[origin.statements[at]]
+    copy_means_the_same(local.left, original.left, origin.questions, seen, results)
+    copy_means_the_same(local.right, original.right, origin.questions, seen, results)
+  }
+}
+
+pub proof fn meets_requirements_if_its_groups_do(
+  groups: [Ballot],
+  whole: Ballot,
+  origins: [Origin],
+  max_voters: Int,
+) {
+  require is_split(groups, whole, origins),
+    every group in groups { meets_requirements(group, max_voters) }
+  claim meets_requirements(whole, max_voters)
+
+  prove every vote: Vote {
+    if is_vote_on(whole, vote) and vote.voters.size <= max_voters {
+      every statement in whole.statements { fulfill(vote.count.results, statement) }
+    }
+  } by {
+    prove every at, origin in origins {
+      every place in origin.statements {
+        place < whole.statements.size and fulfill(vote.count.results, whole.statements[place])
+      }
+    } by {
+      group_fulfills_its_statements(groups[at], whole, origin, vote, max_voters)
+    }
   }
 }

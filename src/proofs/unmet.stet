@@ -1,4 +1,5 @@
-// What the search for unmet requirements keeps track of.
+// What the search for unmet requirements keeps track of, and why a group with no examples meets its
+// requirements.
 part of unmet
 
 // Whether the pool asks no more than the plan's votes give, and has a match for each of their
@@ -75,5 +76,49 @@ proof fn one_voter_adds_nothing(statement: Statement, group: Ballot) {
     }
   } by {
     count.lone_voter_is_like_two(group, vote)
+  }
+}
+
+// If the right side's questions all have results, a position with those results keeps the statement
+// only if they meet it.
+proof fn broken_is_unmet(statement: Statement, results: [Size?], group: Ballot) {
+  require group.statements.has(statement), statement.relation is :requires
+  require results.size == group.questions.size, ballot.fit_together(results, group)
+  require is_true(statement.left, results), not leave_unmet(results, statement)
+  claim is_true(statement.right, results)
+
+  prove every position: Answers {
+    if ballot.is_consistent_on(group, position) and ballot.agrees(position, results) {
+      is_true(statement.right, results)
+    }
+  } by {
+    formula.stays_true(statement.left, results, position)
+    if not is_true(statement.right, results) {
+      formula.only_named_answers_matter(statement.right, results, position)
+    }
+  }
+}
+
+pub proof fn met_without_examples(
+  examples: [Example],
+  contradictions: [Example],
+  group: Ballot,
+  max_voters: Int,
+) {
+  require examples.size == 0, contradictions.size == 0, is_safe(group, max_voters)
+  require miss_no_unmet(examples, contradictions, group, max_voters)
+  claim meets_requirements(group, max_voters)
+
+  prove every vote: Vote {
+    if is_vote_on(group, vote) and vote.voters.size <= max_voters {
+      every statement in group.statements { fulfill(vote.count.results, statement) }
+    }
+  } by {
+    prove every statement in group.statements { fulfill(vote.count.results, statement) } by {
+      prove is_never_unmet(statement, group, vote.voters.size)
+      if not fulfill(vote.count.results, statement) {
+        broken_is_unmet(statement, vote.count.results, group)
+      }
+    }
   }
 }
