@@ -40,6 +40,30 @@ expect_exit 1 draft
 expect_line 'CONTRADICTION: 14 consistent voters could adopt'
 expect_exit 0 --voters 13 draft
 
+# The same chain, where each question can be left undecided. It passes until the last question
+# has a lower threshold than the others.
+open_chain() {
+  echo 'question q1:'
+  echo 'options: for, against'
+  for n in $(seq 2 14); do
+    printf 'question q%s:\noptions: for, against\n' "$n"
+    echo "statement: q$n is for requires q$((n - 1)) is for"
+  done
+}
+
+open_chain > draft
+expect_exit 0 --voters 1000 draft
+{ echo 'default threshold: at least 50.1%'; open_chain; echo 'threshold: more than 1/2'; } > draft
+expect_exit 1 --voters 1000 draft
+expect_line 'UNMET: 501 consistent voters could adopt'
+expect_line '14 questions in 1 group: 1 problem, 0 groups unchecked.'
+
+# There are too many options to try leaving each one short of its share.
+printf 'question a:\nquestion b:\noptions: %s\nstatement: a requires b is not 1\n' \
+  "$(seq -s , 8192)" > draft
+expect_exit 3 draft
+expect_line '  The search for unmet requirements grew too large at 3 voters, so some may have been missed.'
+
 # Two questions with 128 options each are few enough to list, but too many to search.
 {
   echo 'default threshold: most votes'
