@@ -5,6 +5,8 @@ consistent. `ballotcheck` reads an assembly's draft ballot and reports:
 
 - **CONTRADICTION:** a small invented electorate that would adopt incompatible recommendations, with
   every vote and the exact tallies
+- **UNMET:** one that would adopt a recommendation, but skip or fail to decide something that it
+  requires
 - **IMPOSSIBLE:** an option that can't be part of any result that fits together
 - **LATER VOTE:** a condition that depends on a vote that hasn't been held yet
 - **UNCHECKED:** a group of linked questions that's too large to examine
@@ -68,6 +70,11 @@ A condition, and each side of a statement, is made of `QUESTION is OPTION` and
 name alone means `is yes`, so `a or b is no` means `a is yes or b is no`. A question with no result
 meets neither `is` nor `is not`.
 
+Write `requires` when something must be adopted too, and `excludes` when something only mustn't be.
+`trams requires bonds is for` is unmet if the bonds are skipped or undecided, and so is
+`trams requires bonds is not against`. `trams excludes bonds is against` allows both outcomes, and
+only objects if the bonds are voted down.
+
 ## What's checked
 
 Questions that share a statement or a condition form a group. A **consistent position** has one
@@ -80,11 +87,27 @@ Results are **contradictory** if no consistent position includes them all. A ski
 question contributes nothing: if A requires B, adopting A and skipping B isn't a contradiction,
 unless the other results rule B out.
 
+Results leave a `requires` statement **unmet** if they meet its left side, don't meet its right
+side, and have no result for some question that its right side names. Each statement that can be
+left unmet gets one example, with as few voters as it takes, unless a contradiction already quotes
+it. Three voters are tried before two. An `excludes` statement is never unmet.
+
+    UNMET: 5 consistent voters could adopt
+        trams is yes  (Should the city build two tram lines?)
+      although the draft says
+        line 5: trams requires bonds is for
+      There's no result for bonds, so that isn't met.
+
+      Question  Voters 1-3  Voters 4-5  Tally             Threshold                  Result
+      trams     yes         no          yes 3, no 2       more than 1/2, or else no  yes
+      bonds     for         against     for 3, against 2  at least 2/3               (undecided)
+
 Every electorate of up to 200 voters is covered, and `--voters` sets that limit from 3 to 1,000. A
 larger assembly may go wrong in ways that no smaller one does, so give it your assembly's size.
 
 A group is unchecked if it can be answered in more than 16,384 ways (14 yes-or-no questions), or if
-its search takes more than a fixed amount of work, which is a few seconds' worth at most.
+its search for contradictions or for unmet requirements takes more than a fixed amount of work,
+which is a few seconds' worth at most for each. What was found by then is still reported.
 
 ## How far to trust it
 
@@ -96,8 +119,8 @@ finish: they don't rule out stopping with an error. They assume the claims of St
 
 - **A pass can be trusted.** If the command exits with 0 on a draft, every group was examined in
   full with no findings, and every electorate of consistent voters, up to the size asked for, gets
-  results that fit together on the whole ballot. It doesn't mean that whatever an adopted option
-  requires is adopted too, since that question may be skipped or undecided.
+  results that fit together on the whole ballot. Whenever those results meet the left side of a
+  `requires` statement, they meet its right side too.
 - **Splitting loses nothing.** Each question, with its condition, and each statement is in exactly
   one group, where it has the same meaning and comes in the same order.
 - **The count is exact.** Each tally is the voters' votes, each result follows from its tally and
@@ -107,6 +130,8 @@ finish: they don't rule out stopping with an error. They assume the claims of St
   results that an electorate within the limit could adopt, and pare them down until each is needed,
   for the contradiction or to have another's question asked. Some example then quotes nothing but
   statements that those results rest on. So one example can stand for several contradictions.
+- **No unmet requirement is missed,** in a group that isn't unchecked. If an electorate within the
+  limit could leave a statement unmet, an UNMET example or a contradiction quotes that statement.
 - **Exactly the impossible options are found,** in a group that has no more than 16,384 ways to be
   answered. Those are the options for which no consistent position both has the option and leads to
   its question being asked. No electorate of any size adopts one in results that fit together. The
@@ -120,11 +145,12 @@ finish: they don't rule out stopping with an error. They assume the claims of St
 
 Every example is checked before it's reported, and the program stops with an error if one fails. The
 check is proved to accept only consistent voters, with their exact count, whose results contradict
-the quoted statements.
+the quoted statements, or for UNMET, leave the one quoted statement unmet.
 
-The proofs also rely on three facts that are checked as a question is made: it has two options or
-more, a unanimous vote meets its threshold, and its `otherwise` is one of its options and doesn't go
-with `most votes`. (With two options and an `otherwise`, that's read as more than half.)
+The proofs also rely on four facts that are checked as a question is made: it has two options or
+more, a unanimous vote meets its threshold, no two options that are held to its threshold could both
+meet it, and its `otherwise` is one of its options and doesn't go with `most votes`. (With two
+options and an `otherwise`, that's read as more than half.)
 
 ### Only tested
 
@@ -133,10 +159,11 @@ with `most votes`. (With two options and an `otherwise`, that's read as more tha
   codes 1, 2 and 3. On drawn ballots, the tests read the report back, and recount its votes, voter
   ranges, tallies and results, for up to 100 voters.
 - That a sound draft does pass.
-- That the search's examples pass their check, and that they're the smallest, counting three voters
+- That the searches' examples pass their check, and that they're the smallest, counting three voters
   before two.
+- That UNMET findings are in the order of the statements, with no statement shown twice.
 - That questions share a group only if they're linked.
-- That the search of a small group finishes within its limit of work. The tests try short ballots
+- That the searches of a small group finish within their limits of work. The tests try short ballots
   with up to 1,000 voters.
 
 The findings are also compared with a separate model. It tries every electorate of up to 5 voters on
