@@ -63,12 +63,6 @@ fn Aim.demands(self, questions: [Question]) -> List<Demand> {
     if is_count(vote.count, questions, vote.voters) and reaches(vote, self, questions) {
       are_met(result, vote.voters)
     }
-  } by {
-    if self is :wins(choice) {
-      prove every demand in result { is_met(demand, vote.voters) } by {
-        electorates.adopting_meets(demand, questions, choice.question, choice.option, vote)
-      }
-    }
   }
 
   match self {
@@ -173,16 +167,10 @@ fn Plan.to_change(
           cover_changes(aims, part, switches.size, self, questions, count)
         }
 
-        prove every part in parts { alike.has(part) }
         return aims
       }
 
-      aims = shortest(changes)
-      prove any part in alike {
-        cover_changes(aims, part, switches.size, self, questions, count)
-      }
-
-      aims
+      shortest(changes)
     }
   }
 }
@@ -215,11 +203,6 @@ fn Plan.to_change_test(
   prove every vote: Vote {
     if @has(vote, questions) and is_true(formula, vote.count.results) {
       reaches_any(vote, aims, questions)
-    }
-  } by {
-    if vote.count.results[at] is some(option) {
-      prove options.has(option)
-      prove reaches(vote, :wins(Choice { question: at, option }), questions)
     }
   }
 

@@ -168,21 +168,8 @@ pub proof fn lone_voter_decides(count: Count, questions: [Question], voters: [An
       == if is_true(question.condition, count.results[..at]) { voters[0][at] } else { none }
   } by {
     if count.tallies[at] is some(tally) and voters[0][at] is some(held) {
-      prove every option, votes in tally {
-        votes == if option == held { 1 } else { 0 }
-      }
-
       prove is_passed(question.threshold, tally, held, 1)
     }
-  }
-}
-
-proof fn nobody_votes_twice(voters: [Answers], at: Int, one: Int, other: Int) {
-  require one != other
-  claim votes_for(voters, at, one) + votes_for(voters, at, other) <= voters.size
-
-  if voters.size > 0 {
-    nobody_votes_twice(voters[..voters.size - 1], at, one, other)
   }
 }
 
@@ -198,8 +185,6 @@ pub proof fn passing_is_enough(
   require voters.size > 0, is_tally(tally, voters, at, question.options.size)
   require is_result(question, tally, voters.size, adopted), question.fallback != some(option)
   claim if is_passed(question.threshold, tally, option, voters.size) { adopted == some(option) }
-
-  if adopted is some(rival) and rival != option { nobody_votes_twice(voters, at, option, rival) }
 }
 
 // Two voters who agree get the same results as one.

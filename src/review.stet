@@ -106,6 +106,7 @@ pub fn review_ballot(
     meets_requirements(whole, max_voters)
   } by {
     prove every at, group in parts { meets_requirements(group, max_voters) } by {
+      // Results that break a requirement either contradict it or leave it unmet.
       contradictions.safe_without_examples(reviews[at].examples, group, max_voters)
       unmet.met_without_examples(reviews[at].unmet, reviews[at].examples, group, max_voters)
     }

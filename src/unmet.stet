@@ -102,7 +102,6 @@ pub fn find_unmet(
 
     for at in 0..searches.size {
       invariant are_searches_for(searches, at_risk, group)
-      invariant every search in searches { search.has_tried(sizes[..round], group) }
       invariant every done in 0..at { searches[done].is_done_with(size, group) }
 
       if searches[at].found is not none { continue }
@@ -117,9 +116,7 @@ pub fn find_unmet(
     is_quoted(statement, examples)
       or every size in 1..=max_voters { is_never_unmet(statement, group, size) }
   } by {
-    if searches[at].found is some(found) {
-      prove examples.has(found)
-    } else {
+    if searches[at].found is none {
       prove every size in 2..=max_voters { is_never_unmet(statement, group, size) }
       one_voter_adds_nothing(statement, group)
     }
@@ -157,7 +154,6 @@ fn Search.try_size(
 
   var waiting = replace(edit @targets, [])
   while waiting.pop() is some(target) {
-    invariant @found is none and @statement == old @statement
     invariant have_their_pools(waiting, group) and have_their_pools(@targets, group)
     invariant every kept in @targets { has_no_vote(kept.plan, size, group) }
     invariant every vote: Vote {
@@ -204,14 +200,6 @@ fn split(plan: Plan, next: [Aim], edit budget: Budget) -> List<Target> {
 
   var targets = List<Target>()
   for at, aim in next {
-    invariant every questions: List<Question> {
-      every vote: Vote {
-        if plan.has(vote, questions) and reaches_any(vote, next[..at], questions) {
-          is_looked_for(vote, targets, questions)
-        }
-      }
-    }
-
     budget.spend(steps_to_keep + 100 * (plan.reached.size + plan.avoided.size + at))
     narrower = Plan { reached: plan.reached + [aim], avoided: plan.avoided + next[..at] }
     targets.push(Target { plan: narrower })

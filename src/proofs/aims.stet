@@ -63,6 +63,7 @@ proof fn how_an_option_loses(vote: Vote, questions: [Question], at: Size, loser:
   if vote.count.tallies[at] is some(tally) {
     if question.threshold is :most_votes {
       if vote.count.results[at] is some(winner) {
+        // Another option won outright.
         prove reaches(vote, :tops(Choice { question: at, option: winner }), questions)
       } else if tally.find_max_by(votes => votes) is some(top) {
         // The most votes weren't enough, so another option has as many, and one of the two will do.
@@ -74,6 +75,7 @@ proof fn how_an_option_loses(vote: Vote, questions: [Question], at: Size, loser:
         }
       }
     } else if question.fallback != some(loser) {
+      // If it had got its share, it would have won.
       count.passing_is_enough(question, at, vote.voters, tally, vote.count.results[at], loser)
     }
   }

@@ -165,6 +165,7 @@ pub proof fn exhausted_is_never_adopted(pool: Pool, wanted: [Size?], group: Ball
   } by {
     exhausted_is_never_met(pool, group, vote)
     if agrees(vote.count.results, wanted) {
+      // Voters who adopted the answers would have met every demand.
       prove every demand in pool.demands { is_met(demand, vote.voters) } by {
         at = question_of(demand)
         adopting_meets(demand, group.questions, at, wanted[at] else 0, vote)

@@ -143,8 +143,6 @@ proof fn group_has_a_vote(group: Ballot, whole: Ballot, origin: Origin, vote: Vo
   prove every voter in vote.voters { is_consistent_on(group, view(voter, places)) } by {
     statements_mean_the_same(group, whole, origin, voter)
   }
-
-  prove is_vote_on(group, seen)
 }
 
 // The position, with its answers to one group's questions replaced.
@@ -281,7 +279,6 @@ proof fn group_fulfills_its_statements(
   group_has_a_vote(group, whole, origin, vote)
   results = vote.count.results
   seen = view(results, origin.questions)
-  prove every local in group.statements { fulfill(seen, local) }
   prove every at, local in group.statements {
     fulfill(results, whole.statements[origin.statements[at]])
   } by {
