@@ -4,28 +4,33 @@
 None.
 
 ## Rules that must always hold
-1. Every invented voter holds a consistent position.
-2. An example's tallies are exactly its voters' votes, and its results follow from those tallies and
-   the thresholds, with no rounding.
+1. Every invented voter's votes belong to a consistent position, and no question of an example has
+   more abstentions than the draft allows.
+2. An example's tallies are exactly its voters' votes, and its results follow from those tallies, the
+   thresholds and the quorums, with no rounding.
 3. The results of a CONTRADICTION really contradict the statements that it quotes, and those of an
    UNMET really leave its statement unmet.
-4. A question that would be skipped contributes no result.
+4. A question that would be skipped, or that misses its quorum, contributes no result.
 5. An option is called impossible only if no result that fits together could adopt it.
 6. Every condition that depends on a later vote is reported.
 7. A group is never passed unless it was examined in full: if it's too large it's named as
-   unchecked, and if it's passed, no electorate of the stated size contradicts itself on it.
+   unchecked, and if it's passed, no electorate of the stated size contradicts itself on it,
+   however its members abstain within the stated share.
 8. Splitting a draft into groups keeps every question, condition and statement, with its meaning and
    its order. So if every group passes, the whole ballot is safe.
 9. In a group that's examined in full, each separate contradiction has an example, and each
    impossible option is reported.
 10. If a draft passes, no electorate of consistent voters within the limit gets results that meet
-    the left side of a `requires` statement without meeting its right side.
+    the left side of a `requires` statement without meeting its right side, however its members
+    abstain within the stated share.
 11. In a group that's examined in full, each statement that can be left unmet has one UNMET example,
     unless a CONTRADICTION quotes it.
+12. No abstention in an example is idle: no single one could be replaced by a consistent vote and
+    leave all the results the same.
 
 ## Other rules that a user would notice
 - Examples are tried with 3 voters, then 2, then 4 and up. Two voters can only disagree by a tie.
-  What a lone voter could leave unmet is shown with three who agree.
+  What a lone voter could leave unmet, or contradict by abstaining, is shown with three who agree.
 - A group's UNMET findings follow its contradictions, in the order of the statements. Each names all
   of its statement's questions that have no result, on either side.
 - An UNMET example's results may be contradictory too. It's left out only if a CONTRADICTION quotes
@@ -44,14 +49,18 @@ None.
 - A tie for `most votes` is undecided.
 - A threshold that two options could both meet is refused, and so is `most votes` with `otherwise`.
   The exception is a question with two options, one of which is its `otherwise`. Only the other is
-  then held to the threshold, and `most votes` means more than half.
+  then held to the threshold, and `most votes` means more than half of the votes cast.
 - `a excludes b and c` is refused as unclear. It has to be `b or c`, or `(b and c)`.
 - `funding is levy or charge` is refused if `charge` is an option of `funding`, even if a question
   has that name too. Write `funding is charge` or `charge is yes`. The same goes after `and`.
 - Names and labels ignore case. A name can't hold a space or any of `( ) , :`, and can't be `and`,
   `or`, `is`, `not`, `requires` or `excludes`.
 - A share is above zero, with terms up to 1,000,000 or a percentage of up to four decimals.
-  Parentheses nest fewer than 200 deep.
+  That goes for quorums and abstentions too, so `abstentions: at most 0%` is refused.
+- A `default threshold:` of votes cast, or a `default quorum:`, needs `abstentions:` even if no
+  question uses it. Those three lines may come in any order.
+- A quorum is always a share of all voters, so `of votes cast` is refused there.
+- Parentheses nest fewer than 200 deep.
 - A line ends with LF, CR LF or CR. Any other line break, such as a word processor's, is refused in
   the middle of a line, even in a comment, and is ignored at either end of one.
 - Only the first mistake in a draft is reported. A draft with no questions is refused.
