@@ -20,7 +20,7 @@ pub spec fn reaches(vote: Vote, aim: Aim, questions: [Question]) -> Bool {
     :wins(choice) => is_true(:chosen(choice), vote.count.results)
     :misses(choice) => not is_true(:chosen(choice), vote.count.results)
       and choice.question < questions.size
-      and questions[choice.question].threshold is :share(share)
+      and questions[choice.question].threshold is :share(share, _)
       and not is_enough(
         votes_for(vote.voters, choice.question, choice.option),
         share,
@@ -68,7 +68,7 @@ fn Aim.demands(self, questions: [Question]) -> List<Demand> {
   match self {
     :wins(choice) => demands_for(questions[choice.question], choice)
     :misses(choice) => {
-      :share(share) = questions[choice.question].threshold else panic("only a share is missed")
+      :share(share, _) = questions[choice.question].threshold else panic("only a share is missed")
       [:falls_short(choice, share)]
     }
     :tops(choice) => questions[choice.question].rivals_of(choice.option)
@@ -245,8 +245,8 @@ fn Plan.to_unseat(self, at: Size, questions: [Question], count: Count) -> List<A
   rivals = question.rivals_of(winner).map(option => Choice { question: at, option })
   aims: List<Aim> = match question.threshold {
     :most_votes => rivals.map(rival => Aim.tops(rival))
-    :share(_) if question.fallback == some(winner) => rivals.map(rival => Aim.wins(rival))
-    :share(_) => [:misses(Choice { question: at, option: winner })]
+    :share(_, _) if question.fallback == some(winner) => rivals.map(rival => Aim.wins(rival))
+    :share(_, _) => [:misses(Choice { question: at, option: winner })]
   }
 
   prove every vote: Vote {

@@ -3,18 +3,24 @@ import ./formula { Answers, Formula, is_true, names }
 
 pub type Term = Int where 1 <= it <= 1_000_000
 
-// A share of all the voters, such as "at least 2/3". A strict one is "more than". A unanimous vote
-// passes every share.
+// A share such as "at least 2/3". A strict one is "more than". A unanimous vote passes every share.
 pub data Share { numerator: Term, denominator: Term, is_strict: Bool }
   where numerator < denominator or (numerator == denominator and not is_strict)
 
-pub type Threshold = share(Share) | most_votes
+// What a threshold is a share of.
+pub type Base = all_voters | votes_cast
 
-pub const majority: Threshold = :share(Share { numerator: 1, denominator: 2, is_strict: true })
+pub type Threshold = share(Share, Base) | most_votes
+
+pub const over_half = Share { numerator: 1, denominator: 2, is_strict: true }
+pub const majority: Threshold = :share(over_half, :all_voters)
+
+// The share of all the voters who have to cast a vote on a question, and the draft's words for it.
+pub data Quorum { share: Share, text: Text }
 
 // Whether two options could both pass the threshold in one vote.
 pub fn can_pass_twice(threshold: Threshold) -> Bool {
-  :share(share) = threshold else return false
+  :share(share, _) = threshold else return false
   twice = 2 * share.numerator
   twice < share.denominator or (twice == share.denominator and not share.is_strict)
 }
@@ -26,6 +32,7 @@ pub data Question {
   threshold: Threshold = majority,
   threshold_text: Text = "more than 1/2",
   fallback: Size? = 1,  // This option is adopted if no other one passes the threshold.
+  quorum: Quorum? = none,
   condition: Formula = formula.always_true,
   condition_source: Source? = none,
 }

@@ -1,34 +1,67 @@
 // Counts the votes of an electorate on a ballot, question by question.
-import ./ballot { Ballot, Question, Share, Threshold, is_consistent_on }
+import ./ballot { Ballot, Base, Question, Share, Threshold, is_consistent_on }
 import ./formula { Answers, is_true }
 
 // The votes for each of a question's options.
 pub type Tally = List<Size>
 
 // Both lists have an item for each question. A skipped question has no tally. One that was asked
-// has no result if nothing was adopted.
+// has no result if it missed its quorum, or if nothing was adopted.
 pub data Count { tallies: List<Tally?>, results: Answers }
 
-pub spec fn is_passed(threshold: Threshold, tally: [Size], option: Int, voters: Int) -> Bool {
+// Here and below, `cast` is how many of the voters cast a vote on the question.
+pub spec fn size_of(base: Base, cast: Int, voters: Int) -> Int {
+  match base {
+    :all_voters => voters
+    :votes_cast => cast
+  }
+}
+
+pub spec fn is_quorate(question: Question, cast: Int, voters: Int) -> Bool {
+  if question.quorum is some(quorum) { is_enough(cast, quorum.share, voters) }
+}
+
+pub spec fn is_passed(
+  threshold: Threshold,
+  tally: [Size],
+  option: Int,
+  cast: Int,
+  voters: Int,
+) -> Bool {
   0 <= option < tally.size and match threshold {
-    :share(share) => is_enough(tally[option], share, voters)
+    :share(share, base) => is_enough(tally[option], share, size_of(base, cast, voters))
     :most_votes => every rival, votes in tally { rival == option or votes < tally[option] }
   }
 }
 
 // An option is adopted by passing the threshold. If none does, the fallback is, if there is one.
-pub spec fn is_result(question: Question, tally: [Size], voters: Int, adopted: Size?) -> Bool {
-  if adopted != question.fallback {
-    adopted is some(option) and is_passed(question.threshold, tally, option, voters)
+// Without a quorum, not even that is.
+pub spec fn is_result(
+  question: Question,
+  tally: [Size],
+  cast: Int,
+  voters: Int,
+  adopted: Size?,
+) -> Bool {
+  if not is_quorate(question, cast, voters) {
+    adopted is none
+  } else if adopted != question.fallback {
+    adopted is some(option) and is_passed(question.threshold, tally, option, cast, voters)
   } else {
     every option in 0..tally.size {
-      question.fallback == some(option) or not is_passed(question.threshold, tally, option, voters)
+      question.fallback == some(option)
+        or not is_passed(question.threshold, tally, option, cast, voters)
     }
   }
 }
 
 pub spec fn votes_for(voters: [Answers], at: Int, option: Int) -> Int {
   voters.count(voter => voter.get(at) is some(some(answer)) and answer == option)
+}
+
+// How many of the voters don't abstain on a question.
+pub spec fn turnout(voters: [Answers], at: Int) -> Int {
+  voters.count(voter => voter.get(at) is some(some(_)))
 }
 
 pub spec fn is_tally(tally: [Size], voters: [Answers], at: Int, options: Int) -> Bool {
@@ -47,7 +80,7 @@ pub spec fn is_counted(
   if is_true(question.condition, earlier) {
     tally is some(votes)
       and is_tally(votes, voters, at, question.options.size)
-      and is_result(question, votes, voters.size, adopted)
+      and is_result(question, votes, turnout(voters, at), voters.size, adopted)
   } else {
     tally is none and adopted is none
   }
@@ -71,12 +104,14 @@ pub spec fn is_vote_on(ballot: Ballot, vote: Vote) -> Bool {
     and is_count(vote.count, ballot.questions, vote.voters)
 }
 
+// An option needs a vote, even to get a share of none.
 pub spec fn is_enough(votes: Int, share: Share, voters: Int) -> Bool {
-  if share.is_strict {
-    votes * share.denominator > voters * share.numerator
-  } else {
-    votes * share.denominator >= voters * share.numerator
-  }
+  votes > 0
+    and if share.is_strict {
+      votes * share.denominator > voters * share.numerator
+    } else {
+      votes * share.denominator >= voters * share.numerator
+    }
 }
 
 // The fewest votes that pass this share of so many voters.
@@ -87,16 +122,34 @@ pub fn votes_needed(share: Share, voters: Size) -> Int {
   if share.is_strict {
     portion / share.denominator + 1
   } else {
-    portion.ceil_div(share.denominator)
+    max(portion.ceil_div(share.denominator), 1)
   }
 }
 
-fn passes(threshold: Threshold, tally: [Size], option: Size, voters: Size) -> Bool {
+// The fewest votes that pass this share of its base.
+pub fn votes_to_pass(share: Share, base: Base, cast: Size, voters: Size) -> Int {
+  claim is_enough(result, share, size_of(base, cast, voters))
+  claim not is_enough(result - 1, share, size_of(base, cast, voters))
+
+  match base {
+    :all_voters => votes_needed(share, voters)
+    :votes_cast => votes_needed(share, cast)
+  }
+}
+
+pub fn has_quorum(question: Question, cast: Size, voters: Size) -> Bool {
+  claim result == is_quorate(question, cast, voters)
+
+  quorum = question.quorum else return true
+  cast >= votes_needed(quorum.share, voters)
+}
+
+fn passes(threshold: Threshold, tally: [Size], option: Size, cast: Size, voters: Size) -> Bool {
   require option < tally.size
-  claim result == is_passed(threshold, tally, option, voters)
+  claim result == is_passed(threshold, tally, option, cast, voters)
 
   match threshold {
-    :share(share) => tally[option] >= votes_needed(share, voters)
+    :share(share, base) => tally[option] >= votes_to_pass(share, base, cast, voters)
     :most_votes => {
       for rival, votes in tally {
         if rival != option and votes >= tally[option] { return false }
@@ -107,11 +160,13 @@ fn passes(threshold: Threshold, tally: [Size], option: Size, voters: Size) -> Bo
   }
 }
 
-fn decide(question: Question, tally: [Size], voters: Size) -> Size? {
-  claim is_result(question, tally, voters, result)
+fn decide(question: Question, tally: [Size], cast: Size, voters: Size) -> Size? {
+  claim is_result(question, tally, cast, voters, result)
 
+  if not has_quorum(question, cast, voters) { return none }
   for option in 0..tally.size {
-    if question.fallback != some(option) and passes(question.threshold, tally, option, voters) {
+    if question.fallback != some(option)
+        and passes(question.threshold, tally, option, cast, voters) {
       return option
     }
   }
@@ -128,17 +183,28 @@ fn tally_of(voters: [Answers], at: Size, options: Size) -> Tally {
   )
 }
 
+pub fn votes_cast(voters: [Answers], at: Size) -> Size {
+  claim result == turnout(voters, at)
+
+  voters.count(voter => voter.get(at) is some(some(_)))
+}
+
 pub fn count_votes(questions: [Question], voters: [Answers]) -> Count {
   claim is_count(result, questions, voters)
 
   // Nobody is told of a result for a question that was never put to the vote.
   claim every at, tally in result.tallies { tally is not none or result.results[at] is none }
 
+  // Nor of one for a question on which too few voted.
+  claim every at, question in questions {
+    is_quorate(question, turnout(voters, at), voters.size) or result.results[at] is none
+  }
+
   var tallies = List<Tally?>(), results = Answers()
   for at, question in questions {
     if question.condition.holds(results) {
       tally = tally_of(voters, at, question.options.size)
-      results.push(decide(question, tally, voters.size))
+      results.push(decide(question, tally, votes_cast(voters, at), voters.size))
       tallies.push(tally)
     } else {
       results.push(none)
@@ -168,7 +234,7 @@ pub proof fn lone_voter_decides(count: Count, questions: [Question], voters: [An
       == if is_true(question.condition, count.results[..at]) { voters[0][at] } else { none }
   } by {
     if count.tallies[at] is some(tally) and voters[0][at] is some(held) {
-      prove is_passed(question.threshold, tally, held, 1)
+      prove is_passed(question.threshold, tally, held, 1, 1)
     }
   }
 }
@@ -183,8 +249,11 @@ pub proof fn passing_is_enough(
   option: Size,
 ) {
   require voters.size > 0, is_tally(tally, voters, at, question.options.size)
-  require is_result(question, tally, voters.size, adopted), question.fallback != some(option)
-  claim if is_passed(question.threshold, tally, option, voters.size) { adopted == some(option) }
+  require is_result(question, tally, turnout(voters, at), voters.size, adopted)
+  require is_quorate(question, turnout(voters, at), voters.size), question.fallback != some(option)
+  claim if is_passed(question.threshold, tally, option, turnout(voters, at), voters.size) {
+    adopted == some(option)
+  }
 }
 
 // Two voters who agree get the same results as one.
@@ -217,8 +286,8 @@ pub proof fn lone_voter_is_like_two(ballot: Ballot, vote: Vote) {
       prove every option, votes in single { votes <= 1 and double[option] == 2 * votes }
       prove is_tally(double, pair.voters, at, question.options.size)
       prove every option in 0..single.size {
-        is_passed(question.threshold, single, option, 1)
-          == is_passed(question.threshold, double, option, 2)
+        is_passed(question.threshold, single, option, turnout(vote.voters, at), 1)
+          == is_passed(question.threshold, double, option, turnout(pair.voters, at), 2)
       }
     }
   }

@@ -25,9 +25,10 @@ test "every part of a draft is read" {
   expect levy.wording == "Should we raise levy #2: parking?"
   expect levy.options == ["yes", "no"] and levy.fallback == 1
   expect levy.threshold
-    == :share(ballot.Share { numerator: 60, denominator: 100, is_strict: false })
+    == :share(ballot.Share { numerator: 60, denominator: 100, is_strict: false }, :all_voters)
   expect fares.options == ["flat", "zoned", "free"] and fares.fallback == 0
-  expect fares.threshold == :share(ballot.Share { numerator: 2, denominator: 3, is_strict: true })
+  expect fares.threshold
+    == :share(ballot.Share { numerator: 2, denominator: 3, is_strict: true }, :all_voters)
   expect fares.condition == :other_than(Choice { question: 0, option: 1 })
   expect read_back.statements.map(statement => statement.source)
     == [Source { line: 3, text: "fares is free requires levy" }]

@@ -49,9 +49,9 @@ pub fn demands_for(question: Question, choice: Choice) -> List<Demand> {
   rivals = question.rivals_of(choice.option)
   match question.threshold {
     :most_votes => rivals.map(rival => Demand.leads(choice, rival))
-    :share(share) if question.fallback == some(choice.option) =>
+    :share(share, _) if question.fallback == some(choice.option) =>
       rivals.map(rival => Demand.falls_short(Choice { ..choice, option: rival }, share))
-    :share(share) => [:passes(choice, share)]
+    :share(share, _) => [:passes(choice, share)]
   }
 }
 

@@ -1,7 +1,8 @@
 // Formulas such as "fares is free and levy is no", which conditions and statements are made of.
 
 // One option's position for each question, or none where there's no answer. It may stop short of
-// the last question. It stands for both a voter's position and an assembly's results.
+// the last question. It stands for a voter's position, the votes that they cast, and an assembly's
+// results.
 pub type Answers = List<Size?>
 
 pub data Choice { question: Size, option: Size }

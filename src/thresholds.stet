@@ -25,7 +25,7 @@ pub fn read_threshold(source: Source) -> Threshold {
     fail mistake(source, "not even a unanimous vote is {phrase}")
   }
 
-  :share(Share { numerator, denominator, is_strict })
+  :share(Share { numerator, denominator, is_strict }, :all_voters)
 }
 
 fn read_fraction(text: Str) -> (Term, Term)? {
@@ -48,10 +48,10 @@ test "fractions and percentages are read exactly" {
   expect threshold_of("More  than 1/2") == ballot.majority
     and threshold_of("most votes") == :most_votes
   expect threshold_of("at least 2 / 3")
-    == :share(Share { numerator: 2, denominator: 3, is_strict: false })
+    == :share(Share { numerator: 2, denominator: 3, is_strict: false }, :all_voters)
   expect threshold_of("at least 66.7%")
-    == :share(Share { numerator: 667, denominator: 1000, is_strict: false })
-  expect threshold_of("at least 100.0000 %") is :share(_)
+    == :share(Share { numerator: 667, denominator: 1000, is_strict: false }, :all_voters)
+  expect threshold_of("at least 100.0000 %") is :share(_, _)
 }
 
 test "any percentage of up to four decimals is that many millionths" (millionths: Term) {
@@ -59,7 +59,7 @@ test "any percentage of up to four decimals is that many millionths" (millionths
   for places in 0..=4 {
     if decimals[places..].bytes.any(digit => digit != '0') { continue }
     percent = "{millionths / 10_000}.{decimals[..places]}"
-    expect threshold_of("at least {percent.trim_suffix(".")}%") is :share(share)
+    expect threshold_of("at least {percent.trim_suffix(".")}%") is :share(share, :all_voters)
       and share.numerator * 1_000_000 == millionths * share.denominator
   }
 }

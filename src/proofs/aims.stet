@@ -67,7 +67,13 @@ proof fn how_an_option_loses(vote: Vote, questions: [Question], at: Size, loser:
         prove reaches(vote, :tops(Choice { question: at, option: winner }), questions)
       } else if tally.find_max_by(votes => votes) is some(top) {
         // The most votes weren't enough, so another option has as many, and one of the two will do.
-        prove not is_passed(question.threshold, tally, top, vote.voters.size)
+        prove not is_passed(
+          question.threshold,
+          tally,
+          top,
+          count.turnout(vote.voters, at),
+          vote.voters.size,
+        )
         prove every option: Size {
           if option < tally.size and tally[option] >= tally[top] {
             reaches(vote, :tops(Choice { question: at, option }), questions)

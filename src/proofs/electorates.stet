@@ -23,12 +23,12 @@ pub spec fn is_demand_of(demand: Demand, question: Question, at: Int, option: In
   match demand {
     :passes(choice, share) => choice.question == at
       and choice.option == option
-      and question.threshold == :share(share)
+      and question.threshold == :share(share, :all_voters)
       and not is_fallback
     :falls_short(rival, share) => rival.question == at
       and rival.option != option
       and rival.option < question.options.size
-      and question.threshold == :share(share)
+      and question.threshold == :share(share, :all_voters)
       and is_fallback
     :leads(choice, rival) => choice.question == at
       and choice.option == option
