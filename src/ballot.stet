@@ -47,8 +47,17 @@ pub type Relation = requires | excludes
 
 pub data Statement { left: Formula, relation: Relation, right: Formula, source: Source }
 
+// The largest share of the voters who may abstain on any one question, and the draft's words for
+// it.
+pub data Abstentions { numerator: Term, denominator: Term, text: Text }
+  where numerator <= denominator
+
 // The questions are in the order of voting.
-pub data Ballot { questions: List<Question>, statements: List<Statement> }
+pub data Ballot {
+  questions: List<Question>,
+  statements: List<Statement>,
+  abstentions: Abstentions? = none,
+}
 
 pub spec fn keeps(position: [Size?], statement: Statement) -> Bool {
   match statement.relation {

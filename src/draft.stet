@@ -1,12 +1,13 @@
 // Reads a draft ballot's file, whose format README.md describes.
 import unicode
-import ./ballot { Ballot, Question, Source, can_pass_twice }
+import ./ballot { Abstentions, Ballot, Question, Source, can_pass_twice }
 import ./clauses { Mistake, Names, mistake }
-import ./thresholds { read_threshold }
+import ./thresholds { read_abstentions, read_quorum, read_threshold }
 
 table Setting | label: Str {
   options     | "options"
   threshold   | "threshold"
+  quorum      | "quorum"
   otherwise   | "otherwise"
   condition   | "ask if"
 }
@@ -15,7 +16,9 @@ table Setting | label: Str {
 type Entry { name: Text, wording: Source, settings: Map<Setting, Source> = Map() }
 
 type Outline {
+  abstentions: Abstentions? = none,
   default_threshold: Source? = none,
+  default_quorum: Source? = none,
   entries: List<Entry> = [],
   name_keys: Set<Text> = Set(),
   statements: List<Source> = [],
@@ -37,7 +40,9 @@ pub fn read_ballot(text: Str) -> Ballot {
     outline.add(label, Source { line: index + 1, text: unicode.trim(value) })
   }
 
-  var questions = outline.entries.map(entry => read_question(entry, outline.default_threshold))
+  var questions = outline.entries.map(entry => read_question(entry, outline))
+  if outline.abstentions is none { outline.refuse_what_needs_abstentions() }
+
   names = Names.new(questions)
   for edit question in questions {
     if question.condition_source is some(source) {
@@ -46,7 +51,7 @@ pub fn read_ballot(text: Str) -> Ballot {
   }
 
   statements = outline.statements.map(source => clauses.read_statement(names, source))
-  Ballot { questions, statements }
+  Ballot { questions, statements, abstentions: outline.abstentions }
 }
 
 // Some editors start a new line at these characters, and others don't. So there's no telling
@@ -76,13 +81,17 @@ fn Outline.add(edit self, label: Str, value: Source) {
     @entries.push(Entry { name, wording: value })
   } else if key == "statement" {
     @statements.push(value)
+  } else if key == "abstentions" {
+    @expect_at_top(key, value, is_repeat: @abstentions is not none)
+    @abstentions = read_abstentions(value)
   } else if key == "default threshold" {
-    if not @entries.is_empty() or @default_threshold is not none {
-      fail mistake(value, "'default threshold' can only come once, above the first question")
-    }
-
+    @expect_at_top(key, value, is_repeat: @default_threshold is not none)
     _ = read_threshold(value)  // A mistake in it is reported even if no question uses it.
     @default_threshold = value
+  } else if key == "default quorum" {
+    @expect_at_top(key, value, is_repeat: @default_quorum is not none)
+    _ = read_quorum(value)
+    @default_quorum = value
   } else {
     setting = Setting.all.first_where(setting => setting.label == key)
       else fail mistake(value, "there's no label '{key}'")
@@ -91,6 +100,29 @@ fn Outline.add(edit self, label: Str, value: Source) {
     if entry.settings.has(setting) { fail mistake(value, "'{entry.name}' already has '{key}'") }
     entry.settings[setting] = value
   }
+}
+
+fn Outline.expect_at_top(self, key: Str, value: Source, is_repeat: Bool) {
+  if is_repeat or not @entries.is_empty() {
+    fail mistake(value, "'{key}' can only come once, above the first question")
+  }
+}
+
+// If nobody may abstain, these lines do nothing, and a pass would mislead whoever wrote them.
+fn Outline.refuse_what_needs_abstentions(self) {
+  refuse_turnout_rules(@default_threshold, @default_quorum)
+  for entry in @entries {
+    refuse_turnout_rules(entry.settings.get(:threshold), entry.settings.get(:quorum))
+  }
+}
+
+fn refuse_turnout_rules(threshold: Source?, quorum: Source?) {
+  advice = "only matters if members abstain, so add a line like 'abstentions: at most 10%' above the first question"
+  if threshold is some(source) and read_threshold(source) is :share(_, :votes_cast) {
+    fail mistake(source, "'of votes cast' {advice}")
+  }
+
+  if quorum is some(source) { fail mistake(source, "a quorum {advice}") }
 }
 
 fn checked_name(name: Str, source: Source) -> Text {
@@ -106,7 +138,7 @@ fn checked_name(name: Str, source: Source) -> Text {
   name
 }
 
-fn read_question(entry: Entry, default_threshold: Source?) -> Question {
+fn read_question(entry: Entry, outline: Outline) -> Question {
   var question = Question {
     name: entry.name,
     wording: entry.wording.text,
@@ -115,14 +147,18 @@ fn read_question(entry: Entry, default_threshold: Source?) -> Question {
 
   if entry.settings.get(:options) is some(source) { question.options = read_options(source) }
   question.fallback = read_fallback(question.options, entry.settings.get(:otherwise))
+  if (entry.settings.get(:quorum) else outline.default_quorum) is some(source) {
+    question.quorum = read_quorum(source)
+  }
 
-  source = entry.settings.get(:threshold) else default_threshold else return question
+  source = entry.settings.get(:threshold) else outline.default_threshold else return question
   threshold = read_threshold(source)
 
   // A motion is one option against a fallback. Only that option is held to the threshold.
   is_motion = question.options.size == 2 and question.fallback is not none
   if can_pass_twice(threshold) and not is_motion {
-    fail mistake(source, "two options of '{entry.name}' could both get {source.text} of the votes")
+    of_what = if threshold is :share(_, :all_voters) { " of the votes" } else { "" }
+    fail mistake(source, "two options of '{entry.name}' could both get {source.text}{of_what}")
   }
 
   if threshold is :most_votes and question.fallback is not none and not is_motion {
@@ -130,7 +166,7 @@ fn read_question(entry: Entry, default_threshold: Source?) -> Question {
   }
 
   question.threshold = if threshold is :most_votes and is_motion {
-    ballot.majority
+    :share(ballot.over_half, :votes_cast)
   } else {
     threshold
   }

@@ -68,9 +68,10 @@ test "only a yes-or-no question has a fallback unasked" {
   expect read_ballot("question a:\noptions: {options}").questions[0].fallback is none
 }
 
-test "a motion may have a low threshold, and its most votes are a majority" {
+test "a motion may have a low threshold, and its most votes are a majority of those cast" {
   expect refusal("question a:\nthreshold: at least 1/3") == "accepted"
-  expect read_ballot("question a:\nthreshold: most votes").questions[0].threshold == ballot.majority
+  expect read_ballot("question a:\nthreshold: most votes").questions[0].threshold
+    == :share(ballot.over_half, :votes_cast)
 }
 
 test "mistakes are refused with their line" {
@@ -96,8 +97,63 @@ test "mistakes are refused with their line" {
     == "4: 'most votes' can't go with the 'otherwise' of 'a'"
 }
 
+const abstaining_draft = """
+  default quorum: at least 3/4
+  default threshold: more than 1/2 of votes cast
+  Abstentions: At most 12.5%
+  question a:
+  question b:
+    threshold: more than 1/2
+    quorum: More than 1/2
+  """
+
+test "abstentions, quorums and shares of votes cast are read" {
+  read_back = read_ballot(abstaining_draft)
+  expect read_back.abstentions
+    == Abstentions { numerator: 125, denominator: 1000, text: "At most 12.5%" }
+
+  [a, b] = read_back.questions else panic("two questions")
+  expect a.threshold == :share(ballot.over_half, :votes_cast) and b.threshold == ballot.majority
+  expect a.quorum?.share == ballot.Share { numerator: 3, denominator: 4, is_strict: false }
+  expect b.quorum == ballot.Quorum { share: ballot.over_half, text: "More than 1/2" }
+}
+
+test "mistakes in abstentions and quorums are refused with their line" {
+  top = "abstentions: at most 100%\n"
+  expect refusal(top + "question a:\nquorum: at least 100%") == "accepted"
+  expect refusal("abstentions: at most 101%") == "1: abstentions can't be more than 100%"
+  expect refusal("abstentions: at most {each("0%", "some", "1/2 of votes cast")}")
+    .starts_with("1: expected a share above zero")
+  expect refusal("abstentions: {each("", "10%", "at least 10%")}")
+    .starts_with("1: expected a limit")
+  expect refusal(each(top, "question a:\n") + top)
+    == "2: 'abstentions' can only come once, above the first question"
+  expect refusal(
+    each("default quorum: at least 1/2", "question a:") + "\ndefault quorum: at least 1/2"
+  ) == "2: 'default quorum' can only come once, above the first question"
+  expect refusal(top + "quorum: at least 1/2") == "2: 'quorum' has to come below a question"
+  expect refusal(top + "default quorum: most votes").starts_with("2: expected a quorum")
+  expect refusal(top + "default quorum: at least 1/2 of votes cast")
+    .starts_with("2: a quorum is a share of all voters")
+  expect refusal(top + "question a:\nquorum: more than 100%")
+    == "3: not even a unanimous vote is more than 100%"
+  expect refusal(top + "question a:\noptions: x, y\nthreshold: at least 1/2 of votes cast")
+    == "4: two options of 'a' could both get at least 1/2 of votes cast"
+}
+
+test "a quorum or a share of votes cast needs abstentions, even as a default that nothing uses" {
+  advice = "only matters if members abstain, so add a line like 'abstentions: at most 10%' above the first question"
+  expect refusal("question a:\nquorum: at least 1/2") == "2: a quorum {advice}"
+  expect refusal("default quorum: at least 1/2\nquestion a:") == "1: a quorum {advice}"
+  expect refusal("question a:\nthreshold: at least 60% of votes cast")
+    == "2: 'of votes cast' {advice}"
+  expect refusal(
+    "default threshold: at least 60% of votes cast\nquestion a:\nthreshold: most votes"
+  ) == "1: 'of votes cast' {advice}"
+}
+
 test "a damaged draft is read or refused, with no panic" (position: u16, new_byte: u8?) {
-  var damaged = copy whole_draft.bytes
+  var damaged = copy each(whole_draft, abstaining_draft).bytes
   at = Int(position) % damaged.size
   if new_byte is some(byte) { damaged[at] = byte } else { damaged.truncate(at) }
   _ = refusal(damaged.utf8_lossy())

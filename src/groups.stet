@@ -43,6 +43,7 @@ spec fn is_part(group: Ballot, whole: Ballot, origin: Origin) -> Bool {
 
   places = origin.questions
   is_in_order(origin, whole)
+    and group.abstentions == whole.abstentions
     and group.questions.size == places.size
     and group.statements.size == origin.statements.size
     and (every at, question in group.questions {
@@ -204,5 +205,5 @@ fn extract(whole: Ballot, origin: Origin, numbers: [Size]) -> Ballot {
     })
   }
 
-  Ballot { questions, statements }
+  Ballot { questions, statements, abstentions: whole.abstentions }
 }

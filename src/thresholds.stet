@@ -1,31 +1,63 @@
-// Reads a voting threshold, such as "at least 2/3", "more than 62.5%" or "most votes".
+// Reads a voting threshold, such as "at least 2/3", "more than 62.5% of votes cast" or "most
+// votes". Quorums and the limit on abstentions have the same kind of share.
 import unicode
-import ./ballot { Share, Source, Term, Threshold, can_pass_twice }
+import ./ballot { Abstentions, Base, Quorum, Share, Source, Term, Threshold, can_pass_twice }
 import ./clauses { mistake }
 
 pub fn read_threshold(source: Source) -> Threshold {
-  words = unicode.words(source.text).map(word => word.lower_ascii())
-  phrase = words.join(" ")
+  phrase = phrase_of(source)
   if phrase == "most votes" { return :most_votes }
 
-  is_strict = phrase.starts_with("more than ")
-  if not is_strict and not phrase.starts_with("at least ") {
-    fail mistake(
-      source,
-      "expected a threshold like 'more than 1/2', 'at least 60%' or 'most votes'",
-    )
-  }
-
-  (numerator, denominator) = read_fraction(words[2..].join(" ")) else fail mistake(
+  base: Base = if phrase.ends_with(" of votes cast") { :votes_cast } else { :all_voters }
+  share = read_share(phrase.trim_suffix(" of votes cast"), source) else fail mistake(
     source,
-    "expected a share above zero, like 2/3 or 62.5%, with terms up to 1000000 or up to 4 decimals",
+    "expected a threshold like 'more than 1/2', 'at least 60%' or 'most votes'",
   )
 
+  :share(share, base)
+}
+
+pub fn read_quorum(source: Source) -> Quorum {
+  phrase = phrase_of(source)
+  if phrase.ends_with(" of votes cast") {
+    fail mistake(source, "a quorum is a share of all voters, so it can't be 'of votes cast'")
+  }
+
+  share = read_share(phrase, source)
+    else fail mistake(source, "expected a quorum like 'more than 1/2' or 'at least 75%'")
+  Quorum { share, text: source.text }
+}
+
+pub fn read_abstentions(source: Source) -> Abstentions {
+  phrase = phrase_of(source)
+  fraction = phrase.strip_prefix("at most ")
+    else fail mistake(source, "expected a limit on abstentions like 'at most 10%' or 'at most 1/3'")
+  (numerator, denominator) = checked_fraction(fraction, source)
+  if numerator > denominator { fail mistake(source, "abstentions can't be more than 100%") }
+  Abstentions { numerator, denominator, text: source.text }
+}
+
+fn phrase_of(source: Source) -> Text {
+  unicode.words(source.text).map(word => word.lower_ascii()).join(" ")
+}
+
+// Returns none unless the phrase begins with "more than" or "at least".
+fn read_share(phrase: Str, source: Source) -> Share? {
+  fraction = try (phrase.strip_prefix("more than ") else phrase.strip_prefix("at least "))
+  (numerator, denominator) = checked_fraction(fraction, source)
+  is_strict = phrase.starts_with("more than ")
   if numerator > denominator or (is_strict and numerator == denominator) {
     fail mistake(source, "not even a unanimous vote is {phrase}")
   }
 
-  :share(Share { numerator, denominator, is_strict }, :all_voters)
+  Share { numerator, denominator, is_strict }
+}
+
+fn checked_fraction(text: Str, source: Source) -> (Term, Term) {
+  read_fraction(text) else fail mistake(
+    source,
+    "expected a share above zero, like 2/3 or 62.5%, with terms up to 1000000 or up to 4 decimals",
+  )
 }
 
 fn read_fraction(text: Str) -> (Term, Term)? {
@@ -54,6 +86,10 @@ test "fractions and percentages are read exactly" {
   expect threshold_of("at least 100.0000 %") is :share(_, _)
 }
 
+test "a share may be of the votes cast" {
+  expect threshold_of("more than 1 / 2  Of Votes Cast") == :share(ballot.over_half, :votes_cast)
+}
+
 test "any percentage of up to four decimals is that many millionths" (millionths: Term) {
   decimals = (millionths % 10_000).zero_pad(4)
   for places in 0..=4 {
@@ -79,6 +115,11 @@ test "a threshold that's vague, empty or out of reach is refused" {
     "at least 1.23456%",
     "at least 1/99999999999999999999",
     "at least 6 0%",
+    "at least of votes cast",
+    "at least 1/2 of votes",
+    "at least 1/2 of votes cast of votes cast",
+    "more than 100% of votes cast",
+    "most votes of votes cast",
   )
 
   expect threshold_of(text) fails clauses.Mistake { .. }
