@@ -123,6 +123,21 @@ pub spec fn fit_together(results: [Size?], ballot: Ballot) -> Bool {
   }
 }
 
+// Whether a consistent voter could cast these votes, where no answer is an abstention.
+pub spec fn can_be_cast(votes: [Size?], ballot: Ballot) -> Bool {
+  if ballot.abstentions is none {
+    is_consistent_on(ballot, votes)
+  } else {
+    votes.size == ballot.questions.size and fit_together(votes, ballot)
+  }
+}
+
+// Whether so many of the voters may abstain on one question.
+pub spec fn may_abstain(abstaining: Int, voters: Int, ballot: Ballot) -> Bool {
+  limit = ballot.abstentions else return abstaining <= 0
+  abstaining * limit.denominator <= voters * limit.numerator
+}
+
 // Whether each question has one of its options, or no answer.
 pub spec fn are_answers(answers: [Size?], questions: [Question]) -> Bool {
   answers.size == questions.size and every at, answer in answers {
@@ -168,6 +183,33 @@ pub fn Ballot.is_consistent(self, position: [Size?]) -> Bool {
   }
 
   @statements.all(statement => statement.allows(position))
+}
+
+pub fn includes(position: [Size?], answers: [Size?]) -> Bool {
+  claim result == agrees(position, answers)
+
+  for at, answer in answers {
+    if answer is not none and position.get(at) != some(answer) { return false }
+  }
+
+  true
+}
+
+pub fn Ballot.accepts(self, votes: [Size?]) -> Bool {
+  claim result == can_be_cast(votes, self)
+
+  if @abstentions is none { return @is_consistent(votes) }
+  votes.size == @questions.size
+    and @completions(votes).any(position => @is_consistent(position) and includes(position, votes))
+}
+
+// The fewest of so many voters who cast a vote on any question.
+pub fn Ballot.lowest_turnout(self, voters: Size) -> Size {
+  claim result <= voters
+  claim every cast: Int { may_abstain(voters - cast, voters, self) == (cast >= result) }
+
+  limit = @abstentions else return voters
+  voters - voters * limit.numerator / limit.denominator
 }
 
 // Every position that agrees with these answers, whether or not it's consistent.

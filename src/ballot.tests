@@ -32,3 +32,24 @@ test "a position needs a real option for every question" {
 test "completions keep the answers that are given" {
   expect two_questions(:requires).completions([none, 1]) == [[0, 1], [1, 1]]
 }
+
+fn with_abstentions(numerator: Term, denominator: Term) -> Ballot {
+  Ballot {
+    ..two_questions(:requires),
+    abstentions: Abstentions { numerator, denominator, text: "" },
+  }
+}
+
+test "a voter may withhold a vote that their position calls for, but can't vote against it" {
+  ballot = with_abstentions(1, 10)
+  expect ballot.accepts([0, 2]) and ballot.accepts([0, none]) and ballot.accepts([none, none])
+  expect not ballot.accepts([0, 1]) and not ballot.accepts([none, 3]) and not ballot.accepts([0])
+  expect not two_questions(:requires).accepts([0, none])
+}
+
+test "the share who may abstain isn't rounded up" {
+  expect with_abstentions(1, 10).lowest_turnout(19) == 18
+    and with_abstentions(1, 10).lowest_turnout(20) == 18
+  expect with_abstentions(1, 1).lowest_turnout(20) == 0
+    and two_questions(:requires).lowest_turnout(20) == 20
+}

@@ -1,5 +1,5 @@
 // Counts the votes of an electorate on a ballot, question by question.
-import ./ballot { Ballot, Base, Question, Share, Threshold, is_consistent_on }
+import ./ballot { Ballot, Base, Question, Share, Threshold, can_be_cast, may_abstain }
 import ./formula { Answers, is_true }
 
 // The votes for each of a question's options.
@@ -94,14 +94,21 @@ pub spec fn is_count(count: Count, questions: [Question], voters: [Answers]) -> 
     }
 }
 
-// Some voters, and how their votes were counted.
+// The votes that each voter cast, and how they were counted.
 pub data Vote { voters: List<Answers>, count: Count }
 
-// Whether the vote could take place: there are voters, each is consistent, and the count is theirs.
+// Whether there are voters, each is consistent, and no question has too many abstentions.
+pub spec fn is_electorate(voters: [Answers], ballot: Ballot) -> Bool {
+  voters.size > 0
+    and (every voter in voters { can_be_cast(voter, ballot) })
+    and every at in 0..ballot.questions.size {
+      may_abstain(voters.size - turnout(voters, at), voters.size, ballot)
+    }
+}
+
+// Whether the vote could take place.
 pub spec fn is_vote_on(ballot: Ballot, vote: Vote) -> Bool {
-  vote.voters.size > 0
-    and (every voter in vote.voters { is_consistent_on(ballot, voter) })
-    and is_count(vote.count, ballot.questions, vote.voters)
+  is_electorate(vote.voters, ballot) and is_count(vote.count, ballot.questions, vote.voters)
 }
 
 // An option needs a vote, even to get a share of none.

@@ -1,18 +1,14 @@
 // An invented electorate that contradicts itself, or leaves a requirement unmet. The searches only
 // propose voters, and this module decides whether they're an example.
-import ./ballot { Ballot, Statement, is_position, keeps_all, leave_unmet }
+import ./ballot { Ballot, Statement, leave_unmet }
 import ./blame { contradicted, contradicts }
-import ./count { Count, Vote, count_votes, is_count, is_vote_on }
+import ./count { Count, Vote, count_votes, is_count, is_electorate, is_vote_on, votes_cast }
 import ./formula { Answers }
 
 pub data Example { voters: List<Answers>, count: Count, statements: List<Statement> }
 
 pub spec fn is_sound(example: Example, group: Ballot) -> Bool {
-  // There are voters, and each holds a consistent position.
-  example.voters.size > 0
-    and (every voter in example.voters {
-      is_position(voter, group.questions) and keeps_all(voter, group.statements)
-    })
+  is_electorate(example.voters, group)
     // The tallies and the results are those of these voters.
     and is_count(example.count, group.questions, example.voters)
     // The results contradict statements that are on the ballot.
@@ -20,12 +16,22 @@ pub spec fn is_sound(example: Example, group: Ballot) -> Bool {
     and every statement in example.statements { group.statements.has(statement) }
 }
 
-// Returns none unless the voters are consistent and their results contradict the suspects.
+fn could_vote(voters: [Answers], group: Ballot) -> Bool {
+  claim result == is_electorate(voters, group)
+
+  for at in 0..group.questions.size {
+    if votes_cast(voters, at) < group.lowest_turnout(voters.size) { return false }
+  }
+
+  not voters.is_empty() and Set.of(voters).all(voter => group.accepts(voter))
+}
+
+// Returns none unless the voters are an electorate whose results contradict the suspects.
 pub fn example_of(group: Ballot, voters: [Answers], suspects: [Statement]) -> Example? {
   proved require every statement in suspects { group.statements.has(statement) }
   claim if result is some(example) { is_sound(example, group) and example.voters == voters }
 
-  if voters.is_empty() or not voters.all(voter => group.is_consistent(voter)) { return none }
+  if not could_vote(voters, group) { return none }
   count = count_votes(group.questions, voters)
   statements = try contradicted(group, suspects, count.results)
   Example { voters, count, statements }
@@ -40,14 +46,14 @@ pub spec fn shows_unmet(example: Example, group: Ballot) -> Bool {
     and leave_unmet(example.count.results, example.statements[0])
 }
 
-// Returns none unless the voters are consistent and their results leave the statement unmet.
+// Returns none unless the voters are an electorate whose results leave the statement unmet.
 pub fn unmet_example(group: Ballot, voters: [Answers], statement: Statement) -> Example? {
   proved require group.statements.has(statement)
   claim if result is some(example) {
     shows_unmet(example, group) and example.statements == [statement]
   }
 
-  if voters.is_empty() or not voters.all(voter => group.is_consistent(voter)) { return none }
+  if not could_vote(voters, group) { return none }
   count = count_votes(group.questions, voters)
   if not statement.is_unmet_by(count.results) { return none }
   Example { voters, count, statements: [statement] }

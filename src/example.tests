@@ -30,6 +30,21 @@ test "an empty room is no example" {
   expect example_on("question a:\nstatement: a is no requires a", []) is none
 }
 
+const link = "question a:\nquestion b:\nstatement: a requires b"
+
+test "voters may abstain in an example, but no more than the draft allows on one question" {
+  voters: List<Answers> = [[0, 0], [0, none], [none, 1]]
+  expect example_on("abstentions: at most 1/3\n" + link, voters) is not none
+  expect example_on(each("", "abstentions: at most 33%\n") + link, voters) is none
+  expect example_on("abstentions: at most 1/3\n" + link, [[0, none], [0, none], [1, 1]]) is none
+}
+
+test "an abstention doesn't hide that a voter's other votes are inconsistent" {
+  text = "abstentions: at most 100%\nquestion c:\n" + link + "\nstatement: b requires c"
+  expect example_on(text, [[none, 0, none]]) is not none
+  expect example_on(text, [[1, 0, none]]) is none
+}
+
 // The statement is about a motion, a choice of x or y that needs every vote, and a second motion.
 fn is_unmet(statement: Str, voters: [Answers]) -> Bool {
   group = read_ballot(
