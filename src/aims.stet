@@ -5,7 +5,7 @@
 part proofs/aims
 
 import ./ballot { Question, Statement, leave_unmet }
-import ./count { Count, Vote, is_count, is_enough, is_passed, votes_for }
+import ./count { Count, Vote, is_count, is_enough, is_passed, size_of, turnout, votes_for }
 import ./electorates { Demand, are_met, demands_for, is_met }
 import ./formula { Choice, Formula, is_true, names }
 
@@ -20,11 +20,11 @@ pub spec fn reaches(vote: Vote, aim: Aim, questions: [Question]) -> Bool {
     :wins(choice) => is_true(:chosen(choice), vote.count.results)
     :misses(choice) => not is_true(:chosen(choice), vote.count.results)
       and choice.question < questions.size
-      and questions[choice.question].threshold is :share(share, _)
+      and questions[choice.question].threshold is :share(share, base)
       and not is_enough(
         votes_for(vote.voters, choice.question, choice.option),
         share,
-        vote.voters.size,
+        size_of(base, turnout(vote.voters, choice.question), vote.voters.size),
       )
     :tops(choice) => not is_true(:other_than(choice), vote.count.results)
       and choice.question < questions.size
@@ -52,7 +52,7 @@ pub spec fn Plan.has(self, vote: Vote, questions: [Question]) -> Bool {
 // What the tallies of such a vote have to show.
 pub fn Plan.demands(self, questions: [Question]) -> List<Demand> {
   claim every vote: Vote {
-    if @has(vote, questions) { are_met(result, vote.voters) }
+    if @has(vote, questions) { are_met(result, vote.voters, questions) }
   }
 
   @reached.flat_map(aim => aim.demands(questions))
@@ -61,15 +61,16 @@ pub fn Plan.demands(self, questions: [Question]) -> List<Demand> {
 fn Aim.demands(self, questions: [Question]) -> List<Demand> {
   claim every vote: Vote {
     if is_count(vote.count, questions, vote.voters) and reaches(vote, self, questions) {
-      are_met(result, vote.voters)
+      are_met(result, vote.voters, questions)
     }
   }
 
   match self {
     :wins(choice) => demands_for(questions[choice.question], choice)
     :misses(choice) => {
-      :share(share, _) = questions[choice.question].threshold else panic("only a share is missed")
-      [:falls_short(choice, share)]
+      :share(share, base) =
+        questions[choice.question].threshold else panic("only a share is missed")
+      [:falls_short(choice, share, base)]
     }
     :tops(choice) => questions[choice.question].rivals_of(choice.option)
       .map(rival => Demand.keeps_up(choice, rival))

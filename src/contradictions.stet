@@ -61,7 +61,7 @@ pub fn find_contradictions(group: Ballot, max_voters: MaxVoters, steps: Size) ->
   consistent = group.consistent_positions()
   if consistent.is_empty() {
     prove every vote: Vote {
-      if vote.voters.size > 0 { not ballot.is_consistent_on(group, vote.voters[0]) }
+      if vote.voters.size > 0 { not ballot.can_be_cast(vote.voters[0], group) }
     }
 
     return Contradictions {}
@@ -117,7 +117,7 @@ fn try_size(
   var remaining = List<Target>()
   for target in take targets {
     pool = target.pool else Pool.new(group, consistent, target.clash, edit budget)
-    if pool.electorate(size, edit budget) is some(voters) {
+    if pool.electorate(group, size, edit budget) is some(voters) {
       if new_example(group, voters, target.clash, examples, edit budget) is some(found) {
         examples.push(found)
       }

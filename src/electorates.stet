@@ -1,9 +1,18 @@
 // Invents an electorate that adopts a given set of answers, or meets other demands on its tallies.
+//
+// A voter may withhold any vote, so abstentions on one question don't affect another. Voters are
+// therefore seated by their positions, as if as many as possible of those who are no help to a
+// demand abstained. Then just enough of those do.
 part proofs/electorates
 
-import ./ballot { Ballot, Question, Share, agrees, has_all_consistent, is_consistent_on }
+import ./ballot {
+  Ballot, Base, Question, Share, agrees, can_be_cast, has_all_consistent, may_abstain,
+}
 import ./budget { Budget }
-import ./count { Vote, is_enough, is_vote_on, votes_for, votes_needed }
+import ./count {
+  Vote, is_enough, is_quorate, is_vote_on, size_of, turnout, votes_cast, votes_for, votes_needed,
+  votes_to_pass,
+}
 import ./formula { Answers, Choice }
 import ./seating { Kinds, Points, are_among, is_out_of_reach, matches, meet, toward }
 
@@ -18,27 +27,35 @@ pub spec fn is_never_adopted(wanted: [Size?], group: Ballot, size: Int) -> Bool 
 
 // Something that the tallies have to show. An option is adopted exactly when its demands are met.
 pub type Demand =
-  | passes(Choice, Share)
-  | falls_short(Choice, Share)
+  | passes(Choice, Share, Base)
+  | falls_short(Choice, Share, Base)
   | leads(Choice, rival: Size)
   | keeps_up(Choice, rival: Size)  // It leads the rival, or ties with it.
 
-pub spec fn is_met(demand: Demand, voters: [Answers]) -> Bool {
-  match demand {
-    :passes(choice, share) =>
-      is_enough(votes_for(voters, choice.question, choice.option), share, voters.size)
-    :falls_short(choice, share) =>
-      not is_enough(votes_for(voters, choice.question, choice.option), share, voters.size)
-    :leads(choice, rival) =>
-      votes_for(voters, choice.question, choice.option) > votes_for(voters, choice.question, rival)
-    :keeps_up(choice, rival) => rival != choice.option
-      and votes_for(voters, choice.question, choice.option)
-        >= votes_for(voters, choice.question, rival)
+fn Demand.question(self) -> Size {
+  match self {
+    :passes(choice, _, _) | :falls_short(choice, _, _) | :leads(choice, _) | :keeps_up(choice, _) =>
+      choice.question
   }
 }
 
-pub spec fn are_met(demands: [Demand], voters: [Answers]) -> Bool {
-  every demand in demands { is_met(demand, voters) }
+// A demand is only met if its question has its quorum.
+pub spec fn is_met(demand: Demand, voters: [Answers], questions: [Question]) -> Bool {
+  at = demand.question()
+  cast = turnout(voters, at)
+  at < questions.size and is_quorate(questions[at], cast, voters.size) and match demand {
+    :passes(choice, share, base) =>
+      is_enough(votes_for(voters, at, choice.option), share, size_of(base, cast, voters.size))
+    :falls_short(choice, share, base) =>
+      not is_enough(votes_for(voters, at, choice.option), share, size_of(base, cast, voters.size))
+    :leads(choice, rival) => votes_for(voters, at, choice.option) > votes_for(voters, at, rival)
+    :keeps_up(choice, rival) => rival != choice.option
+      and votes_for(voters, at, choice.option) >= votes_for(voters, at, rival)
+  }
+}
+
+pub spec fn are_met(demands: [Demand], voters: [Answers], questions: [Question]) -> Bool {
+  every demand in demands { is_met(demand, voters, questions) }
 }
 
 pub fn demands_for(question: Question, choice: Choice) -> List<Demand> {
@@ -49,9 +66,9 @@ pub fn demands_for(question: Question, choice: Choice) -> List<Demand> {
   rivals = question.rivals_of(choice.option)
   match question.threshold {
     :most_votes => rivals.map(rival => Demand.leads(choice, rival))
-    :share(share, _) if question.fallback == some(choice.option) =>
-      rivals.map(rival => Demand.falls_short(Choice { ..choice, option: rival }, share))
-    :share(share, _) => [:passes(choice, share)]
+    :share(share, base) if question.fallback == some(choice.option) =>
+      rivals.map(rival => Demand.falls_short(Choice { ..choice, option: rival }, share, base))
+    :share(share, base) => [:passes(choice, share, base)]
   }
 }
 
@@ -59,24 +76,61 @@ pub fn demands_for(question: Question, choice: Choice) -> List<Demand> {
 fn Demand.points(self, voter: [Size?]) -> u8 {
   claim result == points_from(voter, self)
 
+  answer = voter[@question()]
   match self {
-    :passes(choice, _) => if voter[choice.question] == some(choice.option) { 1 } else { 0 }
-    :falls_short(choice, _) => if voter[choice.question] == some(choice.option) { 0 } else { 1 }
-    :leads(choice, rival) | :keeps_up(choice, rival) => {
-      answer = voter[choice.question]
-      if answer == some(choice.option) { 2 } else if answer == some(rival) { 0 } else { 1 }
+    :passes(choice, _, _) => if answer == some(choice.option) { 1 } else { 0 }
+    :falls_short(choice, _, _) => if answer is some(option) and option != choice.option {
+      1
+    } else {
+      0
+    }
+    :leads(choice, rival) | :keeps_up(choice, rival) => if answer == some(choice.option) {
+      2
+    } else if answer == some(rival) {
+      0
+    } else {
+      1
     }
   }
 }
 
-fn Demand.points_needed(self, voters: Size) -> Size {
-  claim is_needed(result, self, voters)
+// The points that meet the demand, if so many of the voters cast a vote. It never takes fewer if
+// more of them do.
+fn Demand.points_needed(self, cast: Size, voters: Size) -> Size {
+  claim every more in cast..=voters { is_needed(result, self, more, voters) }
 
   match self {
-    :passes(_, share) => votes_needed(share, voters)
-    :falls_short(_, share) => voters - votes_needed(share, voters) + 1
+    :passes(_, share, base) => votes_to_pass(share, base, cast, voters)
+    :falls_short(_, share, base) => max(cast - votes_to_pass(share, base, cast, voters) + 1, 0)
     :leads(_, _) => voters + 1
     :keeps_up(_, _) => voters
+  }
+}
+
+// The fewest points that meet the demand, however the voters abstain.
+fn Demand.fewest_points(self, group: Ballot, voters: Size) -> Size {
+  claim is_always_needed(result, self, group, voters)
+
+  var cast = group.lowest_turnout(voters)
+  if group.questions[@question()].quorum is some(quorum) {
+    cast = max(cast, votes_needed(quorum.share, voters))
+  }
+
+  @points_needed(cast, voters)
+}
+
+// Has voters who are no help to the demand abstain, until it's met.
+fn Demand.withhold_votes(self, edit voters: List<Answers>) {
+  at = @question()
+  size = voters.size
+  points = voters.sum(voter => Int(@points(voter)))
+  var cast = votes_cast(voters, at)
+  for edit voter in voters {
+    if points >= @points_needed(cast, size) { return }
+    if voter[at] is not none and @points(voter) == 0 {
+      voter[at] = none
+      cast -= 1
+    }
   }
 }
 
@@ -89,7 +143,7 @@ pub spec fn Pool.is_drawn_from(self, group: Ballot) -> Bool {
   opaque
 
   every voter: Answers {
-    if is_consistent_on(group, voter) {
+    if can_be_cast(voter, group) {
       any kind in @kinds.kinds { stands_for(kind, voter, @demands) }
     }
   }
@@ -167,10 +221,17 @@ pub fn Pool.meeting(
 }
 
 // Returns so many voters who meet all of the demands, if there are any.
-pub fn Pool.electorate(self, size: Size, edit budget: Budget) -> List<Answers>? {
-  claim if succeeds and result is none { @is_exhausted(size) }
+pub fn Pool.electorate(self, group: Ballot, size: Size, edit budget: Budget) -> List<Answers>? {
+  claim if succeeds and result is none { @is_exhausted(group, size) }
 
-  needs = @demands.map(demand => demand.points_needed(size))
+  needs = @demands.map(demand => demand.fewest_points(group, size))
   seated = try @kinds.seat(needs, size, edit budget)
-  seated.map(kind => @voters[kind]).sorted_by(voter => voter.filter_map(answer => answer))
+  var voters = in_order(seated.map(kind => @voters[kind]))
+  for demand in @demands { demand.withhold_votes(edit voters) }
+  in_order(voters)
+}
+
+// Sorts voters by their votes. An abstention comes after its question's options.
+pub fn in_order(voters: [Answers]) -> List<Answers> {
+  voters.sorted_by(voter => voter.map(answer => answer else Int.max_value()))
 }

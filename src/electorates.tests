@@ -4,7 +4,7 @@ fn electorate(text: Str, wanted: [Size?], size: Size) -> List<Answers>? {
   group = read_ballot(text)
   consistent = group.consistent_positions()
   var budget = Budget.new(1_000_000)
-  Pool.new(group, consistent, wanted, edit budget).electorate(size, edit budget)
+  Pool.new(group, consistent, wanted, edit budget).electorate(group, size, edit budget)
 }
 
 test "two majorities always share a voter" {
@@ -29,10 +29,38 @@ test "the most votes can be a minority, but not a tie" {
   expect electorate(text, [0, 1], 4) == some([[0, 0], [0, 0], [1, 1], [2, 1]])
 }
 
+test "an abstention can sink a motion that a majority holds, once the share allows for one" {
+  text = "abstentions: at most 20%\nquestion a:\nquestion b:\nstatement: a requires b"
+  expect electorate(text, [0, 1], each(1..=4)) is none
+  expect electorate(text, [0, 1], 5) == some([[0, 0], [0, 0], [0, none], [1, 1], [1, 1]])
+}
+
+const of_votes_cast = """
+  abstentions: at most 10%
+  question a:
+    threshold: at least 60% of votes cast
+  question b:
+    threshold: more than 1/2 of votes cast
+  statement: a requires b
+  """
+
+test "different voters may abstain on each question" {
+  expect electorate(of_votes_cast, [0, 1], each(1..=10)) is none
+
+  voters = electorate(of_votes_cast, [0, 1], 11) else panic("11 voters are enough")
+  expect voters.chunks_by(voter => voter).map(bloc => (bloc.size, copy bloc[0]))
+    == [(5, [0, 0]), (1, [0, none]), (4, [1, 1]), (1, [none, 1])]
+}
+
+test "nobody abstains if that would lose the quorum" {
+  expect electorate("default quorum: at least 95%\n" + of_votes_cast, [0, 1], each(1..=200)) is none
+}
+
 fn meeting(text: Str, demands: [Demand], size: Size) -> List<Answers>? {
-  consistent = read_ballot(text).consistent_positions()
+  group = read_ballot(text)
+  consistent = group.consistent_positions()
   var budget = Budget.new(1_000_000)
-  Pool.meeting(demands, consistent, edit budget).electorate(size, edit budget)
+  Pool.meeting(demands, consistent, edit budget).electorate(group, size, edit budget)
 }
 
 test "two options tie only among an even number of voters" {

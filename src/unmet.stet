@@ -87,7 +87,7 @@ pub fn find_unmet(
   consistent = group.consistent_positions()
   if consistent.is_empty() {
     prove every vote: Vote {
-      if vote.voters.size > 0 { not ballot.is_consistent_on(group, vote.voters[0]) }
+      if vote.voters.size > 0 { not ballot.can_be_cast(vote.voters[0], group) }
     }
 
     return Unmet {}
@@ -165,7 +165,7 @@ fn Search.try_size(
 
     Target { plan, pool: made } = take target
     pool = made else Pool.meeting(plan.demands(group.questions), consistent, edit budget)
-    voters = pool.electorate(size, edit budget) else {
+    voters = pool.electorate(group, size, edit budget) else {
       proof exhausted_has_no_vote(pool, plan, size, group)
       @targets.push(Target { plan, pool })
       continue

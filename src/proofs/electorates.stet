@@ -6,10 +6,15 @@ spec fn vote_from(voter: [Size?], at: Int, option: Int) -> Int {
   if voter.get(at) is some(some(answer)) and answer == option { 1 } else { 0 }
 }
 
+spec fn turnout_from(voter: [Size?], at: Int) -> Int {
+  if voter.get(at) is some(some(_)) { 1 } else { 0 }
+}
+
 spec fn points_from(voter: [Size?], demand: Demand) -> Int {
   match demand {
-    :passes(choice, _) => vote_from(voter, choice.question, choice.option)
-    :falls_short(choice, _) => 1 - vote_from(voter, choice.question, choice.option)
+    :passes(choice, _, _) => vote_from(voter, choice.question, choice.option)
+    :falls_short(choice, _, _) =>
+      turnout_from(voter, choice.question) - vote_from(voter, choice.question, choice.option)
     :leads(choice, rival) | :keeps_up(choice, rival) => {
       if vote_from(voter, choice.question, choice.option) == 1 { return 2 }
       1 - vote_from(voter, choice.question, rival)
@@ -21,14 +26,14 @@ spec fn points_from(voter: [Size?], demand: Demand) -> Int {
 pub spec fn is_demand_of(demand: Demand, question: Question, at: Int, option: Int) -> Bool {
   is_fallback = question.fallback is some(fallback) and fallback == option
   match demand {
-    :passes(choice, share) => choice.question == at
+    :passes(choice, share, base) => choice.question == at
       and choice.option == option
-      and question.threshold == :share(share, :all_voters)
+      and question.threshold == :share(share, base)
       and not is_fallback
-    :falls_short(rival, share) => rival.question == at
+    :falls_short(rival, share, base) => rival.question == at
       and rival.option != option
       and rival.option < question.options.size
-      and question.threshold == :share(share, :all_voters)
+      and question.threshold == :share(share, base)
       and is_fallback
     :leads(choice, rival) => choice.question == at
       and choice.option == option
@@ -39,15 +44,8 @@ pub spec fn is_demand_of(demand: Demand, question: Question, at: Int, option: In
   }
 }
 
-spec fn question_of(demand: Demand) -> Int {
-  match demand {
-    :passes(choice, _) | :falls_short(choice, _) | :leads(choice, _) | :keeps_up(choice, _) =>
-      choice.question
-  }
-}
-
 spec fn is_wanted(demand: Demand, questions: [Question], wanted: [Size?]) -> Bool {
-  at = question_of(demand)
+  at = demand.question()
   at < questions.size
     and wanted.get(at) is some(some(option))
     and is_demand_of(demand, questions[at], at, option)
@@ -57,19 +55,31 @@ spec fn are_demands_of(demands: [Demand], questions: [Question], wanted: [Size?]
   every demand in demands { is_wanted(demand, questions, wanted) }
 }
 
-// Whether so many voters can't meet the demand with fewer points than these.
-spec fn is_needed(points: Int, demand: Demand, voters: Int) -> Bool {
+// Whether so many voters can't meet the demand with fewer points than these, if `cast` of them
+// vote.
+spec fn is_needed(points: Int, demand: Demand, cast: Int, voters: Int) -> Bool {
   match demand {
-    :passes(_, share) => not is_enough(points - 1, share, voters)
-    :falls_short(_, share) => is_enough(voters - points + 1, share, voters)
+    :passes(_, share, base) => not is_enough(points - 1, share, size_of(base, cast, voters))
+    :falls_short(_, share, base) =>
+      points <= 0 or is_enough(cast - points + 1, share, size_of(base, cast, voters))
     :leads(_, _) => points <= voters + 1
     :keeps_up(_, _) => points <= voters
   }
 }
 
-spec fn are_needed(needs: [Size], demands: [Demand], voters: Int) -> Bool {
+// The same, for any turnout that the ballot and the demand allow.
+spec fn is_always_needed(points: Int, demand: Demand, group: Ballot, voters: Int) -> Bool {
+  demand.question() < group.questions.size and every cast in 0..=voters {
+    if may_abstain(voters - cast, voters, group)
+        and is_quorate(group.questions[demand.question()], cast, voters) {
+      is_needed(points, demand, cast, voters)
+    }
+  }
+}
+
+spec fn are_needed(needs: [Size], demands: [Demand], group: Ballot, voters: Int) -> Bool {
   needs.size == demands.size
-    and every at, demand in demands { is_needed(needs[at], demand, voters) }
+    and every at, demand in demands { is_always_needed(needs[at], demand, group, voters) }
 }
 
 spec fn stands_for(kind: [u8], voter: [Size?], demands: [Demand]) -> Bool {
@@ -80,8 +90,9 @@ proof fn points_follow_the_tally(voters: [Answers], demand: Demand) {
   require not (demand is :leads(choice, rival) | :keeps_up(choice, rival)
     and rival == choice.option)
   claim voters.sum(voter => points_from(voter, demand)) == match demand {
-    :passes(choice, _) => votes_for(voters, choice.question, choice.option)
-    :falls_short(choice, _) => voters.size - votes_for(voters, choice.question, choice.option)
+    :passes(choice, _, _) => votes_for(voters, choice.question, choice.option)
+    :falls_short(choice, _, _) =>
+      turnout(voters, choice.question) - votes_for(voters, choice.question, choice.option)
     :leads(choice, rival) | :keeps_up(choice, rival) => voters.size
       + votes_for(voters, choice.question, choice.option)
       - votes_for(voters, choice.question, rival)
@@ -90,8 +101,9 @@ proof fn points_follow_the_tally(voters: [Answers], demand: Demand) {
   if voters.size > 0 { points_follow_the_tally(voters[..voters.size - 1], demand) }
 }
 
-proof fn meeting_gives_points(demand: Demand, need: Int, voters: [Answers]) {
-  require is_met(demand, voters), is_needed(need, demand, voters.size)
+proof fn meeting_gives_points(demand: Demand, need: Int, voters: [Answers], group: Ballot) {
+  require count.is_electorate(voters, group), is_met(demand, voters, group.questions)
+  require is_always_needed(need, demand, group, voters.size)
   claim voters.sum(voter => points_from(voter, demand)) >= need
 
   points_follow_the_tally(voters, demand)
@@ -106,15 +118,15 @@ pub proof fn adopting_meets(
 ) {
   require count.is_count(vote.count, questions, vote.voters), 0 <= at < questions.size
   require vote.count.results[at] == some(option), is_demand_of(demand, questions[at], at, option)
-  claim is_met(demand, vote.voters)
+  claim is_met(demand, vote.voters, questions)
 }
 
 // Whether no seating of this size meets the pool's demands.
-pub spec fn Pool.is_exhausted(self, size: Int) -> Bool {
+pub spec fn Pool.is_exhausted(self, group: Ballot, size: Int) -> Bool {
   opaque
 
   any needs: List<Size> {
-    are_needed(needs, @demands, size) and is_out_of_reach(@kinds.kinds, needs, size)
+    are_needed(needs, @demands, group, size) and is_out_of_reach(@kinds.kinds, needs, size)
   }
 }
 
@@ -124,8 +136,8 @@ spec fn kind_of(voter: [Size?], pool: Pool) -> Points {
 
 // If some voters met the demands, so would a seating of the kind of each.
 proof fn voters_give_a_seating(pool: Pool, needs: [Size], group: Ballot, vote: Vote) {
-  require pool.is_drawn_from(group), are_needed(needs, pool.demands, vote.voters.size)
-  require is_vote_on(group, vote), are_met(pool.demands, vote.voters)
+  require pool.is_drawn_from(group), are_needed(needs, pool.demands, group, vote.voters.size)
+  require is_vote_on(group, vote), are_met(pool.demands, vote.voters, group.questions)
   claim not is_out_of_reach(pool.kinds.kinds, needs, vote.voters.size)
 
   seated = vote.voters.map(voter => kind_of(voter, pool))
@@ -135,17 +147,19 @@ proof fn voters_give_a_seating(pool: Pool, needs: [Size], group: Ballot, vote: V
   }
 
   prove every at, need in needs { seated.sum(points => toward(points, at)) >= need } by {
-    meeting_gives_points(pool.demands[at], need, vote.voters)
+    meeting_gives_points(pool.demands[at], need, vote.voters, group)
   }
 }
 
 pub proof fn exhausted_is_never_met(pool: Pool, group: Ballot, vote: Vote) {
-  require pool.is_drawn_from(group), pool.is_exhausted(vote.voters.size), is_vote_on(group, vote)
-  claim not are_met(pool.demands, vote.voters)
+  require pool.is_drawn_from(group),
+    pool.is_exhausted(group, vote.voters.size),
+    is_vote_on(group, vote)
+  claim not are_met(pool.demands, vote.voters, group.questions)
 
-  if are_met(pool.demands, vote.voters) {
+  if are_met(pool.demands, vote.voters, group.questions) {
     prove every needs: List<Size> {
-      if are_needed(needs, pool.demands, vote.voters.size) {
+      if are_needed(needs, pool.demands, group, vote.voters.size) {
         not is_out_of_reach(pool.kinds.kinds, needs, vote.voters.size)
       }
     } by {
@@ -155,7 +169,7 @@ pub proof fn exhausted_is_never_met(pool: Pool, group: Ballot, vote: Vote) {
 }
 
 pub proof fn exhausted_is_never_adopted(pool: Pool, wanted: [Size?], group: Ballot, size: Int) {
-  require pool.is_for(wanted, group), pool.is_exhausted(size)
+  require pool.is_for(wanted, group), pool.is_exhausted(group, size)
   claim is_never_adopted(wanted, group, size)
 
   prove every vote: Vote {
@@ -166,8 +180,8 @@ pub proof fn exhausted_is_never_adopted(pool: Pool, wanted: [Size?], group: Ball
     exhausted_is_never_met(pool, group, vote)
     if agrees(vote.count.results, wanted) {
       // Voters who adopted the answers would have met every demand.
-      prove every demand in pool.demands { is_met(demand, vote.voters) } by {
-        at = question_of(demand)
+      prove every demand in pool.demands { is_met(demand, vote.voters, group.questions) } by {
+        at = demand.question()
         adopting_meets(demand, group.questions, at, wanted[at] else 0, vote)
       }
     }

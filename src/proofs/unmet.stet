@@ -8,7 +8,7 @@ spec fn is_pool_of(pool: Pool, plan: Plan, group: Ballot) -> Bool {
   opaque
 
   pool.is_drawn_from(group) and every vote: Vote {
-    if plan.has(vote, group.questions) { are_met(pool.demands, vote.voters) }
+    if plan.has(vote, group.questions) { are_met(pool.demands, vote.voters, group.questions) }
   }
 }
 
@@ -29,7 +29,7 @@ spec fn has_no_vote(plan: Plan, size: Int, group: Ballot) -> Bool {
 }
 
 proof fn exhausted_has_no_vote(pool: Pool, plan: Plan, size: Int, group: Ballot) {
-  require is_pool_of(pool, plan, group), pool.is_exhausted(size)
+  require is_pool_of(pool, plan, group), pool.is_exhausted(group, size)
   claim has_no_vote(plan, size, group)
 
   prove every vote: Vote {
