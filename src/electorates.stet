@@ -3,6 +3,9 @@
 // A voter may withhold any vote, so abstentions on one question don't affect another. Voters are
 // therefore seated by their positions, as if as many as possible of those who are no help to a
 // demand abstained. Then just enough of those do.
+//
+// That doesn't work for `most votes`, where the leads over several rivals have to share the
+// abstentions. There an abstainer is seated like any other voter, and the turnout is a demand.
 part proofs/electorates
 
 import ./ballot {
@@ -31,11 +34,13 @@ pub type Demand =
   | falls_short(Choice, Share, Base)
   | leads(Choice, rival: Size)
   | keeps_up(Choice, rival: Size)  // It leads the rival, or ties with it.
+  | has_quorum(question: Size)     // Like every demand, it also keeps to the limit on abstentions.
 
 fn Demand.question(self) -> Size {
   match self {
     :passes(choice, _, _) | :falls_short(choice, _, _) | :leads(choice, _) | :keeps_up(choice, _) =>
       choice.question
+    :has_quorum(at) => at
   }
 }
 
@@ -51,6 +56,7 @@ pub spec fn is_met(demand: Demand, voters: [Answers], questions: [Question]) -> 
     :leads(choice, rival) => votes_for(voters, at, choice.option) > votes_for(voters, at, rival)
     :keeps_up(choice, rival) => rival != choice.option
       and votes_for(voters, at, choice.option) >= votes_for(voters, at, rival)
+    :has_quorum(_) => true
   }
 }
 
@@ -79,18 +85,13 @@ fn Demand.points(self, voter: [Size?]) -> u8 {
   answer = voter[@question()]
   match self {
     :passes(choice, _, _) => if answer == some(choice.option) { 1 } else { 0 }
-    :falls_short(choice, _, _) => if answer is some(option) and option != choice.option {
-      1
-    } else {
-      0
+    :falls_short(choice, _, _) => {
+      if answer is none or answer == some(choice.option) { 0 } else { 1 }
     }
-    :leads(choice, rival) | :keeps_up(choice, rival) => if answer == some(choice.option) {
-      2
-    } else if answer == some(rival) {
-      0
-    } else {
-      1
+    :leads(choice, rival) | :keeps_up(choice, rival) => {
+      if answer == some(choice.option) { 2 } else if answer == some(rival) { 0 } else { 1 }
     }
+    :has_quorum(_) => if answer is none { 0 } else { 1 }
   }
 }
 
@@ -104,6 +105,7 @@ fn Demand.points_needed(self, cast: Size, voters: Size) -> Size {
     :falls_short(_, share, base) => max(cast - votes_to_pass(share, base, cast, voters) + 1, 0)
     :leads(_, _) => voters + 1
     :keeps_up(_, _) => voters
+    :has_quorum(_) => cast
   }
 }
 
@@ -134,7 +136,7 @@ fn Demand.withhold_votes(self, edit voters: List<Answers>) {
   }
 }
 
-// The voters who could help to meet some demands. One position stands for all of those that give
+// The voters who could help to meet some demands. One voter stands for all of those who give
 // the same points.
 pub type Pool { pub readonly demands: List<Demand>, kinds: Kinds, voters: Map<Points, Answers> }
 
@@ -195,28 +197,58 @@ pub fn Pool.new(
 ) -> Pool {
   claim if succeeds and has_all_consistent(consistent, group) { result.is_for(wanted, group) }
 
-  Pool.meeting(all_demands(group.questions, wanted), consistent, edit budget)
+  Pool.meeting(all_demands(group.questions, wanted), group, consistent, edit budget)
 }
 
 pub fn Pool.meeting(
-  take demands: List<Demand>,
+  demands: [Demand],
+  group: Ballot,
   consistent: [Answers],
   edit budget: Budget,
 ) -> Pool {
-  claim if succeeds { result.demands == old demands }
-  claim every group: Ballot {
-    if succeeds and has_all_consistent(consistent, group) { result.is_drawn_from(group) }
+  claim if succeeds { follow_from(result.demands, demands) }
+  claim if succeeds and has_all_consistent(consistent, group) { result.is_drawn_from(group) }
+
+  if group.abstentions is none { return Pool.of(demands, consistent, edit budget) }
+
+  contests = contested_questions(demands)
+  var pool = Pool.of(demands + contests.map(at => Demand.has_quorum(at)), consistent, edit budget)
+
+  // Taking one question at a time weeds out the useless ways to abstain before they multiply.
+  for at in contests {
+    members = pool.members()
+    abstainers = members.map(member => abstaining(member, at))
+    pool = Pool.of(pool.demands, members + abstainers, edit budget)
   }
 
-  budget.spend(consistent.size * (demands.size + 8))
-  first_with = first_with_points(consistent, demands)
-  candidates = first_with.keys()
-  kinds = Kinds.new(candidates, edit budget)
-  prove every voter in consistent {
+  pool
+}
+
+// The questions on which an option is compared with its rivals.
+fn contested_questions(demands: [Demand]) -> List<Size> {
+  leads = demands.filter(demand => demand is :leads(_, _) | :keeps_up(_, _))
+  Set.of(leads.map(demand => demand.question())).keys()
+}
+
+fn abstaining(take voter: Answers, at: Size) -> Answers {
+  voter[at] = none
+  voter
+}
+
+fn Pool.members(self) -> List<Answers> { @kinds.kinds.map(kind => @voters[kind]) }
+
+// Keeps just the candidates who are worth seating.
+fn Pool.of(take demands: List<Demand>, candidates: [Answers], edit budget: Budget) -> Pool {
+  claim if succeeds { result.demands == old demands }
+
+  budget.spend(candidates.size * (demands.size + 8))
+  first_with = first_with_points(candidates, demands)
+  kinds = Kinds.new(first_with.keys(), edit budget)
+  prove every voter in candidates {
     any kind in kinds.kinds { stands_for(kind, voter, demands) }
   }
 
-  voters = Map.of(kinds.kinds, kind => (kind, consistent[first_with[kind]]))
+  voters = Map.of(kinds.kinds, kind => (kind, candidates[first_with[kind]]))
   Pool { demands, kinds, voters }
 }
 

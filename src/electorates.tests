@@ -56,14 +56,35 @@ test "nobody abstains if that would lose the quorum" {
   expect electorate("default quorum: at least 95%\n" + of_votes_cast, [0, 1], each(1..=200)) is none
 }
 
+test "the leads over several rivals share a question's abstentions" {
+  text = """
+    abstentions: at most 1/3
+    question a:
+      options: x, y, z
+      threshold: most votes
+    question b:
+      threshold: at least 2/3
+    statement: b excludes a is x
+    """
+
+  // Of three voters, one can hold x, and it would take an abstention for each rival.
+  expect electorate(text, [0, 0], each(1..=5)) is none
+  expect electorate(text, [0, 0], 6) == some([[0, 1], [0, 1], [1, 0], [2, 0], [none, 0], [none, 0]])
+
+  // This quorum lets just one of six voters abstain, but two of nine.
+  with_quorum = "default quorum: more than 2/3\n" + text
+  expect electorate(with_quorum, [0, 0], each(1..=8)) is none
+  expect electorate(with_quorum, [0, 0], 9) is not none
+}
+
 fn meeting(text: Str, demands: [Demand], size: Size) -> List<Answers>? {
   group = read_ballot(text)
   consistent = group.consistent_positions()
   var budget = Budget.new(1_000_000)
-  Pool.meeting(demands, consistent, edit budget).electorate(group, size, edit budget)
+  Pool.meeting(demands, group, consistent, edit budget).electorate(group, size, edit budget)
 }
 
-test "two options tie only among an even number of voters" {
+test "two options tie only among an even number of votes" {
   tie: List<Demand> = [
     :keeps_up(Choice { question: 0, option: 0 }, 1),
     :keeps_up(Choice { question: 0, option: 1 }, 0),
@@ -71,6 +92,7 @@ test "two options tie only among an even number of voters" {
 
   expect meeting("question a:", tie, 4) == some([[0], [0], [1], [1]])
   expect meeting("question a:", tie, each(3, 5, 199)) is none
+  expect meeting("abstentions: at most 1/3\nquestion a:", tie, 3) == some([[0], [1], [none]])
 }
 
 test "any consistent voters will do if nothing is demanded" {

@@ -19,6 +19,7 @@ spec fn points_from(voter: [Size?], demand: Demand) -> Int {
       if vote_from(voter, choice.question, choice.option) == 1 { return 2 }
       1 - vote_from(voter, choice.question, rival)
     }
+    :has_quorum(at) => turnout_from(voter, at)
   }
 }
 
@@ -41,6 +42,7 @@ pub spec fn is_demand_of(demand: Demand, question: Question, at: Int, option: In
       and rival < question.options.size
       and question.threshold is :most_votes
     :keeps_up(_, _) => false
+    :has_quorum(question_at) => question_at == at
   }
 }
 
@@ -55,6 +57,14 @@ spec fn are_demands_of(demands: [Demand], questions: [Question], wanted: [Size?]
   every demand in demands { is_wanted(demand, questions, wanted) }
 }
 
+// Whether each of the first demands is among the second, or asks for a quorum that one of those
+// needs.
+pub spec fn follow_from(more: [Demand], demands: [Demand]) -> Bool {
+  every added in more {
+    any demand in demands { added == demand or added == :has_quorum(demand.question()) }
+  }
+}
+
 // Whether so many voters can't meet the demand with fewer points than these, if `cast` of them
 // vote.
 spec fn is_needed(points: Int, demand: Demand, cast: Int, voters: Int) -> Bool {
@@ -64,6 +74,7 @@ spec fn is_needed(points: Int, demand: Demand, cast: Int, voters: Int) -> Bool {
       points <= 0 or is_enough(cast - points + 1, share, size_of(base, cast, voters))
     :leads(_, _) => points <= voters + 1
     :keeps_up(_, _) => points <= voters
+    :has_quorum(_) => points <= cast
   }
 }
 
@@ -96,6 +107,7 @@ proof fn points_follow_the_tally(voters: [Answers], demand: Demand) {
     :leads(choice, rival) | :keeps_up(choice, rival) => voters.size
       + votes_for(voters, choice.question, choice.option)
       - votes_for(voters, choice.question, rival)
+    :has_quorum(at) => turnout(voters, at)
   }
 
   if voters.size > 0 { points_follow_the_tally(voters[..voters.size - 1], demand) }
