@@ -5,21 +5,25 @@
 part proofs/aims
 
 import ./ballot { Question, Statement, leave_unmet }
-import ./count { Count, Vote, is_count, is_enough, is_passed, size_of, turnout, votes_for }
+import ./count {
+  Count, Vote, is_count, is_enough, is_passed, is_quorate, size_of, turnout, votes_for,
+}
 import ./electorates { Demand, are_met, demands_for, is_met }
 import ./formula { Choice, Formula, is_true, names }
 
-// Something for a vote to do with one option.
+// Something for a vote to do with one option, or one question. All but the last need the quorum.
 pub type Aim =
   | wins(Choice)
   | misses(Choice)  // It falls short of its question's share.
   | tops(Choice)    // No rival has more votes, so it either wins or ties.
+  | lacks_quorum(question: Size)
 
 pub spec fn reaches(vote: Vote, aim: Aim, questions: [Question]) -> Bool {
   match aim {
     :wins(choice) => is_true(:chosen(choice), vote.count.results)
     :misses(choice) => not is_true(:chosen(choice), vote.count.results)
       and choice.question < questions.size
+      and has_its_quorum(vote, questions[choice.question], choice.question)
       and questions[choice.question].threshold is :share(share, base)
       and not is_enough(
         votes_for(vote.voters, choice.question, choice.option),
@@ -28,11 +32,17 @@ pub spec fn reaches(vote: Vote, aim: Aim, questions: [Question]) -> Bool {
       )
     :tops(choice) => not is_true(:other_than(choice), vote.count.results)
       and choice.question < questions.size
+      and has_its_quorum(vote, questions[choice.question], choice.question)
       and every rival in 0..questions[choice.question].options.size {
         votes_for(vote.voters, choice.question, rival)
           <= votes_for(vote.voters, choice.question, choice.option)
       }
+    :lacks_quorum(at) => at < questions.size and not has_its_quorum(vote, questions[at], at)
   }
+}
+
+spec fn has_its_quorum(vote: Vote, question: Question, at: Int) -> Bool {
+  is_quorate(question, turnout(vote.voters, at), vote.voters.size)
 }
 
 pub spec fn reaches_any(vote: Vote, aims: [Aim], questions: [Question]) -> Bool {
@@ -74,6 +84,7 @@ fn Aim.demands(self, questions: [Question]) -> List<Demand> {
     }
     :tops(choice) => questions[choice.question].rivals_of(choice.option)
       .map(rival => Demand.keeps_up(choice, rival))
+    :lacks_quorum(at) => [:lacks_quorum(at)]
   }
 }
 
@@ -90,10 +101,12 @@ fn Plan.allows(self, aim: Aim) -> Bool {
 }
 
 fn rules_out(aim: Aim, other: Aim) -> Bool {
-  :wins(winner) = aim else return false
-  match other {
-    :wins(rival) | :tops(rival) => rival.question == winner.question and rival != winner
-    :misses(choice) => choice == winner
+  match (aim, other) {
+    (:wins(winner), :wins(rival) | :tops(rival)) =>
+      rival.question == winner.question and rival != winner
+    (:wins(winner), :misses(choice)) => choice == winner
+    (:lacks_quorum(at), :wins(choice) | :misses(choice) | :tops(choice)) => choice.question == at
+    else => false
   }
 }
 
@@ -226,7 +239,7 @@ fn Plan.to_empty(
     }
   }
 
-  if questions[at].fallback is not none { return switches[at] }
+  if questions[at].fallback is not none { return switches[at] + @to_lack_quorum(at, questions) }
   switches[at] + @to_unseat(at, questions, count)
 }
 
@@ -253,6 +266,7 @@ fn Plan.to_unseat(self, at: Size, questions: [Question], count: Count) -> List<A
   prove every vote: Vote {
     if @has(vote, questions)
         and vote.count.tallies[at] is not none
+        and has_its_quorum(vote, question, at)
         and vote.count.results[at] != some(winner) {
       reaches_any(vote, aims, questions)
     }
@@ -260,7 +274,20 @@ fn Plan.to_unseat(self, at: Size, questions: [Question], count: Count) -> List<A
     how_an_option_loses(vote, questions, at, winner)
   }
 
-  aims.filter(aim => @allows(aim))
+  aims.filter(aim => @allows(aim)) + @to_lack_quorum(at, questions)
+}
+
+// The aim of missing a question's quorum, if it has one.
+fn Plan.to_lack_quorum(self, at: Size, questions: [Question]) -> List<Aim> {
+  proved require at < questions.size
+  claim every vote: Vote {
+    if @has(vote, questions) and not has_its_quorum(vote, questions[at], at) {
+      reaches_any(vote, result, questions)
+    }
+  }
+
+  aim: Aim = :lacks_quorum(at)
+  if questions[at].quorum is not none and @allows(aim) { [aim] } else { [] }
 }
 
 fn merged(lists: [List<Aim>]) -> List<Aim> {

@@ -22,6 +22,18 @@ test "a question that always has a result gives nothing to aim for" {
   expect aims_after(sites + "otherwise: z", [0, 0]).is_empty()
 }
 
+const with_quorum = "abstentions: at most 1/2\n" + sites + "quorum: at least 2/3\n"
+
+test "a required question can miss its quorum, whatever its fallback" {
+  expect aims_after(with_quorum, [0, 0]) == [:misses(choice(1, 0)), :lacks_quorum(1)]
+  expect aims_after(with_quorum + "otherwise: z", [0, 0]) == [:lacks_quorum(1)]
+}
+
+test "a plan doesn't both count a question's votes and miss its quorum" {
+  expect aims_after(with_quorum, [0, 0], Plan { reached: [:misses(choice(1, 1))] })
+    == [:misses(choice(1, 0))]
+}
+
 test "a question is skipped by undoing any part of its condition, however far back" {
   text = """
     question a:

@@ -35,20 +35,26 @@ pub type Demand =
   | leads(Choice, rival: Size)
   | keeps_up(Choice, rival: Size)  // It leads the rival, or ties with it.
   | has_quorum(question: Size)     // Like every demand, it also keeps to the limit on abstentions.
+  | lacks_quorum(question: Size)
 
 fn Demand.question(self) -> Size {
   match self {
     :passes(choice, _, _) | :falls_short(choice, _, _) | :leads(choice, _) | :keeps_up(choice, _) =>
       choice.question
-    :has_quorum(at) => at
+    :has_quorum(at) | :lacks_quorum(at) => at
   }
 }
 
-// A demand is only met if its question has its quorum.
+// Every demand but the one for a missed quorum needs its question to have its quorum.
+spec fn suits_turnout(demand: Demand, questions: [Question], cast: Int, voters: Int) -> Bool {
+  demand.question() < questions.size
+    and is_quorate(questions[demand.question()], cast, voters) != (demand is :lacks_quorum(_))
+}
+
 pub spec fn is_met(demand: Demand, voters: [Answers], questions: [Question]) -> Bool {
   at = demand.question()
   cast = turnout(voters, at)
-  at < questions.size and is_quorate(questions[at], cast, voters.size) and match demand {
+  suits_turnout(demand, questions, cast, voters.size) and match demand {
     :passes(choice, share, base) =>
       is_enough(votes_for(voters, at, choice.option), share, size_of(base, cast, voters.size))
     :falls_short(choice, share, base) =>
@@ -56,7 +62,7 @@ pub spec fn is_met(demand: Demand, voters: [Answers], questions: [Question]) -> 
     :leads(choice, rival) => votes_for(voters, at, choice.option) > votes_for(voters, at, rival)
     :keeps_up(choice, rival) => rival != choice.option
       and votes_for(voters, at, choice.option) >= votes_for(voters, at, rival)
-    :has_quorum(_) => true
+    :has_quorum(_) | :lacks_quorum(_) => true
   }
 }
 
@@ -92,13 +98,16 @@ fn Demand.points(self, voter: [Size?]) -> u8 {
       if answer == some(choice.option) { 2 } else if answer == some(rival) { 0 } else { 1 }
     }
     :has_quorum(_) => if answer is none { 0 } else { 1 }
+    :lacks_quorum(_) => 0
   }
 }
 
 // The points that meet the demand, if so many of the voters cast a vote. It never takes fewer if
 // more of them do.
-fn Demand.points_needed(self, cast: Size, voters: Size) -> Size {
-  claim every more in cast..=voters { is_needed(result, self, more, voters) }
+fn Demand.points_needed(self, group: Ballot, cast: Size, voters: Size) -> Size {
+  claim every more in cast..=voters {
+    if suits_turnout(self, group.questions, more, voters) { is_needed(result, self, more, voters) }
+  }
 
   match self {
     :passes(_, share, base) => votes_to_pass(share, base, cast, voters)
@@ -106,6 +115,8 @@ fn Demand.points_needed(self, cast: Size, voters: Size) -> Size {
     :leads(_, _) => voters + 1
     :keeps_up(_, _) => voters
     :has_quorum(_) => cast
+    // Nobody gives a point toward this, so only abstentions can meet it.
+    :lacks_quorum(at) => if count.has_quorum(group.questions[at], cast, voters) { 1 } else { 0 }
   }
 }
 
@@ -114,21 +125,21 @@ fn Demand.fewest_points(self, group: Ballot, voters: Size) -> Size {
   claim is_always_needed(result, self, group, voters)
 
   var cast = group.lowest_turnout(voters)
-  if group.questions[@question()].quorum is some(quorum) {
+  if self is not :lacks_quorum(_) and group.questions[@question()].quorum is some(quorum) {
     cast = max(cast, votes_needed(quorum.share, voters))
   }
 
-  @points_needed(cast, voters)
+  @points_needed(group, cast, voters)
 }
 
 // Has voters who are no help to the demand abstain, until it's met.
-fn Demand.withhold_votes(self, edit voters: List<Answers>) {
+fn Demand.withhold_votes(self, group: Ballot, edit voters: List<Answers>) {
   at = @question()
   size = voters.size
   points = voters.sum(voter => Int(@points(voter)))
   var cast = votes_cast(voters, at)
   for edit voter in voters {
-    if points >= @points_needed(cast, size) { return }
+    if points >= @points_needed(group, cast, size) { return }
     if voter[at] is not none and @points(voter) == 0 {
       voter[at] = none
       cast -= 1
@@ -259,7 +270,7 @@ pub fn Pool.electorate(self, group: Ballot, size: Size, edit budget: Budget) -> 
   needs = @demands.map(demand => demand.fewest_points(group, size))
   seated = try @kinds.seat(needs, size, edit budget)
   var voters = in_order(seated.map(kind => @voters[kind]))
-  for demand in @demands { demand.withhold_votes(edit voters) }
+  for demand in @demands { demand.withhold_votes(group, edit voters) }
   in_order(voters)
 }
 

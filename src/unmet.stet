@@ -125,7 +125,8 @@ pub fn find_unmet(
   Unmet { examples }
 }
 
-// Whether the statement requires a question that could be skipped or undecided.
+// Whether the statement requires a question that could be skipped, undecided or short of its
+// quorum.
 fn is_at_risk(statement: Statement, questions: [Question]) -> Bool {
   claim every vote: Vote {
     if count.is_count(vote.count, questions, vote.voters)
@@ -135,7 +136,9 @@ fn is_at_risk(statement: Statement, questions: [Question]) -> Bool {
   }
 
   statement.relation is :requires and statement.right.questions().any(at => {
-    questions[at].fallback is none or questions[at].condition != formula.always_true
+    questions[at].fallback is none
+      or questions[at].quorum is not none
+      or questions[at].condition != formula.always_true
   })
 }
 

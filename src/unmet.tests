@@ -46,6 +46,35 @@ test "a statement that a contradiction quotes gets no second example" {
   expect outline(search(text + " and c")).is_empty()
 }
 
+test "a required question can miss its quorum, if enough voters may abstain" {
+  text = "abstentions: at most 10%\nquestion a:\nquestion b:\nstatement: a requires b or b is no\n"
+  expect outline(search(text + "quorum: at least 90%")).is_empty()
+  expect outline(search(text + "quorum: more than 90%")) == ["10: a requires b or b is no"]
+}
+
+test "a question is skipped if the one that it waits for misses its quorum" {
+  text = """
+    abstentions: at most 1/4
+    question a:
+      quorum: at least 100%
+    question b:
+      ask if: a or a is no
+    question c:
+    statement: c requires b or b is no
+    """
+
+  expect outline(search(text)) == ["4: c requires b or b is no"]
+}
+
+test "abstentions can leave a required question undecided" {
+  text = "question a:\nquestion b:\noptions: x, y\nstatement: a requires b is x\n"
+  expect outline(search(text)).is_empty()
+
+  rule = each("more than 1/2", "more than 1/2 of votes cast", "most votes")
+  expect outline(search("abstentions: at most 1/7\n{text}threshold: {rule}", max_voters: 7))
+    == ["7: a requires b is x"]
+}
+
 const two_faults = """
   question a:
     threshold: at least 66%

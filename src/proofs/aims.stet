@@ -44,7 +44,7 @@ spec fn are_switches(
 
 proof fn how_an_option_loses(vote: Vote, questions: [Question], at: Size, loser: Size) {
   require vote.voters.size > 0, is_count(vote.count, questions, vote.voters), at < questions.size
-  require loser < questions[at].options.size
+  require loser < questions[at].options.size, has_its_quorum(vote, questions[at], at)
   require vote.count.tallies[at] is not none, vote.count.results[at] != some(loser)
 
   spec question = questions[at]

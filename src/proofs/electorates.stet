@@ -20,6 +20,7 @@ spec fn points_from(voter: [Size?], demand: Demand) -> Int {
       1 - vote_from(voter, choice.question, rival)
     }
     :has_quorum(at) => turnout_from(voter, at)
+    :lacks_quorum(_) => 0
   }
 }
 
@@ -41,7 +42,7 @@ pub spec fn is_demand_of(demand: Demand, question: Question, at: Int, option: In
       and rival != option
       and rival < question.options.size
       and question.threshold is :most_votes
-    :keeps_up(_, _) => false
+    :keeps_up(_, _) | :lacks_quorum(_) => false
     :has_quorum(question_at) => question_at == at
   }
 }
@@ -61,7 +62,10 @@ spec fn are_demands_of(demands: [Demand], questions: [Question], wanted: [Size?]
 // needs.
 pub spec fn follow_from(more: [Demand], demands: [Demand]) -> Bool {
   every added in more {
-    any demand in demands { added == demand or added == :has_quorum(demand.question()) }
+    any demand in demands {
+      added == demand
+        or (added == :has_quorum(demand.question()) and demand is not :lacks_quorum(_))
+    }
   }
 }
 
@@ -75,14 +79,15 @@ spec fn is_needed(points: Int, demand: Demand, cast: Int, voters: Int) -> Bool {
     :leads(_, _) => points <= voters + 1
     :keeps_up(_, _) => points <= voters
     :has_quorum(_) => points <= cast
+    :lacks_quorum(_) => points <= 0
   }
 }
 
 // The same, for any turnout that the ballot and the demand allow.
 spec fn is_always_needed(points: Int, demand: Demand, group: Ballot, voters: Int) -> Bool {
-  demand.question() < group.questions.size and every cast in 0..=voters {
+  every cast in 0..=voters {
     if may_abstain(voters - cast, voters, group)
-        and is_quorate(group.questions[demand.question()], cast, voters) {
+        and suits_turnout(demand, group.questions, cast, voters) {
       is_needed(points, demand, cast, voters)
     }
   }
@@ -108,6 +113,7 @@ proof fn points_follow_the_tally(voters: [Answers], demand: Demand) {
       + votes_for(voters, choice.question, choice.option)
       - votes_for(voters, choice.question, rival)
     :has_quorum(at) => turnout(voters, at)
+    :lacks_quorum(_) => 0
   }
 
   if voters.size > 0 { points_follow_the_tally(voters[..voters.size - 1], demand) }
