@@ -9,6 +9,7 @@ import ./count { Vote, is_vote_on }
 import ./electorates { Pool, is_never_adopted }
 import ./example { Example, example_of, is_sound }
 import ./formula { Answers }
+import ./idle { without_idle_abstentions }
 
 pub type MaxVoters = Int where 3 <= it <= 1000
 
@@ -118,7 +119,8 @@ fn try_size(
   for target in take targets {
     pool = target.pool else Pool.new(group, consistent, target.clash, edit budget)
     if pool.electorate(group, size, edit budget) is some(voters) {
-      if new_example(group, voters, target.clash, examples, edit budget) is some(found) {
+      if new_example(group, consistent, voters, target.clash, examples, edit budget)
+          is some(found) {
         examples.push(found)
       }
     } else {
@@ -143,6 +145,7 @@ pub fn sizes_to_try(max_voters: MaxVoters) -> List<Size> {
 // Returns none if one of the earlier examples covers the clash.
 fn new_example(
   group: Ballot,
+  consistent: [Answers],
   voters: [Answers],
   clash: [Size?],
   earlier: [Example],
@@ -162,7 +165,8 @@ fn new_example(
     return none
   }
 
-  some(example_of(group, voters, suspects) else panic("the electorate adopts its clash"))
+  tidied = without_idle_abstentions(group, consistent, voters, edit budget)
+  some(example_of(group, tidied, suspects) else panic("the electorate adopts its clash"))
 }
 
 fn completion_count(group: Ballot, answers: [Size?]) -> Size {

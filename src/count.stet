@@ -167,7 +167,7 @@ fn passes(threshold: Threshold, tally: [Size], option: Size, cast: Size, voters:
   }
 }
 
-fn decide(question: Question, tally: [Size], cast: Size, voters: Size) -> Size? {
+pub fn decide(question: Question, tally: [Size], cast: Size, voters: Size) -> Size? {
   claim is_result(question, tally, cast, voters, result)
 
   if not has_quorum(question, cast, voters) { return none }
@@ -181,7 +181,7 @@ fn decide(question: Question, tally: [Size], cast: Size, voters: Size) -> Size? 
   question.fallback
 }
 
-fn tally_of(voters: [Answers], at: Size, options: Size) -> Tally {
+pub fn tally_of(voters: [Answers], at: Size, options: Size) -> Tally {
   claim is_tally(result, voters, at, options)
 
   List.filled_by(

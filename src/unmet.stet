@@ -12,6 +12,7 @@ import ./count { Vote, count_votes, is_vote_on }
 import ./electorates { Pool, are_met }
 import ./example { Example, shows_unmet, unmet_example }
 import ./formula { Answers, is_true }
+import ./idle { without_idle_abstentions }
 
 // Keeping a plan and its pool costs this many steps beyond their size, which keeps the memory
 // small.
@@ -177,7 +178,8 @@ fn Search.try_size(
     budget.spend(steps_to_split(plan, @statement, group.questions, size))
     count = count_votes(group.questions, voters)
     if @statement.is_unmet_by(count.results) {
-      @found = unmet_example(group, voters, @statement) else panic("the voters are consistent")
+      tidied = without_idle_abstentions(group, consistent, voters, edit budget)
+      @found = unmet_example(group, tidied, @statement) else panic("the voters are consistent")
       return
     }
 
