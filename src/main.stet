@@ -53,7 +53,7 @@ fn main() -> u8 {
   if whole.questions.is_empty() { return give_up("the draft has no questions") }
 
   reviews = review.review_ballot(whole, options.voters)
-  io.write_stdout(report.report(reviews, options.voters)) catch e {
+  io.write_stdout(report.report(reviews, options.voters, whole.abstentions)) catch e {
     return give_up("the report is incomplete: {e}")
   }
 

@@ -2,7 +2,8 @@
 import printf
 import unicode
 import unicode/wrapping
-import ./ballot { Ballot, Question, Statement }
+import ./ballot { Abstentions, Ballot, Question, Statement }
+import ./count { has_quorum, votes_cast }
 import ./example { Example }
 import ./formula { Answers, Choice }
 import ./impossible { Impossible }
@@ -15,7 +16,7 @@ table Fault     | heading: Str    | remark: Str {
   unmet         | "UNMET"         | "so that isn't met"
 }
 
-pub fn report(reviews: [Review], max_voters: Size) -> Text {
+pub fn report(reviews: [Review], max_voters: Size, abstentions: Abstentions? = none) -> Text {
   var sections = List<List<Text>>()
   for reviewed in reviews {
     for later in reviewed.later_votes { sections.push(later_vote_lines(reviewed.group, later)) }
@@ -33,7 +34,7 @@ pub fn report(reviews: [Review], max_voters: Size) -> Text {
     }
   }
 
-  sections.push(summary_lines(reviews, max_voters))
+  sections.push(summary_lines(reviews, max_voters, abstentions))
 
   // The lines quote the draft, which mustn't be able to send commands to a terminal.
   sections
@@ -131,28 +132,33 @@ fn vote_table(group: Ballot, found: Example) -> Text {
   for at, question in group.questions {
     var row: List<Text> = [question.name]
     for voter in blocs {
-      row.push(question.options[voter[at] else panic("a voter answers everything")])
+      row.push(if voter[at] is some(option) { question.options[option] } else { "(abstains)" })
     }
 
-    rows.push(row + count_cells(question, found.count.tallies[at], found.count.results[at]))
+    rows.push(row + count_cells(question, at, found))
   }
 
   unicode.format_table(rows, [])
 }
 
-fn count_cells(question: Question, tally: List<Size>?, adopted: Size?) -> List<Text> {
-  votes = tally else return ["-", "-", "(skipped)"]
-  fallback = if question.fallback is some(option) {
-    ", or else {question.options[option]}"
-  } else {
-    ""
+fn count_cells(question: Question, at: Size, found: Example) -> List<Text> {
+  votes = found.count.tallies[at] else return ["-", "-", "(skipped)"]
+  cast = votes_cast(found.voters, at)
+  var tally =
+    List.filled_by(votes.size, option => "{question.options[option]} {votes[option]}").join(", ")
+  if cast < found.voters.size { tally.add(" ({found.voters.size - cast} abstained)") }
+
+  var rule = one_line(question.threshold_text)
+  if question.fallback is some(option) { rule.add(", or else {question.options[option]}") }
+  if question.quorum is some(quorum) { rule.add("; quorum {one_line(quorum.text)}") }
+
+  outcome = match found.count.results[at] {
+    some(option) => question.options[option]
+    none if has_quorum(question, cast, found.voters.size) => "(undecided)"
+    none => "(no quorum)"
   }
 
-  [
-    List.filled_by(votes.size, option => "{question.options[option]} {votes[option]}").join(", "),
-    one_line(question.threshold_text) + fallback,
-    if adopted is some(option) { question.options[option] } else { "(undecided)" },
-  ]
+  [tally, rule, outcome]
 }
 
 fn unchecked_reason(reviewed: Review) -> Text? {
@@ -191,14 +197,16 @@ fn condition_lines(question: Question) -> List<Text> {
 
 fn one_line(text: Str) -> Text { text.replace("\t", " ") }
 
-fn summary_lines(reviews: [Review], max_voters: Size) -> List<Text> {
+fn summary_lines(reviews: [Review], max_voters: Size, abstentions: Abstentions?) -> List<Text> {
   questions =
     reviews.sum(reviewed => reviewed.group.questions.size).with_noun("question", "questions")
   groups = reviews.size.with_noun("group", "groups")
   problems = reviews.sum(reviewed => reviewed.problem_count()).with_noun("problem", "problems")
   unchecked = reviews.count(reviewed => reviewed.is_unchecked()).with_noun("group", "groups")
+  abstaining =
+    abstentions.map(limit => ", with {one_line(limit.text)} abstaining on each question") else ""
   [
     "{questions} in {groups}: {problems}, {unchecked} unchecked.",
-    "The search was for electorates of up to {max_voters} voters.",
+    "The search was for electorates of up to {max_voters} voters{abstaining}.",
   ]
 }
