@@ -11,9 +11,17 @@ data Rule { left: Clause, is_exclusion: Bool, right: Clause }
 
 pub type Bar = at_least(Int, Int) | more_than(Int, Int) | most_votes
 
-pub data Item { options: Int, bar: Bar, otherwise: Int?, condition: Clause? }
+pub data Item {
+  options: Int,
+  bar: Bar,
+  otherwise: Int?,
+  condition: Clause?,
+  is_of_votes_cast: Bool = false,
+  quorum: Bar? = none,
+}
 
-pub data Model { items: List<Item>, rules: List<Rule> }
+// `abstentions` is the fraction who may abstain.
+pub data Model { items: List<Item>, rules: List<Rule>, abstentions: (Int, Int)? = none }
 
 // A position or a result has an option for each question, or this where it has none.
 pub const blank = -1
@@ -116,6 +124,32 @@ pub fn Model.with_open_questions(take self) -> Model {
   self
 }
 
+// These shares let a few voters abstain, and these only matter among many.
+pub const many_abstain: List<(Int, Int)> = [(1, 5), (1, 4), (1, 3), (2, 5), (1, 2), (3, 4), (1, 1)]
+pub const few_abstain: List<(Int, Int)> = [(1, 20), (1, 10), (1, 8)]
+
+const quorums: List<Bar> = [
+  :more_than(1, 2),
+  :at_least(2, 3),
+  :more_than(3, 4),
+  :at_least(9, 10),
+  :at_least(19, 20),
+  :at_least(1, 1),
+]
+
+// The same ballot, where one of these shares may abstain. Some of its questions have a quorum, and
+// some count only the votes cast.
+pub fn Model.with_abstentions(take self, seed: Int, shares: [(Int, Int)]) -> Model {
+  var rng = random.new(seed ^ 1)
+  @abstentions = shares[rng.below(shares.size)]
+  for edit item in @items {
+    item.is_of_votes_cast = item.bar != :most_votes and rng.chance(0.6)
+    if rng.chance(0.3) { item.quorum = quorums[rng.below(quorums.size)] }
+  }
+
+  self
+}
+
 // Whether two options could both pass it.
 fn Bar.is_low(self) -> Bool { self == :at_least(1, 3) or self == :at_least(1, 2) }
 
@@ -156,11 +190,13 @@ fn random_clause(edit rng: random.Rng, shape: [Int]) -> Clause {
 
 pub fn Model.draft(self) -> Text {
   var text = ""
+  if @abstentions is some((above, below)) { text.add("abstentions: at most {above}/{below}\n") }
   for at, item in @items {
     text.add(
       "question q{at}:\noptions: {List.filled_by(item.options, option => "o{option}").join(", ")}\n"
     )
-    text.add("threshold: {item.bar.words()}\n")
+    text.add("threshold: {item.threshold_words()}\n")
+    if item.quorum is some(quorum) { text.add("quorum: {quorum.words()}\n") }
     if item.otherwise is some(option) { text.add("otherwise: o{option}\n") }
     if item.condition is some(clause) { text.add("ask if: {clause.words()}\n") }
   }
@@ -171,6 +207,10 @@ pub fn Model.draft(self) -> Text {
   }
 
   text
+}
+
+pub fn Item.threshold_words(self) -> Text {
+  @bar.words() + if @is_of_votes_cast { " of votes cast" } else { "" }
 }
 
 pub fn Bar.words(self) -> Text {
@@ -244,25 +284,91 @@ pub fn with_votes(take tallies: Tallies, position: [Int], voters: Int) -> Tallie
   tallies
 }
 
-// A question that has no votes is left out.
-pub fn Model.result(self, tallies: Tallies) -> List<Int> {
-  var results = List.filled(@items.size, blank)
-  for at, item in @items {
-    if tallies[at].sum() == 0 or not @is_asked(at, results) { continue }
-    results[at] = item.otherwise else blank
-    tally = tallies[at]
-    for option, votes in tally {
-      passes = match item.bar {
-        :at_least(above, below) => votes * below >= tally.sum() * above
-        :more_than(above, below) => votes * below > tally.sum() * above
-        :most_votes => tally.count(other => other >= votes) == 1
-      }
+fn Bar.is_reached(self, votes: Int, out_of: Int) -> Bool {
+  match self {
+    :at_least(above, below) => votes * below >= out_of * above
+    :more_than(above, below) => votes * below > out_of * above
+    :most_votes => panic("that isn't a share")
+  }
+}
 
-      if passes and item.otherwise != some(option) { results[at] = option }
+pub fn Item.misses_quorum(self, tally: [Int], voters: Int) -> Bool {
+  @quorum is some(quorum) and not quorum.is_reached(tally.sum(), voters)
+}
+
+// The result of these votes, if the question is asked.
+pub fn Item.outcome(self, tally: [Int], voters: Int) -> Int {
+  if @misses_quorum(tally, voters) { return blank }
+  if tally.sum() == 0 { return @otherwise else blank }
+  for option, votes in tally {
+    passes = if @bar == :most_votes {
+      tally.count(other => other >= votes) == 1
+    } else {
+      @bar.is_reached(votes, if @is_of_votes_cast { tally.sum() } else { voters })
     }
+
+    if passes and @otherwise != some(option) { return option }
+  }
+
+  @otherwise else blank
+}
+
+// The outcomes of the questions that are asked.
+pub fn Model.result(self, outcomes: [Int]) -> List<Int> {
+  var results = List.filled(@items.size, blank)
+  for at, outcome in outcomes {
+    if @is_asked(at, results) { results[at] = outcome }
   }
 
   results
+}
+
+pub fn Model.most_abstentions(self, voters: Int) -> Int {
+  (above, below) = @abstentions else return 0
+  voters * above / below
+}
+
+// The outcomes of every way to withhold up to so many of the votes that are held.
+fn Item.outcomes(self, held: [Int], most_withheld: Int) -> List<Int> {
+  var ways: List<List<Int>> = [[]]
+  for at, votes in held {
+    ways = ways.flat_map(start => {
+      spare = most_withheld - (held[..at].sum() - start.sum())
+      numbers(min(votes, spare) + 1).map(withheld => start + [votes - withheld])
+    })
+  }
+
+  Set.of(ways.map(tally => @outcome(tally, held.sum()))).keys().sorted()
+}
+
+// The results of electorates that hold these positions, however they abstain.
+fn Model.results_of(self, electorates: [Tallies], voters: Int) -> Set<List<Int>> {
+  var known = @items.map(_ => Map<List<Int>, List<Int>>()), choices = Set<List<List<Int>>>()
+  for held in electorates {
+    var outcomes = List<List<Int>>()
+    for at, item in @items {
+      outcomes.push(
+        known[at].get_or_insert_by(
+          held[at],
+          () => item.outcomes(held[at], @most_abstentions(voters)),
+        )
+      )
+    }
+
+    choices.add(outcomes)
+  }
+
+  Set.of(choices.keys().flat_map(outcomes => combinations(outcomes)).map(picked => @result(picked)))
+}
+
+// Every way to pick one from each list.
+fn combinations(lists: [List<Int>]) -> List<List<Int>> {
+  var picks: List<List<Int>> = [[]]
+  for list in lists {
+    picks = picks.flat_map(start => list.map(item => start + [item]))
+  }
+
+  picks
 }
 
 // The results of every electorate of consistent voters, for each size up to this one. Electorates
@@ -275,7 +381,7 @@ pub fn Model.results_by_size(self, most_voters: Int) -> Map<Int, Set<List<Int>>>
       for position in positions { reached.add(with_votes(tallies, position, 1)) }
     }
 
-    by_size[size] = Set.of(reached.map(tallies => @result(tallies)))
+    by_size[size] = @results_of(reached.keys(), size)
   }
 
   by_size
@@ -296,7 +402,7 @@ pub fn Model.drawn_results_by_size(self, most_voters: Int, seed: Int) -> Map<Int
         seats -= voters
       }
 
-      by_size.get_or_insert(size, Set()).add(@result(tallies))
+      by_size.get_or_insert(size, Set()).add_all(@results_of([tallies], size))
     }
   }
 
@@ -388,7 +494,12 @@ pub fn Model.groups(self) -> List<List<Int>> {
 
 // The options that no unanimous assembly adopts while it keeps these rules, as "q0 o1".
 pub fn Model.impossible_under(self, rules: [Int]) -> Set<Text> {
-  adopted = Model { ..self, rules: rules.map(rule => @rules[rule]) }.results_by_size(1)[1]
+  adopted = Model {
+    ..self,
+    rules: rules.map(rule => @rules[rule]),
+    abstentions: none,
+  }.results_by_size(1)[1]
+
   var options = Set<Text>()
   for at, item in @items {
     for option in 0..item.options {

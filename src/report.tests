@@ -2,7 +2,9 @@
 // would by hand. It has only the draft, the printed text and the model to go on.
 import server/scenarios { run_command }
 import ./main
-import ./model { Model, blank, numbers, random_model, realistic_model, with_votes }
+import ./model {
+  Model, blank, few_abstain, many_abstain, numbers, random_model, realistic_model, with_votes,
+}
 
 fn number(text: Str) -> Int { text.to_int() else panic("'{text}' isn't a number") }
 
@@ -51,28 +53,76 @@ fn bloc_sizes(headings: [Text]) -> List<Int> {
   sizes
 }
 
-// Adds up the printed votes. Each column has to be a consistent position on a whole group.
-fn recounted(modeled: Model, rows: [List<Text>], sizes: [Int]) -> model.Tallies {
-  expect modeled.groups().has(rows.map(row => index_of(row[0])))
-  var tallies = modeled.no_votes()
-  for column, size in sizes {
-    var position = List.filled(modeled.items.size, blank)
-    for row in rows { position[index_of(row[0])] = index_of(row[column + 1]) }
-    expect modeled.can_keep(modeled.rules_on(rows.map(row => index_of(row[0]))), position)
-    tallies = with_votes(tallies, position, size)
+// The votes in each column, which have to come in order, with an abstention after the options.
+fn printed_votes(modeled: Model, rows: [List<Text>], columns: Int) -> List<List<Int>> {
+  var blocs = List.filled(columns, List.filled(modeled.items.size, blank))
+  for row in rows {
+    for column, cell in row[1..=columns] {
+      if cell != "(abstains)" { blocs[column][index_of(row[0])] = index_of(cell) }
+    }
   }
 
+  expect blocs == Set.of(blocs).keys().sorted_by(votes => votes.map(vote => (vote == blank, vote)))
+  blocs
+}
+
+// Adds up the printed votes. Those of each column have to belong to a consistent position.
+fn recounted(modeled: Model, group: [Int], blocs: [List<Int>], sizes: [Int]) -> model.Tallies {
+  var tallies = modeled.no_votes()
+  for column, votes in blocs {
+    expect modeled.can_keep(modeled.rules_on(group), votes)
+    tallies = with_votes(tallies, votes, sizes[column])
+  }
+
+  expect group.all(at => sizes.sum() - tallies[at].sum() <= modeled.most_abstentions(sizes.sum()))
   tallies
 }
 
+// The results on one group's questions.
+fn results_on(modeled: Model, group: [Int], tallies: model.Tallies, voters: Int) -> List<Int> {
+  modeled.result(numbers(tallies.size).map(at => {
+    if group.has(at) { modeled.items[at].outcome(tallies[at], voters) } else { blank }
+  }))
+}
+
+// Any consistent vote in place of one of these abstentions has to change a result.
+fn expect_none_idle(
+  modeled: Model,
+  group: [Int],
+  votes: [Int],
+  tallies: model.Tallies,
+  voters: Int,
+) {
+  for at in group.filter(at => votes[at] == blank) {
+    for option in 0..modeled.items[at].options {
+      var more_votes = copy votes, more_tallies = copy tallies
+      more_votes[at] = option
+      more_tallies[at][option] += 1
+      expect not modeled.can_keep(modeled.rules_on(group), more_votes)
+        or results_on(modeled, group, more_tallies, voters)
+          != results_on(modeled, group, tallies, voters)
+    }
+  }
+}
+
 // What a row should have under Tally, Threshold and Result.
-fn expected_cells(modeled: Model, at: Int, tally: [Int], results: [Int]) -> List<Text> {
+fn expected_cells(
+  modeled: Model,
+  at: Int,
+  tally: [Int],
+  voters: Int,
+  results: [Int],
+) -> List<Text> {
   if not modeled.is_asked(at, results) { return ["-", "-", "(skipped)"] }
   item = modeled.items[at]
+  abstained = if tally.sum() < voters { " ({voters - tally.sum()} abstained)" } else { "" }
+  no_result = if item.misses_quorum(tally, voters) { "(no quorum)" } else { "(undecided)" }
   [
-    numbers(item.options).map(option => "o{option} {tally[option]}").join(", "),
-    item.bar.words() + (item.otherwise.map(option => ", or else o{option}") else ""),
-    if results[at] == blank { "(undecided)" } else { "o{results[at]}" },
+    numbers(item.options).map(option => "o{option} {tally[option]}").join(", ") + abstained,
+    item.threshold_words()
+      + (item.otherwise.map(option => ", or else o{option}") else "")
+      + (item.quorum.map(quorum => "; quorum {quorum.words()}") else ""),
+    if results[at] == blank { no_result } else { "o{results[at]}" },
   ]
 }
 
@@ -83,11 +133,17 @@ fn check_example(modeled: Model, finding: Str, votes: Str, most_voters: Int) {
   sizes = bloc_sizes(rows[0][1..tally_column])
   expect 2 <= sizes.sum() <= most_voters
 
-  tallies = recounted(modeled, rows[1..], sizes)
-  results = modeled.result(tallies)
+  group = rows[1..].map(row => index_of(row[0]))
+  expect modeled.groups().has(group)
+
+  blocs = printed_votes(modeled, rows[1..], sizes.size)
+  tallies = recounted(modeled, group, blocs, sizes)
+  for bloc in blocs { expect_none_idle(modeled, group, bloc, tallies, sizes.sum()) }
+
+  results = results_on(modeled, group, tallies, sizes.sum())
   for row in rows[1..] {
     at = index_of(row[0])
-    expect row[tally_column..] == expected_cells(modeled, at, tallies[at], results)
+    expect row[tally_column..] == expected_cells(modeled, at, tallies[at], sizes.sum(), results)
   }
 
   rules = quoted_rules(modeled, finding)
@@ -162,9 +218,12 @@ fn check_report(modeled: Model, most_voters: Int) -> Text {
 
   groups = modeled.groups().size.with_noun("group", "groups")
   found = problems.with_noun("problem", "problems")
+  abstaining = modeled.abstentions.map(
+    ((above, below)) => ", with at most {above}/{below} abstaining on each question"
+  )
   expect sections[at].lines() == [
     "{modeled.items.size} questions in {groups}: {found}, 0 groups unchecked.",
-    "The search was for electorates of up to {most_voters} voters.",
+    "The search was for electorates of up to {most_voters} voters{abstaining else ""}.",
   ]
 
   expect run.exit_code == (if problems == 0 { 0 } else { 1 }) and run.stderr == ""
@@ -203,6 +262,33 @@ test "the recounted reports have every kind of finding and of cell" with scenari
       "It contradicts any",
       " 0 problems",
       " 3 groups:",
+    ] {
+      expect reports.contains(words)
+    }
+  })
+}
+
+// Returns the four reports.
+fn check_reports_with_abstentions(seed: Int) -> Text {
+  long = realistic_model(seed, [2, 3, 2, 2, 4, 2], 3)
+  check_report(random_model(seed).with_abstentions(seed, many_abstain), 25)
+    + check_report(long.with_high_bars(seed).with_abstentions(seed, many_abstain), 25)
+    + check_report(long.with_open_questions().with_abstentions(seed, many_abstain), 25)
+    + check_report(long.with_close_bars(seed).with_abstentions(seed, few_abstain), 100)
+}
+
+test "a report with abstentions stands up to a recount, and has no idle one" (seed: Int)
+    with scenarios {
+  scenarios.run(main.main, autostart: false, () => { _ = check_reports_with_abstentions(seed) })
+}
+
+test "the recounted reports have every way that an abstention is shown" with scenarios {
+  set_time_limit(120s)
+  scenarios.run(main.main, autostart: false, () => {
+    reports = numbers(60).map(seed => check_reports_with_abstentions(seed)).join("")
+    for words in [
+      "(abstains)", "(3 abstained)", "of votes cast", "; quorum", "(no quorum)", "(undecided)",
+      "(skipped)",
     ] {
       expect reports.contains(words)
     }

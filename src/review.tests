@@ -1,6 +1,6 @@
 // Compares the whole review of a draft with a model that tries every electorate.
 import ./draft { read_ballot }
-import ./model { Model, numbers, random_model, realistic_model }
+import ./model { Model, few_abstain, many_abstain, numbers, random_model, realistic_model }
 
 // The options that the reviews call impossible, as "q0 o1".
 fn called_impossible(reviews: [Review]) -> Set<Text> {
@@ -232,4 +232,52 @@ test "a longer ballot whose questions can be undecided is examined in full" (see
     open = variant.with_open_questions()
     _ = expect_nothing_missed(open, 200, open.drawn_results_by_size(100, seed))
   }
+}
+
+// Returns the sizes of the contradictions and of the unmet requirements.
+fn compare_both_with_model(modeled: Model, most_voters: MaxVoters) -> (List<Int>, List<Int>) {
+  (compare_with_model(modeled, most_voters), compare_unmet_with_model(modeled, most_voters))
+}
+
+test "both searches match the model, however the voters abstain" (seed: Int) {
+  for modeled in [random_model(seed), realistic_model(seed, [2, 3, 2], 2).with_open_questions()] {
+    _ = compare_both_with_model(modeled.with_abstentions(seed, many_abstain), 5)
+  }
+}
+
+test "with abstentions, the drawn ballots include safe ones, and faults that need each size" {
+  set_time_limit(120s)
+  drawn = numbers(200).flat_map(seed => {
+    modeled = random_model(seed).with_abstentions(seed, many_abstain)
+    [modeled, modeled.with_open_questions()].map(variant => compare_both_with_model(variant, 5))
+  })
+
+  expect Set.of(drawn.flat_map(sizes => sizes.0)) == Set.of([2, 3, 4, 5])
+  expect Set.of(drawn.flat_map(sizes => sizes.1)) == Set.of([2, 3, 4, 5])
+  expect drawn.has(([], []))
+}
+
+test "abstentions among several rivals match the model for up to 12 voters" {
+  set_time_limit(120s)
+  drawn = numbers(60).flat_map(seed => {
+    modeled = realistic_model(seed, [4, 2], 2)
+      .with_high_bars(seed)
+      .with_abstentions(seed, [(1, 7), (1, 4), (1, 3)])
+    [modeled, modeled.with_open_questions()].map(variant => compare_both_with_model(variant, 12))
+  })
+
+  expect drawn.any(sizes => sizes.0.any(size => size > 6))
+    and drawn.any(sizes => sizes.1.any(size => size > 6))
+}
+
+test "a few abstentions on two questions match the model for up to 60 voters" {
+  set_time_limit(120s)
+  drawn = numbers(30).flat_map(seed => {
+    modeled =
+      realistic_model(seed, [2, 2], 1).with_close_bars(seed).with_abstentions(seed, few_abstain)
+    [modeled, modeled.with_open_questions()].map(variant => compare_both_with_model(variant, 60))
+  })
+
+  expect drawn.any(sizes => sizes.0.any(size => size > 15))
+    and drawn.any(sizes => sizes.1.any(size => size > 15))
 }
