@@ -268,7 +268,9 @@ pub fn Pool.electorate(self, group: Ballot, size: Size, edit budget: Budget) -> 
   claim if succeeds and result is none { @is_exhausted(group, size) }
 
   needs = @demands.map(demand => demand.fewest_points(group, size))
-  seated = try @kinds.seat(needs, size, edit budget)
+
+  // Abstainers add needs that are easily left too late.
+  seated = try @kinds.seat(needs, size, edit budget, reweighs: group.abstentions is not none)
   var voters = in_order(seated.map(kind => @voters[kind]))
   for demand in @demands { demand.withhold_votes(group, edit voters) }
   in_order(voters)

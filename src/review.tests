@@ -281,3 +281,29 @@ test "a few abstentions on two questions match the model for up to 60 voters" {
   expect drawn.any(sizes => sizes.0.any(size => size > 15))
     and drawn.any(sizes => sizes.1.any(size => size > 15))
 }
+
+test "a dozen motions are examined in full for 200 voters, with a tenth abstaining" (seed: Int) {
+  modeled = realistic_model(seed, List.filled(12, 2), 14)
+  variant = each(modeled, modeled.with_close_bars(seed), modeled.with_high_bars(seed))
+  reviews = review_ballot(read_ballot(variant.with_abstentions(seed, [(1, 10)]).draft()), 200)
+  expect not reviews.any(reviewed => reviewed.is_unchecked())
+}
+
+test "a contradiction that needs every one of a few abstentions is found within the limit of work" {
+  // Of 200 voters, 40 can hold o2. That only leads if four abstain, and the rest split evenly.
+  whole = read_ballot("""
+    abstentions: at most 2%
+    default threshold: at least 90%
+    question a:
+      options: o0, o1, o2, o3, o4
+    question b:
+      options: o0, o1, o2, o3, o4
+      threshold: most votes
+    question c:
+    statement: c excludes (b is o2 and a is not o0)
+    """)
+
+  [reviewed] = review_ballot(whole, 200) else panic("one group")
+  expect not reviewed.is_unchecked()
+  expect reviewed.examples.map(found => found.count.tallies[1]) == [some([39, 39, 40, 39, 39])]
+}

@@ -155,16 +155,31 @@ fn gives_as_much(kind: [u8], other: [u8]) -> Bool {
 }
 
 // Returns the kind in each seat, or none if the needs can't be met with that many seats.
-pub fn Kinds.seat(self, needs: [Size], seats: Size, edit budget: Budget) -> List<Points>? {
+//
+// With `reweighs`, the needs that remain are weighed again after each wrong turn. That finds the
+// same seating, but takes more steps on easy needs and far fewer on tight ones.
+pub fn Kinds.seat(
+  self,
+  needs: [Size],
+  seats: Size,
+  edit budget: Budget,
+  reweighs: Bool = false,
+) -> List<Points>? {
   claim if succeeds and result is none { is_out_of_reach(@kinds, needs, seats) }
 
   budget.spend(@pair_limits.size + 16)
   if not @is_within_reach(needs, seats) { return none }
 
   // Without this limit, showing that there's no seating can take a step for every possible tally.
-  tightest = WeightedLimit.new(@kinds, most_demanding(@kinds, needs, edit budget))
+  tightest = @tightest_limit(needs, edit budget)
   var dead_ends = Set<(Size, List<Size>)>()
-  @fill(needs, seats, tightest, edit dead_ends, edit budget)
+  @fill(needs, seats, tightest, reweighs, edit dead_ends, edit budget)
+}
+
+fn Kinds.tightest_limit(self, needs: [Size], edit budget: Budget) -> WeightedLimit {
+  claim if succeeds { is_weighted_limit(result, @kinds) }
+
+  WeightedLimit.new(@kinds, most_demanding(@kinds, needs, edit budget))
 }
 
 // `dead_ends` also has the attempts that are still under way, but those have more seats.
@@ -173,6 +188,7 @@ fn Kinds.fill(
   needs: [Size],
   seats: Size,
   tightest: WeightedLimit,
+  reweighs: Bool,
   edit dead_ends: Set<(Size, List<Size>)>,
   edit budget: Budget,
 ) -> List<Points>? {
@@ -197,7 +213,7 @@ fn Kinds.fill(
   if not dead_ends.add((seats, copy needs)) { return none }
 
   // Somebody has to help with the greatest need, and the order of the seats doesn't matter.
-  var rest = copy needs
+  var rest = copy needs, reweighed: WeightedLimit? = none
   spec with_this = dead_ends
   for index, kind in @kinds {
     invariant every tried in dead_ends {
@@ -211,11 +227,17 @@ fn Kinds.fill(
     if kind[greatest] == 0 { continue }
     for at, need in needs { rest[at] = max(need - kind[at], 0) }
 
-    if @fill(rest, seats - 1, tightest, edit dead_ends, edit budget) is some(others) {
+    if @fill(rest, seats - 1, reweighed else tightest, reweighs, edit dead_ends, edit budget)
+        is some(others) {
       return others + [kind]
     }
 
     proof rest_is_out_of_reach(kind, @kinds, needs, rest, seats)
+    if reweighs and reweighed is none {
+      limit = @tightest_limit(needs, edit budget)
+      if not limit.allows(needs, seats) { return none }
+      reweighed = limit
+    }
   }
 
   none

@@ -7,9 +7,10 @@ fn seated(
   needs: [Size],
   seats: Size,
   steps: Size = 1_000_000_000,
+  reweighs: Bool = false,
 ) -> List<Points>? {
   var budget = Budget.new(steps)
-  Kinds.new(candidates, edit budget).seat(needs, seats, edit budget)
+  Kinds.new(candidates, edit budget).seat(needs, seats, edit budget, reweighs)
 }
 
 // Tries every kind in every seat.
@@ -29,6 +30,7 @@ test "seats are filled exactly when trying everything fills them" (
   needs = drawn_needs.map(need => Size(need))
   found = seated(candidates, needs, seats)
   expect (found is not none) == can_meet(candidates, drawn_needs.map(need => Int(need)), seats)
+  expect seated(candidates, needs, seats, reweighs: true) == found
 
   kinds = found else return
   expect kinds.size == seats and kinds.all(kind => candidates.has(kind))
