@@ -83,7 +83,8 @@ fn Aim.demands(self, questions: [Question]) -> List<Demand> {
       [:falls_short(choice, share, base)]
     }
     :tops(choice) => questions[choice.question].rivals_of(choice.option)
-      .map(rival => Demand.keeps_up(choice, rival))
+        .map(rival => Demand.keeps_up(choice, rival))
+      + [:heads_poll(choice, 0)]
     :lacks_quorum(at) => [:lacks_quorum(at)]
   }
 }

@@ -61,5 +61,5 @@ test "a plan leaves out the aims that it avoids or rules out" {
 test "an option tops the poll by keeping up with each rival" {
   questions = read_ballot(sites + "threshold: most votes").questions
   expect Plan { reached: [:tops(choice(1, 1))] }.demands(questions)
-    == [:keeps_up(choice(1, 1), 0), :keeps_up(choice(1, 1), 2)]
+    == [:keeps_up(choice(1, 1), 0), :keeps_up(choice(1, 1), 2), :heads_poll(choice(1, 1), 0)]
 }

@@ -34,13 +34,17 @@ pub type Demand =
   | falls_short(Choice, Share, Base)
   | leads(Choice, rival: Size)
   | keeps_up(Choice, rival: Size)  // It leads the rival, or ties with it.
-  | has_quorum(question: Size)     // Like every demand, it also keeps to the limit on abstentions.
+  // It's ahead of every rival by the margin. That repeats the demands above, but rounds its votes
+  // up to a whole number, which saves trying every way to spread the rest among its rivals.
+  | heads_poll(Choice, margin: Size)
+  | has_quorum(question: Size)  // Like every demand, it also keeps to the limit on abstentions.
   | lacks_quorum(question: Size)
 
 fn Demand.question(self) -> Size {
   match self {
     :passes(choice, _, _) | :falls_short(choice, _, _) | :leads(choice, _) | :keeps_up(choice, _) =>
       choice.question
+    :heads_poll(choice, _) => choice.question
     :has_quorum(at) | :lacks_quorum(at) => at
   }
 }
@@ -62,6 +66,10 @@ pub spec fn is_met(demand: Demand, voters: [Answers], questions: [Question]) -> 
     :leads(choice, rival) => votes_for(voters, at, choice.option) > votes_for(voters, at, rival)
     :keeps_up(choice, rival) => rival != choice.option
       and votes_for(voters, at, choice.option) >= votes_for(voters, at, rival)
+    :heads_poll(choice, margin) => every rival in 0..questions[at].options.size {
+      rival == choice.option
+        or votes_for(voters, at, rival) + margin <= votes_for(voters, at, choice.option)
+    }
     :has_quorum(_) | :lacks_quorum(_) => true
   }
 }
@@ -77,7 +85,7 @@ pub fn demands_for(question: Question, choice: Choice) -> List<Demand> {
 
   rivals = question.rivals_of(choice.option)
   match question.threshold {
-    :most_votes => rivals.map(rival => Demand.leads(choice, rival))
+    :most_votes => rivals.map(rival => Demand.leads(choice, rival)) + [:heads_poll(choice, 1)]
     :share(share, base) if question.fallback == some(choice.option) =>
       rivals.map(rival => Demand.falls_short(Choice { ..choice, option: rival }, share, base))
     :share(share, base) => [:passes(choice, share, base)]
@@ -90,7 +98,9 @@ fn Demand.points(self, voter: [Size?]) -> u8 {
 
   answer = voter[@question()]
   match self {
-    :passes(choice, _, _) => if answer == some(choice.option) { 1 } else { 0 }
+    :passes(choice, _, _) | :heads_poll(choice, _) => {
+      if answer == some(choice.option) { 1 } else { 0 }
+    }
     :falls_short(choice, _, _) => {
       if answer is none or answer == some(choice.option) { 0 } else { 1 }
     }
@@ -106,7 +116,9 @@ fn Demand.points(self, voter: [Size?]) -> u8 {
 // more of them do.
 fn Demand.points_needed(self, group: Ballot, cast: Size, voters: Size) -> Size {
   claim every more in cast..=voters {
-    if suits_turnout(self, group.questions, more, voters) { is_needed(result, self, more, voters) }
+    if suits_turnout(self, group.questions, more, voters) {
+      is_needed(result, self, group.questions[@question()].options.size, more, voters)
+    }
   }
 
   match self {
@@ -114,6 +126,10 @@ fn Demand.points_needed(self, group: Ballot, cast: Size, voters: Size) -> Size {
     :falls_short(_, share, base) => max(cast - votes_to_pass(share, base, cast, voters) + 1, 0)
     :leads(_, _) => voters + 1
     :keeps_up(_, _) => voters
+    :heads_poll(choice, margin) => {
+      options = group.questions[choice.question].options.size
+      (cast + margin * (options - 1)).ceil_div(options)
+    }
     :has_quorum(_) => cast
     // Nobody gives a point toward this, so only abstentions can meet it.
     :lacks_quorum(at) => if count.has_quorum(group.questions[at], cast, voters) { 1 } else { 0 }
@@ -220,7 +236,14 @@ pub fn Pool.meeting(
   claim if succeeds { follow_from(result.demands, demands) }
   claim if succeeds and has_all_consistent(consistent, group) { result.is_drawn_from(group) }
 
-  if group.abstentions is none { return Pool.of(demands, consistent, edit budget) }
+  if group.abstentions is none {
+    // The leads say it all, and a further need could change which example is found.
+    return Pool.of(
+      demands.filter(demand => demand is not :heads_poll(_, _)),
+      consistent,
+      edit budget,
+    )
+  }
 
   contests = contested_questions(demands)
   var pool = Pool.of(demands + contests.map(at => Demand.has_quorum(at)), consistent, edit budget)

@@ -307,3 +307,22 @@ test "a contradiction that needs every one of a few abstentions is found within 
   expect not reviewed.is_unchecked()
   expect reviewed.examples.map(found => found.count.tallies[1]) == [some([39, 39, 40, 39, 39])]
 }
+
+test "abstentions don't make the search try every way to spread a few votes among many rivals" {
+  whole = read_ballot("""
+    abstentions: at most 20%
+    default threshold: most votes
+    question a:
+      options: o0, o1, o2, o3, o4, o5
+    question b:
+      options: o0, o1, o2
+    question c:
+      options: o0, o1, o2, o3, o4, o5, o6, o7
+    statement: b is not o0 and a is o1 requires c is o6
+    statement: c is o3 requires b is o0 and a is not o1
+    statement: a is o1 and b is o0 requires c is not o7
+    statement: b is o0 requires a is o0 and c is o6
+    """)
+
+  expect review_ballot(whole, 200).map(reviewed => reviewed.coverage) == [:complete]
+}

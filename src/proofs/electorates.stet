@@ -12,7 +12,8 @@ spec fn turnout_from(voter: [Size?], at: Int) -> Int {
 
 spec fn points_from(voter: [Size?], demand: Demand) -> Int {
   match demand {
-    :passes(choice, _, _) => vote_from(voter, choice.question, choice.option)
+    :passes(choice, _, _) | :heads_poll(choice, _) =>
+      vote_from(voter, choice.question, choice.option)
     :falls_short(choice, _, _) =>
       turnout_from(voter, choice.question) - vote_from(voter, choice.question, choice.option)
     :leads(choice, rival) | :keeps_up(choice, rival) => {
@@ -41,6 +42,10 @@ pub spec fn is_demand_of(demand: Demand, question: Question, at: Int, option: In
       and choice.option == option
       and rival != option
       and rival < question.options.size
+      and question.threshold is :most_votes
+    :heads_poll(choice, margin) => choice.question == at
+      and choice.option == option
+      and margin == 1
       and question.threshold is :most_votes
     :keeps_up(_, _) | :lacks_quorum(_) => false
     :has_quorum(question_at) => question_at == at
@@ -71,13 +76,14 @@ pub spec fn follow_from(more: [Demand], demands: [Demand]) -> Bool {
 
 // Whether so many voters can't meet the demand with fewer points than these, if `cast` of them
 // vote.
-spec fn is_needed(points: Int, demand: Demand, cast: Int, voters: Int) -> Bool {
+spec fn is_needed(points: Int, demand: Demand, options: Int, cast: Int, voters: Int) -> Bool {
   match demand {
     :passes(_, share, base) => not is_enough(points - 1, share, size_of(base, cast, voters))
     :falls_short(_, share, base) =>
       points <= 0 or is_enough(cast - points + 1, share, size_of(base, cast, voters))
     :leads(_, _) => points <= voters + 1
     :keeps_up(_, _) => points <= voters
+    :heads_poll(_, margin) => (points - 1) * options < cast + margin * (options - 1)
     :has_quorum(_) => points <= cast
     :lacks_quorum(_) => points <= 0
   }
@@ -88,7 +94,7 @@ spec fn is_always_needed(points: Int, demand: Demand, group: Ballot, voters: Int
   every cast in 0..=voters {
     if may_abstain(voters - cast, voters, group)
         and suits_turnout(demand, group.questions, cast, voters) {
-      is_needed(points, demand, cast, voters)
+      is_needed(points, demand, group.questions[demand.question()].options.size, cast, voters)
     }
   }
 }
@@ -106,7 +112,8 @@ proof fn points_follow_the_tally(voters: [Answers], demand: Demand) {
   require not (demand is :leads(choice, rival) | :keeps_up(choice, rival)
     and rival == choice.option)
   claim voters.sum(voter => points_from(voter, demand)) == match demand {
-    :passes(choice, _, _) => votes_for(voters, choice.question, choice.option)
+    :passes(choice, _, _) | :heads_poll(choice, _) =>
+      votes_for(voters, choice.question, choice.option)
     :falls_short(choice, _, _) =>
       turnout(voters, choice.question) - votes_for(voters, choice.question, choice.option)
     :leads(choice, rival) | :keeps_up(choice, rival) => voters.size
