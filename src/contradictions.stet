@@ -132,8 +132,8 @@ fn try_size(
   remaining
 }
 
-// One voter can't contradict themselves. Two can only disagree by a tie, which makes a less telling
-// example, so three come first.
+// One voter gets the same results as several who agree. Two can only disagree by a tie, which makes
+// a less telling example, so three come first.
 pub fn sizes_to_try(max_voters: MaxVoters) -> List<Size> {
   claim every size in 2..=max_voters { result.has(size) }
 

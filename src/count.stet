@@ -261,6 +261,19 @@ pub proof fn passing_is_enough(
   claim if is_passed(question.threshold, tally, option, turnout(voters, at), voters.size) {
     adopted == some(option)
   }
+
+  if adopted is some(rival) and rival != option {
+    rivals_share_the_turnout(voters, at, option, rival)
+  }
+}
+
+proof fn rivals_share_the_turnout(voters: [Answers], at: Int, option: Int, rival: Int) {
+  require option != rival
+  claim votes_for(voters, at, option) + votes_for(voters, at, rival) <= turnout(voters, at)
+
+  if voters.size > 0 {
+    rivals_share_the_turnout(voters[..voters.size - 1], at, option, rival)
+  }
 }
 
 // Two voters who agree get the same results as one.
@@ -297,6 +310,10 @@ pub proof fn lone_voter_is_like_two(ballot: Ballot, vote: Vote) {
           == is_passed(question.threshold, double, option, turnout(pair.voters, at), 2)
       }
     }
+  }
+
+  prove every at in 0..ballot.questions.size {
+    turnout(pair.voters, at) == 2 * turnout(vote.voters, at)
   }
 
   prove is_vote_on(ballot, pair)

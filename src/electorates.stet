@@ -49,6 +49,8 @@ fn Demand.question(self) -> Size {
   }
 }
 
+fn Demand.is_lead(self) -> Bool { self is :leads(_, _) | :keeps_up(_, _) }
+
 // Every demand but the one for a missed quorum needs its question to have its quorum.
 spec fn suits_turnout(demand: Demand, questions: [Question], cast: Int, voters: Int) -> Bool {
   demand.question() < questions.size
@@ -204,7 +206,9 @@ fn first_with_points(positions: [Answers], demands: [Demand]) -> Map<Points, Siz
     any given, _ in result { stands_for(given, position, demands) }
   }
 
-  claim every given, _ in result { given.size == demands.size }
+  claim every given, index in result {
+    index < positions.size and are_points_of(given, positions[index], demands)
+  }
 
   var first_with = Map<Points, Size>(), points = List.filled(demands.size, u8(0))
   for index, position in positions {
@@ -246,34 +250,72 @@ pub fn Pool.meeting(
   }
 
   contests = contested_questions(demands)
-  var pool = Pool.of(demands + contests.map(at => Demand.has_quorum(at)), consistent, edit budget)
-
-  // Taking one question at a time weeds out the useless ways to abstain before they multiply.
-  for at in contests {
-    members = pool.members()
-    abstainers = members.map(member => abstaining(member, at))
-    pool = Pool.of(pool.demands, members + abstainers, edit budget)
+  with_turnouts = demands + contests.map(at => Demand.has_quorum(at))
+  prove if has_all_consistent(consistent, group) {
+    cover_voters(consistent, with_turnouts, group, contests)
+  } by {
+    positions_cover_voters(consistent, with_turnouts, group, contests)
   }
 
-  pool
+  // Taking one question at a time weeds out the useless ways to abstain before they multiply.
+  var candidates = most_helpful(consistent, with_turnouts, edit budget)
+  for done, at in contests {
+    invariant if has_all_consistent(consistent, group) {
+      cover_voters(candidates, with_turnouts, group, contests[done..])
+    }
+
+    spec before = candidates
+    more = candidates + abstaining(candidates, at)
+    prove if has_all_consistent(consistent, group) {
+      cover_voters(more, with_turnouts, group, contests[done + 1..])
+    } by {
+      abstainers_cover_voters(before, more, with_turnouts, group, contests[done..])
+    }
+
+    candidates = most_helpful(more, with_turnouts, edit budget)
+  }
+
+  Pool.of(with_turnouts, candidates, edit budget)
 }
 
 // The questions on which an option is compared with its rivals.
 fn contested_questions(demands: [Demand]) -> List<Size> {
-  leads = demands.filter(demand => demand is :leads(_, _) | :keeps_up(_, _))
-  Set.of(leads.map(demand => demand.question())).keys()
+  claim every at: Size {
+    result.has(at) == any demand in demands { demand.is_lead() and demand.question() == at }
+  }
+
+  Set.of(demands.filter(demand => demand.is_lead()).map(demand => demand.question())).keys()
 }
 
-fn abstaining(take voter: Answers, at: Size) -> Answers {
-  voter[at] = none
-  voter
+// The same voters, without their votes on one question.
+fn abstaining(voters: [Answers], at: Size) -> List<Answers> {
+  claim every voter in voters { at < voter.size and result.has(voter.with_item_at(at, none)) }
+
+  var abstainers = copy voters
+  for edit voter in abstainers { voter[at] = none }
+  abstainers
 }
 
-fn Pool.members(self) -> List<Answers> { @kinds.kinds.map(kind => @voters[kind]) }
+// Leaves out each candidate who is no more help than another.
+fn most_helpful(candidates: [Answers], demands: [Demand], edit budget: Budget) -> List<Answers> {
+  claim if succeeds {
+    every candidate in candidates {
+      any kept in result { helps_as_much(kept, candidate, demands) }
+    }
+  }
 
-// Keeps just the candidates who are worth seating.
+  budget.spend(candidates.size * (demands.size + 8))
+  first_with = first_with_points(candidates, demands)
+  Kinds.new(first_with.keys(), edit budget).kinds.map(kind => candidates[first_with[kind]])
+}
+
 fn Pool.of(take demands: List<Demand>, candidates: [Answers], edit budget: Budget) -> Pool {
   claim if succeeds { result.demands == old demands }
+  claim if succeeds {
+    every voter in candidates {
+      any kind in result.kinds.kinds { stands_for(kind, voter, result.demands) }
+    }
+  }
 
   budget.spend(candidates.size * (demands.size + 8))
   first_with = first_with_points(candidates, demands)

@@ -3,9 +3,10 @@ part proofs/groups, proofs/independence
 
 import graph
 import ./ballot {
-  Ballot, Question, Statement, agrees, fit_together, fulfill, is_consistent_on, is_position, keeps,
+  Ballot, Question, Statement, agrees, can_be_cast, fit_together, fulfill, is_consistent_on,
+  is_position, keeps,
 }
-import ./count { Count, Vote, is_count, is_counted, is_vote_on, votes_for }
+import ./count { Count, Vote, is_count, is_counted, is_vote_on, turnout, votes_for }
 import ./contradictions { is_safe }
 import ./formula { Answers, Formula, is_copy, is_true, lead_back, names }
 import ./unmet { meets_requirements }

@@ -23,21 +23,25 @@ spec fn is_accounted_for(
 }
 
 pub proof fn safe_without_examples(examples: [Example], group: Ballot, max_voters: Int) {
-  require examples.size == 0, miss_nothing(examples, group, max_voters)
+  require examples.size == 0, max_voters >= 2, miss_nothing(examples, group, max_voters)
   claim is_safe(group, max_voters)
 
   prove every vote: Vote {
-    if is_vote_on(group, vote) and vote.voters.size <= max_voters {
+    if is_vote_on(group, vote) and 2 <= vote.voters.size <= max_voters {
       fit_together(vote.count.results, group)
     }
   } by {
-    if vote.voters.size == 1 {
-      count.lone_voter_decides(vote.count, group.questions, vote.voters)
-    } else if not fit_together(vote.count.results, group) {
+    if not fit_together(vote.count.results, group) {
       // The results would hold a minimal clash, which has no example and so is never adopted.
       count.only_asked_questions_have_results(vote.count, group.questions, vote.voters)
       clash = clashes.minimized(vote.count.results, group)
       prove is_never_adopted(clash, group, vote.voters.size)
     }
+  }
+
+  prove every vote: Vote {
+    if is_vote_on(group, vote) and vote.voters.size == 1 { fit_together(vote.count.results, group) }
+  } by {
+    count.lone_voter_is_like_two(group, vote)
   }
 }

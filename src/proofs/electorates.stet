@@ -108,6 +108,95 @@ spec fn stands_for(kind: [u8], voter: [Size?], demands: [Demand]) -> Bool {
   every at, demand in demands { toward(kind, at) >= points_from(voter, demand) }
 }
 
+spec fn are_points_of(points: [u8], voter: [Size?], demands: [Demand]) -> Bool {
+  points.size == demands.size
+    and every at, demand in demands { points[at] == points_from(voter, demand) }
+}
+
+spec fn helps_as_much(one: [Size?], other: [Size?], demands: [Demand]) -> Bool {
+  every demand in demands { points_from(one, demand) >= points_from(other, demand) }
+}
+
+// Whether a candidate is as much help as any consistent voter who votes on the pending questions.
+spec fn cover_voters(
+  candidates: [Answers],
+  demands: [Demand],
+  group: Ballot,
+  pending: [Size],
+) -> Bool {
+  every voter: Answers {
+    if can_be_cast(voter, group) and every at in pending { voter.get(at) is not some(none) } {
+      any candidate in candidates { helps_as_much(candidate, voter, demands) }
+    }
+  }
+}
+
+// An abstention only gives points toward a lead, so otherwise a voter's position is as much help.
+proof fn positions_cover_voters(
+  consistent: [Answers],
+  demands: [Demand],
+  group: Ballot,
+  contests: [Size],
+) {
+  require has_all_consistent(consistent, group)
+  require every demand in demands {
+    if demand.is_lead() { contests.has(demand.question()) }
+  }
+
+  claim cover_voters(consistent, demands, group, contests)
+
+  prove every voter: Answers {
+    every position: Answers {
+      if voter.size == position.size
+          and agrees(position, voter)
+          and every at in contests { voter.get(at) is not some(none) } {
+        helps_as_much(position, voter, demands)
+      }
+    }
+  }
+}
+
+// Whoever stands in for a voter still does if they both abstain on the first pending question.
+proof fn abstainers_cover_voters(
+  candidates: [Answers],
+  more: [Answers],
+  demands: [Demand],
+  group: Ballot,
+  pending: [Size],
+) {
+  require group.abstentions is not none,
+    pending.size > 0,
+    cover_voters(candidates, demands, group, pending)
+
+  spec at = pending[0]
+
+  require every candidate in candidates {
+    more.has(candidate) and at < candidate.size and more.has(candidate.with_item_at(at, none))
+  }
+
+  claim cover_voters(more, demands, group, pending[1..])
+
+  prove every voter: Answers {
+    every position: Answers {
+      if voter.size == position.size
+          and ballot.is_consistent_on(group, position)
+          and agrees(position, voter)
+          and voter.get(at) is some(none)
+          and every later in pending[1..] { voter.get(later) is not some(none) } {
+        any candidate in more { helps_as_much(candidate, voter, demands) }
+      }
+    }
+  } by {
+    voting = voter.with_item_at(at, position[at])
+    prove agrees(position, voting) and can_be_cast(voting, group)
+    prove every candidate in candidates {
+      if helps_as_much(candidate, voting, demands) {
+        helps_as_much(candidate.with_item_at(at, none), voter, demands)
+      }
+    }
+  }
+}
+
 proof fn points_follow_the_tally(voters: [Answers], demand: Demand) {
   require not (demand is :leads(choice, rival) | :keeps_up(choice, rival)
     and rival == choice.option)
@@ -132,6 +221,47 @@ proof fn meeting_gives_points(demand: Demand, need: Int, voters: [Answers], grou
   claim voters.sum(voter => points_from(voter, demand)) >= need
 
   points_follow_the_tally(voters, demand)
+  at = demand.question()
+  cast = turnout(voters, at)
+  options = group.questions[at].options.size
+  prove is_needed(need, demand, options, cast, voters.size)
+  if demand is :heads_poll(choice, margin) {
+    prove every voter in voters {
+      if voter.get(at) is some(some(option)) { option < options }
+    }
+
+    prove cast == votes_below(voters, at, options)
+    leader_has_its_part(voters, choice, margin, options)
+  }
+}
+
+// The votes for a question's first so many options.
+spec fn votes_below(voters: [Answers], at: Int, end: Int) -> Int {
+  voters.count(voter => voter.get(at) is some(some(option)) and option < end)
+}
+
+proof fn leader_has_its_part(voters: [Answers], leader: Choice, margin: Size, end: Int) {
+  spec votes = votes_for(voters, leader.question, leader.option)
+
+  require end >= 0,
+    every rival in 0..end {
+      rival == leader.option or votes_for(voters, leader.question, rival) + margin <= votes
+    }
+
+  claim votes_below(voters, leader.question, end)
+    <= end * (votes - margin) + (if leader.option < end { margin } else { 0 })
+
+  if end > 0 {
+    leader_has_its_part(voters, leader, margin, end - 1)
+    one_more_option(voters, leader.question, end - 1)
+  }
+}
+
+proof fn one_more_option(voters: [Answers], at: Int, option: Int) {
+  claim votes_below(voters, at, option + 1)
+    == votes_below(voters, at, option) + votes_for(voters, at, option)
+
+  if voters.size > 0 { one_more_option(voters[..voters.size - 1], at, option) }
 }
 
 pub proof fn adopting_meets(

@@ -84,6 +84,7 @@ proof fn votes_are_the_same(
 ) {
   require are_views(seen, voters, places), 0 <= at < places.size
   claim votes_for(seen, at, option) == votes_for(voters, places[at], option)
+  claim turnout(seen, at) == turnout(voters, places[at])
 
   if seen.size > 0 {
     votes_are_the_same(seen[..seen.size - 1], voters[..seen.size - 1], places, at, option)
@@ -113,10 +114,28 @@ proof fn count_is_the_same(group: Ballot, whole: Ballot, origin: Origin, seen: V
       vote.count.results,
       at,
     )
+    votes_are_the_same(seen.voters, vote.voters, places, at, 0)
     prove every option in 0..question.options.size {
       votes_for(seen.voters, at, option) == votes_for(vote.voters, places[at], option)
     } by {
       votes_are_the_same(seen.voters, vote.voters, places, at, option)
+    }
+  }
+}
+
+proof fn voter_is_the_same(group: Ballot, whole: Ballot, origin: Origin, voter: [Size?]) {
+  require is_part(group, whole, origin), can_be_cast(voter, whole)
+  claim can_be_cast(view(voter, origin.questions), group)
+
+  if whole.abstentions is none {
+    statements_mean_the_same(group, whole, origin, voter)
+  } else {
+    prove every position: Answers {
+      if is_consistent_on(whole, position) and agrees(position, voter) {
+        suits(view(position, origin.questions), group, view(voter, origin.questions))
+      }
+    } by {
+      statements_mean_the_same(group, whole, origin, position)
     }
   }
 }
@@ -140,8 +159,12 @@ proof fn group_has_a_vote(group: Ballot, whole: Ballot, origin: Origin, vote: Vo
   }
 
   count_is_the_same(group, whole, origin, seen, vote)
-  prove every voter in vote.voters { is_consistent_on(group, view(voter, places)) } by {
-    statements_mean_the_same(group, whole, origin, voter)
+  prove every voter in vote.voters { can_be_cast(view(voter, places), group) } by {
+    voter_is_the_same(group, whole, origin, voter)
+  }
+
+  prove every at, place in places { turnout(seen.voters, at) == turnout(vote.voters, place) } by {
+    votes_are_the_same(seen.voters, vote.voters, places, at, 0)
   }
 }
 
@@ -259,7 +282,15 @@ pub proof fn safe_if_its_groups_are(
       group_has_a_vote(group, whole, origins[at], vote)
     }
 
-    parts_join(groups, whole, origins, vote.count.results, vote.voters[0], 0)
+    // Any position will do to start from.
+    parts_join(
+      groups,
+      whole,
+      origins,
+      vote.count.results,
+      whole.questions.map(_ => some(Size(0))),
+      0,
+    )
   }
 }
 
