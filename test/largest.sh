@@ -58,6 +58,36 @@ expect_exit 1 --voters 1000 draft
 expect_line 'UNMET: 501 consistent voters could adopt'
 expect_line '14 questions in 1 group: 1 problem, 0 groups unchecked.'
 
+# One abstention in 1,000 breaks each link of the chain, or loses a quorum that it needs.
+{ echo 'abstentions: at most 0.1%'; chain 14; } > draft
+expect_exit 0 --voters 999 draft
+expect_exit 1 --voters 1000 draft
+expect_line 'CONTRADICTION: 1000 consistent voters could adopt'
+expect_line '14 questions in 1 group: 13 problems, 0 groups unchecked.'
+{ echo 'abstentions: at most 0.1%'; echo 'default quorum: at least 100%'; chain 14; } > draft
+expect_exit 1 --voters 1000 draft
+expect_line 'UNMET: 1000 consistent voters could adopt'
+expect_line '14 questions in 1 group: 13 problems, 0 groups unchecked.'
+
+# If each question waits for the one that it requires, it doesn't matter who abstains.
+{
+  echo 'abstentions: at most 100%'
+  echo 'default threshold: more than 1/2 of votes cast'
+  echo 'default quorum: at least 1/2'
+  chain 14 | awk '{ print } /^statement:/ { print "ask if: " $4 }'
+} > draft
+expect_exit 0 --voters 1000 draft
+
+# One contradiction takes in 14 questions that go by most votes, each with its own abstainers.
+{
+  echo 'abstentions: at most 10%'
+  echo 'default threshold: most votes'
+  for n in $(seq 14); do printf 'question q%s:\noptions: for, against\n' "$n"; done
+  echo "statement: $(seq -f 'q%g is for' -s ' and ' 13) excludes q14 is for"
+} > draft
+expect_exit 1 --voters 1000 draft
+expect_line '14 questions in 1 group: 1 problem, 0 groups unchecked.'
+
 # There are too many options to try leaving each one short of its share.
 printf 'question a:\nquestion b:\noptions: %s\nstatement: a requires b is not 1\n' \
   "$(seq -s , 8192)" > draft
