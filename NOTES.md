@@ -25,8 +25,6 @@ None.
     abstain within the stated share.
 11. In a group that's examined in full, each statement that can be left unmet has one UNMET example,
     unless a CONTRADICTION quotes it.
-12. No abstention in an example is idle: no single one could be replaced by a consistent vote and
-    leave all the results the same.
 
 ## Other rules that a user would notice
 - Examples are tried with 3 voters, then 2, then 4 and up. Two voters can only disagree by a tie.
@@ -38,6 +36,7 @@ None.
 - A contradiction gets no example of its own if it rests on all the statements that an earlier
   example quotes, or if its results include a smaller contradiction. If several sets of statements
   would each explain one, just one set is quoted. So mending one fault can bring another to light.
+- Nobody in an example abstains on a skipped question, since that would be idle.
 - An invented voter's position covers only the questions of one group.
 - If nobody can keep all of a group's statements, that's one finding, and the group has no examples.
 - A test of a later vote counts as not met, so its question may also be reported as never asked.

@@ -60,10 +60,12 @@ A draft is plain text, with the questions in the order of voting.
 |-|-|-|
 | `question NAME: WORDING` | Starts a question. Its name and its options are one word each. | |
 | `options:` | Two or more, with commas between. | `yes, no` |
-| `threshold:` | `more than` or `at least` a share of all voters, such as `2/3` or `62.5%`. Or `most votes`. | The `default threshold:` above the first question, or else `more than 1/2` |
+| `threshold:` | `more than` or `at least` a share of all voters, such as `2/3` or `62.5%`, or the same followed by `of votes cast`. Or `most votes`. | The `default threshold:` above the first question, or else `more than 1/2` |
+| `quorum:` | `more than` or `at least` a share of all voters, who must cast a vote on the question. | The `default quorum:` above the first question, or else there's none. |
 | `otherwise:` | The option that's adopted if no other one meets the threshold. | `no` for a yes-or-no question. Any other is left undecided, with no result. |
 | `ask if:` | The earlier results on which the question is asked. If they aren't met it's skipped, with no result. | It's always asked. |
 | `statement:` | `… requires …` or `… excludes …` | |
+| `abstentions:` | `at most` a share of the voters, up to `100%`, who may abstain on each question. It comes once, above the first question. | Nobody abstains, and a quorum or `of votes cast` is refused. |
 
 A condition, and each side of a statement, is made of `QUESTION is OPTION` and
 `QUESTION is not OPTION`, joined by `and` or `or`. Mixing those two takes parentheses. A question's
@@ -71,21 +73,60 @@ name alone means `is yes`, so `a or b is no` means `a is yes or b is no`. A ques
 meets neither `is` nor `is not`.
 
 Write `requires` when something must be adopted too, and `excludes` when something only mustn't be.
-`trams requires bonds is for` is unmet if the bonds are skipped or undecided, and so is
-`trams requires bonds is not against`. `trams excludes bonds is against` allows both outcomes, and
-only objects if the bonds are voted down.
+`trams requires bonds is for` is unmet if the bonds are skipped, undecided or short of their
+quorum, and so is `trams requires bonds is not against`. `trams excludes bonds is against` allows
+those outcomes, and only objects if the bonds are voted down.
+
+### Abstentions and quorums
+
+With `abstentions: at most 10%`, up to a tenth of the voters may abstain on each question, without
+rounding up: one of 19, or two of 20. They needn't be the same voters each time. A voter still holds
+a consistent position, and may withhold any vote. So they can vote for the trams and abstain on the
+levy that the trams require, but can't vote against it.
+
+- A plain share is of all voters, so an abstention counts against it. A share `of votes cast` is of
+  those who voted on that question. `most votes` compares the votes cast, even on a yes-or-no
+  question.
+- A question that misses its quorum has no result, whatever its `otherwise`. It can leave a
+  requirement unmet.
+- If no votes are cast and there's no quorum, no option meets the threshold, so `otherwise` applies.
+
+Abstentions can break a link that's safe without them:
+
+    abstentions: at most 1/3
+    default threshold: more than 1/2 of votes cast
+    question trams: Should the city build two tram lines?
+    question levy: Should employers pay a parking levy?
+    statement: trams requires levy
+
+The report shows how. No abstention in an example is idle: none could be replaced by a consistent
+vote and leave all the results the same.
+
+    Question  Voter 1  Voter 2     Voter 3  Tally                      Threshold                                Result
+    trams     yes      yes         no       yes 2, no 1                more than 1/2 of votes cast, or else no  yes
+    levy      yes      (abstains)  no       yes 1, no 1 (1 abstained)  more than 1/2 of votes cast, or else no  no
+
+To mend the link, vote on the levy first, and only ask about the trams if it's adopted. This passes
+however many abstain, and would with a quorum too:
+
+    abstentions: at most 1/3
+    default threshold: more than 1/2 of votes cast
+    question levy: Should employers pay a parking levy?
+    question trams: Should the city build two tram lines?
+      ask if: levy
+    statement: trams requires levy
 
 ## What's checked
 
 Questions that share a statement or a condition form a group. A **consistent position** has one
-option for every question of its group, and keeps every statement. Voters don't abstain, so someone
-who opposes the charge and the levy still votes on fares if the assembly gets that far. For the same
-reason, don't write statements that only repeat an `ask if`: if every fare required the charge or
-the levy, nobody could consistently oppose both.
+option for every question of its group, and keeps every statement. So someone who opposes the charge
+and the levy still has a view on fares, in case the assembly gets that far. For the same reason,
+don't write statements that make every option of a question require its `ask if`: if every fare
+required the charge or the levy, nobody could consistently oppose both.
 
-Results are **contradictory** if no consistent position includes them all. A skipped or undecided
-question contributes nothing: if A requires B, adopting A and skipping B isn't a contradiction,
-unless the other results rule B out.
+Results are **contradictory** if no consistent position includes them all. A question that's
+skipped, undecided or short of its quorum contributes nothing: if A requires B, adopting A and
+skipping B isn't a contradiction, unless the other results rule B out.
 
 Results leave a `requires` statement **unmet** if they meet its left side, don't meet its right
 side, and have no result for some question that its right side names. Each statement that can be
@@ -102,12 +143,14 @@ it. Three voters are tried before two. An `excludes` statement is never unmet.
       trams     yes         no          yes 3, no 2       more than 1/2, or else no  yes
       bonds     for         against     for 3, against 2  at least 2/3               (undecided)
 
-Every electorate of up to 200 voters is covered, and `--voters` sets that limit from 3 to 1,000. A
-larger assembly may go wrong in ways that no smaller one does, so give it your assembly's size.
+Every electorate of up to 200 voters is covered, with every way of abstaining that the draft allows.
+`--voters` sets that limit from 3 to 1,000. A larger assembly may go wrong in ways that no smaller
+one does, so give it your assembly's size.
 
 A group is unchecked if it can be answered in more than 16,384 ways (14 yes-or-no questions), or if
 its search for contradictions or for unmet requirements takes more than a fixed amount of work,
 which is a few seconds' worth at most for each. What was found by then is still reported.
+Abstaining doesn't count as a way to answer.
 
 ## How far to trust it
 
@@ -116,6 +159,7 @@ which is a few seconds' worth at most for each. What was found by then is still 
 The proofs start from the ballot as the program has read it, and end at its findings and its exit
 code, before they're put into words. They cover any ballot and any `--voters`, but only runs that
 finish: they don't rule out stopping with an error. They assume the claims of Stet's own libraries.
+Wherever they speak of an electorate, its members may abstain in any way that the draft allows.
 
 - **A pass can be trusted.** If the command exits with 0 on a draft, every group was examined in
   full with no findings, and every electorate of consistent voters, up to the size asked for, gets
@@ -123,9 +167,9 @@ finish: they don't rule out stopping with an error. They assume the claims of St
   `requires` statement, they meet its right side too.
 - **Splitting loses nothing.** Each question, with its condition, and each statement is in exactly
   one group, where it has the same meaning and comes in the same order.
-- **The count is exact.** Each tally is the voters' votes, each result follows from its tally and
-  threshold, and a question whose condition isn't met by the earlier results has no tally and no
-  result.
+- **The count is exact.** Each tally is the voters' votes, each result follows from its tally,
+  threshold and quorum, and a question whose condition isn't met by the earlier results has no tally
+  and no result. One that misses its quorum has no result.
 - **No separate contradiction is missed,** in a group that isn't unchecked. Take any contradictory
   results that an electorate within the limit could adopt, and pare them down until each is needed,
   for the contradiction or to have another's question asked. Some example then quotes nothing but
@@ -144,28 +188,32 @@ finish: they don't rule out stopping with an error. They assume the claims of St
 ### Checked on every run
 
 Every example is checked before it's reported, and the program stops with an error if one fails. The
-check is proved to accept only consistent voters, with their exact count, whose results contradict
-the quoted statements, or for UNMET, leave the one quoted statement unmet.
+check is proved to accept only voters whose votes belong to a consistent position, with no more
+abstentions on any question than the draft allows, and with their exact count. Their results have to
+contradict the quoted statements, or for UNMET, leave the one quoted statement unmet.
 
 The proofs also rely on four facts that are checked as a question is made: it has two options or
 more, a unanimous vote meets its threshold, no two options that are held to its threshold could both
 meet it, and its `otherwise` is one of its options and doesn't go with `most votes`. (With two
-options and an `otherwise`, that's read as more than half.)
+options and an `otherwise`, that's read as more than half of the votes cast.)
 
 ### Only tested
 
-- Reading the draft, which includes refusing a threshold that two options could both meet.
+- Reading the draft, which includes refusing a threshold that two options could both meet, a quorum
+  that can't be reached, and a quorum or `of votes cast` without `abstentions:`.
 - The printed report, which includes naming the unchecked groups, and the choice among the exit
   codes 1, 2 and 3. On drawn ballots, the tests read the report back, and recount its votes, voter
-  ranges, tallies and results, for up to 100 voters.
+  ranges, tallies, abstentions and results, for up to 100 voters.
 - That a sound draft does pass.
 - That the searches' examples pass their check, and that they're the smallest, counting three voters
   before two.
+- That no abstention in an example is idle.
 - That UNMET findings are in the order of the statements, with no statement shown twice.
 - That questions share a group only if they're linked.
 - That the searches of a small group finish within their limits of work. The tests try short ballots
-  with up to 1,000 voters.
+  with up to 1,000 voters, and a dozen yes-or-no questions with 200 voters and 10% abstaining.
 
 The findings are also compared with a separate model. It tries every electorate of up to 5 voters on
 ballots of up to four questions, of up to 25 on three, and of up to 100 on two. On eight questions it
-tries drawn electorates of up to 100.
+tries drawn electorates of up to 100. With abstentions, it tries every way to abstain for up to 5
+voters on up to four questions, and for up to 60 on two.
