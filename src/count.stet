@@ -305,18 +305,8 @@ pub proof fn lone_voter_is_like_two(ballot: Ballot, vote: Vote) {
     if vote.count.tallies[at] is some(single) and pair.count.tallies[at] is some(double) {
       prove every option, votes in single { votes <= 1 and double[option] == 2 * votes }
       prove is_tally(double, pair.voters, at, question.options.size)
-      prove every option in 0..single.size {
-        is_passed(question.threshold, single, option, turnout(vote.voters, at), 1)
-          == is_passed(question.threshold, double, option, turnout(pair.voters, at), 2)
-      }
     }
   }
-
-  prove every at in 0..ballot.questions.size {
-    turnout(pair.voters, at) == 2 * turnout(vote.voters, at)
-  }
-
-  prove is_vote_on(ballot, pair)
 }
 
 // A lone voter's tally, if there were two of them.

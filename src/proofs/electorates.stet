@@ -144,16 +144,6 @@ proof fn positions_cover_voters(
   }
 
   claim cover_voters(consistent, demands, group, contests)
-
-  prove every voter: Answers {
-    every position: Answers {
-      if voter.size == position.size
-          and agrees(position, voter)
-          and every at in contests { voter.get(at) is not some(none) } {
-        helps_as_much(position, voter, demands)
-      }
-    }
-  }
 }
 
 // Whoever stands in for a voter still does if they both abstain on the first pending question.
@@ -188,7 +178,6 @@ proof fn abstainers_cover_voters(
     }
   } by {
     voting = voter.with_item_at(at, position[at])
-    prove agrees(position, voting) and can_be_cast(voting, group)
     prove every candidate in candidates {
       if helps_as_much(candidate, voting, demands) {
         helps_as_much(candidate.with_item_at(at, none), voter, demands)
@@ -230,7 +219,6 @@ proof fn meeting_gives_points(demand: Demand, need: Int, voters: [Answers], grou
       if voter.get(at) is some(some(option)) { option < options }
     }
 
-    prove cast == votes_below(voters, at, options)
     leader_has_its_part(voters, choice, margin, options)
   }
 }
@@ -251,17 +239,7 @@ proof fn leader_has_its_part(voters: [Answers], leader: Choice, margin: Size, en
   claim votes_below(voters, leader.question, end)
     <= end * (votes - margin) + (if leader.option < end { margin } else { 0 })
 
-  if end > 0 {
-    leader_has_its_part(voters, leader, margin, end - 1)
-    one_more_option(voters, leader.question, end - 1)
-  }
-}
-
-proof fn one_more_option(voters: [Answers], at: Int, option: Int) {
-  claim votes_below(voters, at, option + 1)
-    == votes_below(voters, at, option) + votes_for(voters, at, option)
-
-  if voters.size > 0 { one_more_option(voters[..voters.size - 1], at, option) }
+  if end > 0 { leader_has_its_part(voters, leader, margin, end - 1) }
 }
 
 pub proof fn adopting_meets(

@@ -130,6 +130,7 @@ proof fn voter_is_the_same(group: Ballot, whole: Ballot, origin: Origin, voter: 
   if whole.abstentions is none {
     statements_mean_the_same(group, whole, origin, voter)
   } else {
+    // The position that the votes belong to does for each group too.
     prove every position: Answers {
       if is_consistent_on(whole, position) and agrees(position, voter) {
         suits(view(position, origin.questions), group, view(voter, origin.questions))
