@@ -1,7 +1,11 @@
 # Notes
 
 ## Open questions
-None.
+- What should `--full-size` show when its rounding spoils an example? Columns of 1 and 1 become 50
+  and 49 of 99, which is no longer a tie, and one abstainer in 3 becomes 67 of 200, which is more
+  than `at most 1/3`. The ticket doesn't say, and such a table would break rules 1 to 3. For now, the
+  example gets the most voters for which the same rounding keeps those rules, such as 98 for that
+  tie. Other columns might work at the full size, but aren't looked for.
 
 ## Rules that must always hold
 1. Every invented voter's votes belong to a consistent position, and no question of an example has
@@ -25,6 +29,8 @@ None.
     abstain within the stated share.
 11. In a group that's examined in full, each statement that can be left unmet has one UNMET example,
     unless a CONTRADICTION quotes it.
+12. With or without `--full-size`, a draft has the same findings, quoting the same statements in the
+    same order, and the same exit code.
 
 ## Other rules that a user would notice
 - Examples are tried with 3 voters, then 2, then 4 and up. Two voters can only disagree by a tie.
@@ -36,7 +42,11 @@ None.
 - A contradiction gets no example of its own if it rests on all the statements that an earlier
   example quotes, or if its results include a smaller contradiction. If several sets of statements
   would each explain one, just one set is quoted. So mending one fault can bring another to light.
-- Nobody in an example abstains on a skipped question, since that would be idle.
+- Nobody in an example abstains on a skipped question, since that would be idle, unless it's
+  `--full-size` that has the question skipped.
+- An enlarged example is counted afresh, so a result may differ from the small example's. It still
+  gets the full size if its results contradict the quoted statements, even without needing all of
+  them, or for UNMET, leave its statement unmet.
 - An invented voter's position covers only the questions of one group.
 - If nobody can keep all of a group's statements, that's one finding, and the group has no examples.
 - A test of a later vote counts as not met, so its question may also be reported as never asked.
