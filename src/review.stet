@@ -1,6 +1,7 @@
 // Runs every check on a ballot.
 import ./ballot { Ballot, Question }
 import ./contradictions { MaxVoters, find_contradictions, is_safe, miss_nothing }
+import ./enlarge { enlarged_contradiction, enlarged_unmet }
 import ./example { Example, is_sound, shows_unmet }
 import ./groups { Origin, is_split }
 import ./impossible { Impossible, is_borne_out, name_just_the_impossible }
@@ -158,6 +159,15 @@ fn is_too_large(group: Ballot) -> Bool {
   }
 
   false
+}
+
+// The same findings, with examples of so many voters, or of as many as still show each fault.
+pub fn Review.enlarged(self, full_size: Size) -> Review {
+  Review {
+    ..self,
+    examples: @examples.map(found => enlarged_contradiction(found, @group, full_size)),
+    unmet: @unmet.map(found => enlarged_unmet(found, @group, full_size)),
+  }
 }
 
 pub fn Review.problem_count(self) -> Int {
