@@ -1,4 +1,4 @@
-// ballotcheck [--voters N] FILE
+// ballotcheck [--voters N] [--full-size] FILE
 //
 // Reads a draft ballot, and prints what could go wrong when an assembly votes on it.
 import cli
@@ -14,9 +14,12 @@ import ./unmet { meets_requirements }
 data Options {
   file: cli.FileOrDash,     // the draft ballot, or - for standard input
   voters: MaxVoters = 200,  // try electorates of up to N voters
+  full_size: Bool,          // enlarge the examples to that many voters, or as near as they allow
 }
 
-Options is cli.Cli { file as "FILE", voters as "--voters N" }
+Options is cli.Cli {
+  file as "FILE", voters as "--voters N", full_size as "--full-size"
+}
 
 table Exit  | code: u8 {
   passed    | 0
@@ -52,7 +55,11 @@ fn main() -> u8 {
   whole = draft.read_ballot(text) catch e { return give_up("line {e.line}: {e.message}") }
   if whole.questions.is_empty() { return give_up("the draft has no questions") }
 
-  reviews = review.review_ballot(whole, options.voters)
+  var reviews = review.review_ballot(whole, options.voters)
+  if options.full_size {
+    reviews = reviews.map(reviewed => reviewed.enlarged(options.voters))
+  }
+
   io.write_stdout(report.report(reviews, options.voters, whole.abstentions)) catch e {
     return give_up("the report is incomplete: {e}")
   }
