@@ -518,3 +518,11 @@ pub fn Model.impossible_by_group(self) -> List<Text> {
       .filter(option => group.any(at => option.starts_with("q{at} ")))
   })
 }
+
+// Columns of these sizes, enlarged to so many voters.
+pub fn enlarged_columns(sizes: [Int], voters: Int) -> List<Int> {
+  var grown = sizes.map(size => size * voters / sizes.sum())
+  by_loss = numbers(sizes.size).sorted_by(at => (-(sizes[at] * voters % sizes.sum()), at))
+  for at in by_loss[..voters - grown.sum()] { grown[at] += 1 }
+  grown
+}

@@ -126,7 +126,14 @@ fn expected_cells(
   ]
 }
 
-fn check_example(modeled: Model, finding: Str, votes: Str, most_voters: Int) {
+// An enlarged example may have idle abstentions, and may quote more rules than its results need.
+fn check_example(
+  modeled: Model,
+  finding: Str,
+  votes: Str,
+  most_voters: Int,
+  is_enlarged: Bool = false,
+) {
   rows = votes.lines().map(row => cells(row))
   tally_column = rows[0].size - 3
   expect rows[0][0] == "Question" and rows[0][tally_column..] == ["Tally", "Threshold", "Result"]
@@ -138,7 +145,9 @@ fn check_example(modeled: Model, finding: Str, votes: Str, most_voters: Int) {
 
   blocs = printed_votes(modeled, rows[1..], sizes.size)
   tallies = recounted(modeled, group, blocs, sizes)
-  for bloc in blocs { expect_none_idle(modeled, group, bloc, tallies, sizes.sum()) }
+  if not is_enlarged {
+    for bloc in blocs { expect_none_idle(modeled, group, bloc, tallies, sizes.sum()) }
+  }
 
   results = results_on(modeled, group, tallies, sizes.sum())
   for row in rows[1..] {
@@ -150,6 +159,8 @@ fn check_example(modeled: Model, finding: Str, votes: Str, most_voters: Int) {
   is_unmet = finding.starts_with("UNMET: ")
   if is_unmet {
     expect rules is [rule] and modeled.leaves_unmet(rule, results)
+  } else if is_enlarged {
+    expect not modeled.can_keep(rules, results)
   } else {
     expect modeled.explanations(results).any(needed => needed == rules.sorted())
   }
@@ -292,5 +303,101 @@ test "the recounted reports have every way that an abstention is shown" with sce
     ] {
       expect reports.contains(words)
     }
+  })
+}
+
+// The questions of a printed table, and the votes and the size of each of its columns.
+data Table { group: List<Int>, blocs: List<List<Int>>, sizes: List<Int> }
+
+fn read_table(modeled: Model, votes: Str) -> Table {
+  rows = votes.lines().map(row => cells(row))
+  sizes = bloc_sizes(rows[0][1..rows[0].size - 3])
+  Table {
+    group: rows[1..].map(row => index_of(row[0])),
+    blocs: printed_votes(modeled, rows[1..], sizes.size),
+    sizes,
+  }
+}
+
+fn Table.enlarged(self, voters: Int) -> Table {
+  Table { ..self, sizes: model.enlarged_columns(@sizes, voters) }
+}
+
+// Whether these voters keep to the limit on abstentions, and their results bear out the finding.
+fn bears_out(modeled: Model, shown: Table, finding: Str) -> Bool {
+  voters = shown.sizes.sum()
+  var tallies = modeled.no_votes()
+  for column, votes in shown.blocs { tallies = with_votes(tallies, votes, shown.sizes[column]) }
+
+  if shown.group.any(at => voters - tallies[at].sum() > modeled.most_abstentions(voters)) {
+    return false
+  }
+
+  results = results_on(modeled, shown.group, tallies, voters)
+  rules = quoted_rules(modeled, finding)
+  if finding.starts_with("UNMET: ") {
+    modeled.leaves_unmet(rules[0], results)
+  } else {
+    not modeled.can_keep(rules, results)
+  }
+}
+
+// Compares the reports with and without --full-size. Returns how many voters each example is short
+// of the full size.
+fn check_full_size(modeled: Model, full_size: Int) -> List<Int> {
+  plain = run_command("- --voters {full_size}", input: modeled.draft())
+  full = run_command("- --voters {full_size} --full-size", input: modeled.draft())
+  expect full.exit_code == plain.exit_code and full.stderr == ""
+
+  before = plain.stdout.split_text("\n\n").list()
+  after = full.stdout.split_text("\n\n").list()
+  expect after.size == before.size
+
+  var shortfalls = List<Int>()
+  for at, section in before {
+    if section.starts_with("CONTRADICTION: ") or section.starts_with("UNMET: ") {
+      expect after[at].cut(':').0 == section.cut(':').0
+      expect quoted_rules(modeled, after[at]) == quoted_rules(modeled, section)
+      check_example(modeled, after[at], after[at + 1], full_size, is_enlarged: true)
+    } else if section.starts_with("  Question ") {
+      small = read_table(modeled, section)
+      var voters = full_size
+      while not bears_out(modeled, small.enlarged(voters), before[at - 1]) { voters -= 1 }
+
+      expect read_table(modeled, after[at]) == small.enlarged(voters) and 2 * voters > full_size
+      shortfalls.push(full_size - voters)
+    } else {
+      expect after[at] == section
+    }
+  }
+
+  shortfalls
+}
+
+type FullSize = Int where 3 <= it <= 100
+
+fn check_drawn_full_sizes(seed: Int, full_size: Int) -> List<Int> {
+  long = realistic_model(seed, [2, 3, 2, 2, 4, 2], 3)
+  [
+    random_model(seed),
+    long.with_open_questions(),
+    long.with_close_bars(seed),
+    random_model(seed).with_abstentions(seed, many_abstain),
+    long.with_close_bars(seed).with_abstentions(seed, few_abstain),
+  ].flat_map(modeled => check_full_size(modeled, full_size))
+}
+
+test "--full-size keeps the findings, and enlarges each example as far as it holds" (
+  seed: Int,
+  full_size: FullSize,
+) with scenarios {
+  scenarios.run(main.main, autostart: false, () => { _ = check_drawn_full_sizes(seed, full_size) })
+}
+
+test "some of the drawn examples reach the full size, and some stop short" with scenarios {
+  set_time_limit(120s)
+  scenarios.run(main.main, autostart: false, () => {
+    shortfalls = numbers(40).flat_map(seed => check_drawn_full_sizes(seed, 60 + seed))
+    expect shortfalls.has(0) and shortfalls.has(1) and shortfalls.any(short => short > 1)
   })
 }
