@@ -40,6 +40,10 @@ expect_exit 1 draft
 expect_line 'CONTRADICTION: 14 consistent voters could adopt'
 expect_exit 0 --voters 13 draft
 
+# That leaves no vote to spare, so it only grows to a multiple of 14.
+expect_exit 1 --voters 1000 --full-size draft
+expect_line 'CONTRADICTION: 994 consistent voters could adopt'
+
 # The same chain, where each question can be left undecided. It passes until the last question
 # has a lower threshold than the others.
 open_chain() {
@@ -67,6 +71,12 @@ expect_line '14 questions in 1 group: 13 problems, 0 groups unchecked.'
 { echo 'abstentions: at most 0.1%'; echo 'default quorum: at least 100%'; chain 14; } > draft
 expect_exit 1 --voters 1000 draft
 expect_line 'UNMET: 1000 consistent voters could adopt'
+expect_line '14 questions in 1 group: 13 problems, 0 groups unchecked.'
+
+# One abstainer in 500 is rounded up to two in anything from 751 to 999, which is too many.
+{ echo 'abstentions: at most 0.2%'; chain 14; } > draft
+expect_exit 1 --voters 999 --full-size draft
+expect_line 'CONTRADICTION: 750 consistent voters could adopt'
 expect_line '14 questions in 1 group: 13 problems, 0 groups unchecked.'
 
 # If each question waits for the one that it requires, it doesn't matter who abstains.
