@@ -163,11 +163,21 @@ fn is_too_large(group: Ballot) -> Bool {
 
 // The same findings, with examples of so many voters, or of as many as still show each fault.
 pub fn Review.enlarged(self, full_size: Size) -> Review {
+  claim result.group == @group and result.coverage == @coverage
+  claim result.later_votes == @later_votes and result.impossible == @impossible
+  claim quote_alike(result.examples, @examples) and quote_alike(result.unmet, @unmet)
+
   Review {
     ..self,
     examples: @examples.map(found => enlarged_contradiction(found, @group, full_size)),
     unmet: @unmet.map(found => enlarged_unmet(found, @group, full_size)),
   }
+}
+
+// Whether the examples quote the same statements, in the same order.
+spec fn quote_alike(examples: [Example], others: [Example]) -> Bool {
+  examples.size == others.size
+    and every at, found in examples { found.statements == others[at].statements }
 }
 
 pub fn Review.problem_count(self) -> Int {
