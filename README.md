@@ -38,6 +38,29 @@ The file `-` is standard input. The report on that example begins:
 | 2 | The command or the draft couldn't be read, or the report couldn't be written. |
 | 3 | Nothing was found, but some group is unchecked. |
 
+### Examples at the assembly's own size
+
+`--full-size` enlarges each CONTRADICTION and UNMET example to the number given by `--voters`, or to
+200 without it. The findings, the statements that they quote and the exit code stay the same.
+
+    tmp/main --voters 99 --full-size examples/transport.ballot
+
+The example above is then headed `CONTRADICTION: 99 consistent voters could adopt`, and its table is:
+
+    Question    Voters 1-33  Voters 34-66  Voters 67-99  Tally          Threshold                  Result
+    free_buses  yes          yes           no            yes 66, no 33  more than 1/2, or else no  yes
+    new_trams   yes          no            yes           yes 66, no 33  more than 1/2, or else no  yes
+    levy        yes          no            no            yes 33, no 66  more than 1/2, or else no  no
+
+Each column keeps its votes, and gets its share of the voters, rounded down. Those left over go one
+each to the columns that lost the most by that, leftmost first among equals. A column with
+abstentions grows like any other, even if some of them become idle.
+
+**An example may stop short of the full size.** Rounding can break a tie, cross a threshold or let
+too many abstain. If the table would then break the limit on abstentions or no longer show the
+fault, the example gets the most voters for which it still works, and its heading says how many. So
+a tie between two voters is shown with 98 in an assembly of 99. That doesn't mean that 99 are safe.
+
 ## Writing a draft
 
 A draft is plain text, with the questions in the order of voting.
@@ -99,8 +122,8 @@ Abstentions can break a link that's safe without them:
     question levy: Should employers pay a parking levy?
     statement: trams requires levy
 
-The report shows how. No abstention in an example is idle: none could be replaced by a consistent
-vote and leave all the results the same.
+The report shows how. Without `--full-size`, no abstention in an example is idle: none could be
+replaced by a consistent vote and leave all the results the same.
 
     Question  Voter 1  Voter 2     Voter 3  Tally                      Threshold                                Result
     trams     yes      yes         no       yes 2, no 1                more than 1/2 of votes cast, or else no  yes
@@ -182,6 +205,9 @@ Wherever they speak of an electorate, its members may abstain in any way that th
   quoted statements, with the group's conditions, are enough to show each finding.
 - **Every later vote that a condition names is found,** in every group, and nothing else is taken
   for one.
+- **Enlarging a group's examples keeps its findings,** quoting the same statements in the same
+  order. The sizes that are worked out for an example's columns add up to its number of voters, and
+  follow the rounding rule above. Filling the columns, and choosing that number, are only tested.
 
 `stet prove --list-claims` prints the claims. Their longer arguments are in src/proofs/.
 
@@ -190,7 +216,8 @@ Wherever they speak of an electorate, its members may abstain in any way that th
 Every example is checked before it's reported, and the program stops with an error if one fails. The
 check is proved to accept only voters whose votes belong to a consistent position, with no more
 abstentions on any question than the draft allows, and with their exact count. Their results have to
-contradict the quoted statements, or for UNMET, leave the one quoted statement unmet.
+contradict the quoted statements, or for UNMET, leave the one quoted statement unmet. An enlarged
+example has to pass the same check, and a size that fails it is passed over.
 
 The proofs also rely on four facts that are checked as a question is made: it has two options or
 more, a unanimous vote meets its threshold, no two options that are held to its threshold could both
@@ -207,7 +234,9 @@ options and an `otherwise`, that's read as more than half of the votes cast.)
 - That a sound draft does pass.
 - That the searches' examples pass their check, and that they're the smallest, counting three voters
   before two.
-- That no abstention in an example is idle.
+- That no abstention in an example is idle, before it's enlarged.
+- That `--full-size` keeps each example's columns, and gives it the most voters for which it still
+  works. On drawn ballots, the tests compare the two reports and exit codes, for up to 100 voters.
 - That UNMET findings are in the order of the statements, with no statement shown twice.
 - That questions share a group only if they're linked.
 - That the searches of a small group finish within their limits of work. The tests try short ballots
