@@ -187,6 +187,7 @@ fn extract(whole: Ballot, origin: Origin, numbers: [Size]) -> Ballot {
   proved require numbers.size == whole.questions.size and are_numbers_in(numbers, origin.questions)
   claim is_part(result, whole, origin)
 
+  // Renumbering a formula of this group can be undone, so it keeps its meaning.
   prove every named: Formula {
     if stays_in(named, origin, whole) { lead_back(origin.questions, numbers, named) }
   }

@@ -102,6 +102,7 @@ pub fn find_unmet(
     invariant every search in searches { search.has_tried(sizes[..round], group) }
 
     for at in 0..searches.size {
+      // Each statement keeps its search, and those before this one are done with this size.
       invariant are_searches_for(searches, at_risk, group)
       invariant every done in 0..at { searches[done].is_done_with(size, group) }
 

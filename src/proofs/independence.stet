@@ -136,6 +136,7 @@ proof fn voter_is_the_same(group: Ballot, whole: Ballot, origin: Origin, voter: 
         suits(view(position, origin.questions), group, view(voter, origin.questions))
       }
     } by {
+      // A position that keeps the whole ballot's statements keeps the group's.
       statements_mean_the_same(group, whole, origin, position)
     }
   }
