@@ -179,50 +179,57 @@ Abstaining doesn't count as a way to answer.
 
 ### Proved
 
-The proofs start from the ballot as the program has read it, and end at its findings and its exit
-code, before they're put into words. They cover any ballot and any `--voters`, but only runs that
-finish: they don't rule out stopping with an error. They assume the claims of Stet's own libraries.
-Wherever they speak of an electorate, its members may abstain in any way that the draft allows.
+The proofs are about the ballot as the program has read it, and the findings before they're put into
+words. They hold for any ballot and any `--voters`, but don't rule out the program stopping with an
+error, and they assume the claims of Stet's own libraries. Below, an electorate is any set of
+consistent voters, no more than `--voters`, who abstain in any way that the draft allows.
 
 - **A pass can be trusted.** If the command exits with 0 on a draft, every group was examined in
-  full with no findings, and every electorate of consistent voters, up to the size asked for, gets
-  results that fit together on the whole ballot. Whenever those results meet the left side of a
-  `requires` statement, they meet its right side too.
-- **Splitting loses nothing.** Each question, with its condition, and each statement is in exactly
-  one group, where it has the same meaning and comes in the same order.
-- **The count is exact.** Each tally is the voters' votes, each result follows from its tally,
-  threshold and quorum, and a question whose condition isn't met by the earlier results has no tally
-  and no result. One that misses its quorum has no result.
-- **No separate contradiction is missed,** in a group that isn't unchecked. Take any contradictory
-  results that an electorate within the limit could adopt, and pare them down until each is needed,
-  for the contradiction or to have another's question asked. Some example then quotes nothing but
-  statements that those results rest on. So one example can stand for several contradictions.
-- **No unmet requirement is missed,** in a group that isn't unchecked. If an electorate within the
-  limit could leave a statement unmet, an UNMET example or a contradiction quotes that statement.
-- **Exactly the impossible options are found,** in a group that has no more than 16,384 ways to be
-  answered. Those are the options for which no consistent position both has the option and leads to
-  its question being asked. No electorate of any size adopts one in results that fit together. The
-  quoted statements, with the group's conditions, are enough to show each finding.
+  full with no findings. Every electorate then gets results that fit together on the whole ballot,
+  and that meet the right side of each `requires` statement whose left side they meet.
+- **Splitting into groups loses nothing.** Each question, with its condition, and each statement is
+  in exactly one group, where it has the same meaning and comes in the same order.
+- **The count is exact.** Each tally is the voters' votes, and each result follows from its tally,
+  threshold and quorum. A question is skipped if the earlier results don't meet its condition. One
+  that's skipped, or misses its quorum, has no result.
 - **Every later vote that a condition names is found,** in every group, and nothing else is taken
   for one.
-- **Enlarging a group's examples keeps its findings,** quoting the same statements in the same
-  order. The sizes that are worked out for an example's columns add up to its number of voters, and
-  follow the rounding rule above. Filling the columns, and choosing that number, are only tested.
+- **Exactly the impossible options are found,** in a group that has no more than 16,384 ways to be
+  answered. An option is impossible if no consistent position both has it and leads to its question
+  being asked. No number of voters can adopt it in results that fit together. The quoted statements,
+  with the group's conditions, are enough to show each finding.
+- **Every contradiction is shown, or shares statements with one that is,** in a group that isn't
+  unchecked. If an electorate could adopt a contradiction, some example quotes only statements that
+  it rests on. That's so even if it comes along with another contradiction.
+- **Every requirement that can be left unmet is quoted,** in a group that isn't unchecked. If an
+  electorate could leave a statement unmet, an UNMET example or a contradiction quotes it.
+- **`--full-size` keeps each group's findings,** quoting the same statements in the same order. Its
+  sums for sharing voters among columns follow the rounding rule above, and lose no voter. The rest
+  of enlarging is checked or tested, as below.
+
+**A report needn't show every way to go wrong.** If `a requires b and c`, and either `b` or `c` could
+fail, only one of those gets an example. So after mending a draft, run it again until it passes.
 
 `stet prove --list-claims` prints the claims. Their longer arguments are in src/proofs/.
 
 ### Checked on every run
 
-Every example is checked before it's reported, and the program stops with an error if one fails. The
-check is proved to accept only voters whose votes belong to a consistent position, with no more
-abstentions on any question than the draft allows, and with their exact count. Their results have to
-contradict the quoted statements, or for UNMET, leave the one quoted statement unmet. An enlarged
-example has to pass the same check, and a size that fails it is passed over.
+Every example is checked before it's reported, and the program stops with an error if one fails.
+With `--full-size` it's checked again, and a smaller size is tried if it fails. The check is proved
+to accept an example only if:
 
-The proofs also rely on four facts that are checked as a question is made: it has two options or
-more, a unanimous vote meets its threshold, no two options that are held to its threshold could both
-meet it, and its `otherwise` is one of its options and doesn't go with `most votes`. (With two
-options and an `otherwise`, that's read as more than half of the votes cast.)
+- each voter's votes belong to a consistent position
+- no question has more abstentions than the draft allows
+- the tallies and results are exactly those of its voters
+- the results contradict the quoted statements, or for UNMET, leave the quoted statement unmet.
+
+The proofs also rely on four facts that are checked for every question:
+
+- It has two options or more.
+- A unanimous vote meets its threshold.
+- Two options can't both win.
+- Its `otherwise` is one of its options, and doesn't go with `most votes`. (With two options and an
+  `otherwise`, `most votes` is read as more than half of the votes cast.)
 
 ### Only tested
 
@@ -232,8 +239,8 @@ options and an `otherwise`, that's read as more than half of the votes cast.)
   codes 1, 2 and 3. On drawn ballots, the tests read the report back, and recount its votes, voter
   ranges, tallies, abstentions and results, for up to 100 voters.
 - That a sound draft does pass.
-- That the searches' examples pass their check, and that they're the smallest, counting three voters
-  before two.
+- That the searches' examples pass their check, have no more voters than `--voters`, and are the
+  smallest, counting three voters before two.
 - That no abstention in an example is idle, before it's enlarged.
 - That `--full-size` keeps each example's columns, and gives it the most voters for which it still
   works. On drawn ballots, the tests compare the two reports and exit codes, for up to 100 voters.
