@@ -56,3 +56,50 @@ each side stands for a new line.
          ask if: q1 is not o3 and q0 is o3
        statement: q2 is o3 requires q0 is o0
        statement: q1 is o4 or q0 is o4 requires q2 is o4
+
+## 2027-01-09, at ab555c1
+
+**No bug was found.** This review looked where the one above didn't, and its four gaps still stand.
+
+### What was tried
+- 60,000 drawn drafts of up to five questions, for 3 to 1,000 voters, with shares at the edges, such
+  as 1/1000000, 49.9999% and 100%, and with conditions on later votes. A separately written model
+  checked the groups, every LATER VOTE and IMPOSSIBLE, that the lines quoted for an IMPOSSIBLE are
+  enough to show it, each example's results, that no abstention is idle, the count of problems and
+  the exit code. None was wrong or unchecked.
+- The same drafts through a build of d741008, from before `--full-size`. Every report was the same,
+  byte for byte, as the ticket asks. Capitals, no-break spaces, mixed line ends and a byte order mark
+  changed no finding, and shuffling the statements changed no exit code.
+- 562 drafts shaped like real ones, with `--full-size`: rankings by pairs, levels of spending, sites
+  that must differ, one choice among 14, and 14 projects under a budget. The slowest took under 4
+  seconds. Only nine, with about 400 statements or more, were unchecked, and each report said so.
+- 64 drafts of the form "any so many of these 13", as many statements, one long statement or one
+  long condition. See gap 4.
+- Slips that a drafter could make and that are still read as a draft. See gaps 1 and 2.
+
+### For the owner to decide
+Each of these follows the format or the limits as README.md and NOTES.md give them, or needs a draft
+that nobody would type, so none is counted as a bug. A `/` with a space on each side stands for a new
+line.
+
+1. **A threshold can be lost or misplaced with no warning, and the draft then passes.** A pass
+   doesn't show the thresholds that were read, so nothing gives it away. Both of these exit with 0,
+   though five voters contradict themselves on the ballot that was meant:
+   - `question trams: Build trams? / question levy: Raise a levy? threshold: at least 2/3 /
+     statement: trams requires levy`. A line break is missing, so the threshold is just more wording.
+   - `question levy: / threshold: at least 2/3 / question trams: / # question charge: / threshold: at
+     least 2/3 / statement: trams requires levy`. Only the first line of `charge` was commented out,
+     so its threshold goes to `trams`.
+
+   Should a wording that holds a label be refused, or a pass list each question's rule?
+2. **A comma in a number makes two options.** `question a: / question fee: / options: none, 2,500 /
+   threshold: most votes / statement: a requires fee is not none` reports a CONTRADICTION in which
+   some voters choose `2` and others `500`. With `2500` it passes. A decimal comma, as in `1,5`, is
+   split too. Should a list that has a space after some of its commas, but not all, be refused?
+3. **Hebrew or Arabic wording can be printed with `�` in it.** Such text often holds the invisible
+   mark U+200F, which the report shows as U+FFFD, as NOTES.md says. The one exception is a table,
+   where the mark is left out of a name. Should it be left out everywhere?
+4. **A very long condition takes more than README.md's "few seconds' worth at most".** Take 13
+   yes-or-no questions, then `tax`, whose `ask if:` lists all 1,716 ways to adopt seven of them, and
+   `statement: p0 and p1 requires tax`. That draft has 89 KB and takes 13 seconds. Its search does
+   finish.
