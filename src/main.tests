@@ -953,3 +953,22 @@ test "--help lists --full-size" with scenarios {
     expect run_command("--help").stdout.contains("\n  --full-size ")
   })
 }
+
+test "a threshold or a statement isn't lost in a question's wording" with scenarios {
+  text = """
+    question trams: Build trams?
+    question levy: Raise a levy? threshold: at least 2/3
+    statement: trams requires levy
+    """
+
+  advice = "so start a new line there, or reword it without the colon"
+  with_draft(text, () => {
+    expect run_command("draft")
+      == refused("line 2: the wording holds the label 'threshold:', {advice}")
+
+    meant = text.replace(" threshold", "\nthreshold")
+    expect run_command("-", input: meant).stdout.starts_with("CONTRADICTION: 5 ")
+    expect run_command("-", input: "question a:\nquestion b: B? statement: a requires b")
+      == refused("line 2: the wording holds the label 'statement:', {advice}")
+  })
+}
