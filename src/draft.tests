@@ -158,3 +158,48 @@ test "a damaged draft is read or refused, with no panic" (position: u16, new_byt
   if new_byte is some(byte) { damaged[at] = byte } else { damaged.truncate(at) }
   _ = refusal(damaged.utf8_lossy())
 }
+
+// The same label, in any letter case and with any spacing.
+fn retyped(edit rng: random.Rng, label: Str) -> Text {
+  var text = ""
+  for c in "{label}{if rng.chance(0.3) { " " } else { "" }}".chars {
+    if c == ' ' {
+      text.add([" ", "  ", "\t", "\u{A0}"][rng.below(4)])
+    } else {
+      text.push_char(if rng.chance(0.3) { unicode.upper_char(c) } else { c })
+    }
+  }
+
+  text
+}
+
+test "no line of any kind is lost by being typed after a wording" (seed: Int) {
+  var rng = random.new(seed)
+  for line in "{whole_draft}\n{abstaining_draft}\nquestion größe_2:".lines() {
+    (label, some(value)) = line.trim().cut(':') else continue
+    start = ["", "Why? ", "Why?", "Phase 2: why\t", "(Why)", "Why -", "למה\u{A0}"][rng.below(7)]
+    expect refusal("question x:\nquestion y:{start}{retyped(edit rng, label)}:{value}")
+      .starts_with("2: the wording holds the label ")
+  }
+}
+
+test "a wording with no label in it is kept, whatever its colons" {
+  wording = each(
+    "Phase two: raise the threshold?",
+    "Raise the threshold",
+    "The threshold, again: 2:1?",
+    "Adoptions: which?",
+    "Restatement: why?",
+    "Take on the task if: asked?",
+    "Subquestion a: why?",
+    "The question: why?",
+    "The question is: why?",
+    "The question of fares: why?",
+    "Question (a): why?",
+    "See bus_options: and 2options:",
+    "Préoptions: or pre\u{301}options:",
+    "::",
+  )
+
+  expect read_ballot("question threshold: {wording}").questions[0].wording == wording
+}
