@@ -31,6 +31,7 @@
     unless a CONTRADICTION quotes it.
 12. With or without `--full-size`, a draft has the same findings, quoting the same statements in the
     same order, and the same exit code.
+13. A draft with one of the slips that README.md lists is refused, never passed.
 
 ## Other rules that a user would notice
 - Examples are tried with 3 voters, then 2, then 4 and up. Two voters can only disagree by a tie.
@@ -64,6 +65,9 @@
   has that name too. Write `funding is charge` or `charge is yes`. The same goes after `and`.
 - Names and labels ignore case. A name can't hold a space or any of `( ) , :`, and can't be `and`,
   `or`, `is`, `not`, `requires` or `excludes`.
+- A label in a wording is found with any spacing, as in `ask  if :`. It's the end of a longer word
+  if it runs on from a letter or digit of any script, even through `_`, but not through a hyphen. Its
+  NAME has to be one that a question could have, so `The question is: why?` is fine.
 - A share is above zero, with terms up to 1,000,000 or a percentage of up to four decimals.
   That goes for quorums and abstentions too, so `abstentions: at most 0%` is refused.
 - A `default threshold:` of votes cast, or a `default quorum:`, needs `abstentions:` even if no

@@ -100,6 +100,17 @@ Write `requires` when something must be adopted too, and `excludes` when somethi
 quorum, and so is `trams requires bonds is not against`. `trams excludes bonds is against` allows
 those outcomes, and only objects if the bonds are voted down.
 
+### Slips that are refused
+
+Some slips would be read as another ballot than the one you meant. These are refused, with the line
+and how to rewrite it. Each rule refuses some innocent drafts, and none catches every slip.
+
+- **A label in a wording,** as in `question levy: Raise a levy? threshold: at least 2/3`, where a
+  line break is missing. That goes for every label with its colon, `question NAME:` included, in any
+  letter case. Other colons are fine, and so is the end of a longer word, as in `Adoptions:`. The
+  innocent `Two options: bus or tram?` has to be reworded too. A label isn't caught if it's
+  misspelled, lacks its colon, runs on from a word, as in `levythreshold:`, or is in a comment.
+
 ### Abstentions and quorums
 
 With `abstentions: at most 10%`, up to a tenth of the voters may abstain on each question, without

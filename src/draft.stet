@@ -12,6 +12,11 @@ table Setting | label: Str {
   condition   | "ask if"
 }
 
+// Every label but a setting's and `question NAME`.
+const ballot_labels: List<Text> = [
+  "statement", "abstentions", "default threshold", "default quorum",
+]
+
 // A question's lines, before their values are read.
 type Entry { name: Text, wording: Source, settings: Map<Setting, Source> = Map() }
 
@@ -69,6 +74,38 @@ fn refuse_inner_break(line: Str, line_number: Size) {
   }
 }
 
+// If the line break after a wording is left out, the next line would be read as more wording.
+fn refuse_inner_label(wording: Source) {
+  (before_last_colon, some(_)) = wording.text.cut_last(':') else return
+  for before_colon in before_last_colon.split(':') {
+    if final_label(before_colon) is some(label) {
+      fail mistake(
+        wording,
+        "the wording holds the label '{label}:', so start a new line there, or reword it without the colon",
+      )
+    }
+  }
+}
+
+// The label that the text ends with, unless it's just the end of a longer word.
+fn final_label(text: Str) -> Text? {
+  words = unicode.words(text)
+  var labels = ballot_labels + Setting.all.map(setting => copy setting.label)
+  if words.last() is some(name) and name_fault(name) is none { labels.push("question {name}") }
+
+  phrase = words.join(" ").lower_ascii()
+  labels.first_where(label => {
+    phrase.strip_suffix(label.lower_ascii()) is some(before) and not ends_in_word(before)
+  })
+}
+
+// Whether the text ends with a letter or a digit, apart from any accents or underscores after it.
+fn ends_in_word(text: Str) -> Bool {
+  last = text.char_list()
+    .last_where(c => c != '_' and unicode.category(c) is not :nonspacing_mark | :spacing_mark)
+  last is some(c) and (unicode.is_letter(c) or unicode.is_digit(c))
+}
+
 fn Outline.add(edit self, label: Str, value: Source) {
   words = unicode.words(label).map(word => copy word)
   key = words.join(" ").lower_ascii()
@@ -78,6 +115,7 @@ fn Outline.add(edit self, label: Str, value: Source) {
       fail mistake(value, "there's already a question named '{name}'")
     }
 
+    refuse_inner_label(value)
     @entries.push(Entry { name, wording: value })
   } else if key == "statement" {
     @statements.push(value)
@@ -126,16 +164,22 @@ fn refuse_turnout_rules(threshold: Source?, quorum: Source?) {
 }
 
 fn checked_name(name: Str, source: Source) -> Text {
-  if name.is_empty() { fail mistake(source, "a name is missing") }
+  if name_fault(name) is some(message) { fail mistake(source, message) }
+  name
+}
+
+// Why this can't be the name of a question or an option, or none if it can.
+fn name_fault(name: Str) -> Text? {
+  if name.is_empty() { return "a name is missing" }
   if name.char_list().any(c => c.is_space() or c is '(' | ')' | ',' | ':') {
-    fail mistake(source, "'{name}' has to be one word, with none of ( ) , :")
+    return "'{name}' has to be one word, with none of ( ) , :"
   }
 
   if clauses.keywords.has(name.lower_ascii()) {
-    fail mistake(source, "'{name}' has a meaning in statements, so it can't be a name")
+    return "'{name}' has a meaning in statements, so it can't be a name"
   }
 
-  name
+  none
 }
 
 fn read_question(entry: Entry, outline: Outline) -> Question {

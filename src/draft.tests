@@ -175,9 +175,9 @@ fn retyped(edit rng: random.Rng, label: Str) -> Text {
 
 test "no line of any kind is lost by being typed after a wording" (seed: Int) {
   var rng = random.new(seed)
+  start = each("", "Why? ", "Why?", "Phase 2: why\t", "(Why)", "Why-", "Why? _", "למה\u{A0}")
   for line in "{whole_draft}\n{abstaining_draft}\nquestion größe_2:".lines() {
     (label, some(value)) = line.trim().cut(':') else continue
-    start = ["", "Why? ", "Why?", "Phase 2: why\t", "(Why)", "Why -", "למה\u{A0}"][rng.below(7)]
     expect refusal("question x:\nquestion y:{start}{retyped(edit rng, label)}:{value}")
       .starts_with("2: the wording holds the label ")
   }
