@@ -972,3 +972,23 @@ test "a threshold or a statement isn't lost in a question's wording" with scenar
       == refused("line 2: the wording holds the label 'statement:', {advice}")
   })
 }
+
+test "the threshold of a commented-out question doesn't go to the question above" with scenarios {
+  text = """
+    question levy:
+    threshold: at least 2/3
+    question trams:
+    # question charge:
+    threshold: at least 2/3
+    statement: trams requires levy
+    """
+
+  with_draft(text, () => {
+    expect run_command("draft") == refused(
+      "line 5: 'threshold' is below the commented-out question 'charge', so comment it out too, or move it above line 4 if it's meant for 'trams'"
+    )
+
+    meant = text.replace("charge:\n", "charge:\n# ")
+    expect run_command("-", input: meant).stdout.starts_with("CONTRADICTION: 5 ")
+  })
+}
