@@ -203,3 +203,62 @@ test "a wording with no label in it is kept, whatever its colons" {
 
   expect read_ballot("question threshold: {wording}").questions[0].wording == wording
 }
+
+// Each of these can go with any of the others.
+const settings: List<Text> = [
+  "options: no, yes",
+  "Threshold: at least 2/3",
+  "quorum: at least 1/2",
+  "otherwise: yes",
+  "ask if: first",
+]
+
+// These can come between a question and its settings. NAME stands for its name.
+const asides: List<Text> = [
+  "",
+  "statement: first requires first",
+  "# Question NAME: An older wording?",
+  "# threshold: at least 3/4",
+  "# Question for the chair: why?",
+  "# question: why?",
+  "# Question is: why?",
+  "# question other",
+  "# questions other: why?",
+  "# See question other: why?",
+]
+
+test "commenting out questions never gives their settings to another" (seed: Int) {
+  // In `meant`, the settings of a commented-out question are left out.
+  var rng = random.new(seed), first_stray: Int? = none
+  var typed: List<Text> = ["abstentions: at most 10%", "question first:"], meant = copy typed
+  var name = "first"
+  for at in 0..4 {
+    is_dropped = rng.chance(0.3)
+    if not is_dropped { name = "é{at}" }
+    mark = if is_dropped { ["#", "# ", "  #\t", "## ", "# # "][rng.below(5)] } else { "" }
+    typed.push("{mark}{retyped(edit rng, "question é{at}")}: Why?")
+    meant.push(if is_dropped { "" } else { typed[typed.size - 1] })
+
+    for setting in rng.sample(settings, rng.below(4)) {
+      aside = asides[rng.below(asides.size)].replace("NAME", unicode.upper(name))
+      is_commented = is_dropped and rng.chance(0.6)
+      typed.append([aside, if is_commented { "# {setting}" } else { setting }])
+      meant.append([
+        if aside.starts_with("#") { "" } else { aside },
+        if is_dropped { "" } else { setting },
+      ])
+      if is_dropped and not is_commented { first_stray = first_stray else typed.size }
+    }
+  }
+
+  if first_stray is some(line) {
+    expect refusal(typed.join("\n")).starts_with("{line}: ")
+  } else {
+    expect read_ballot(typed.join("\n")) == read_ballot(meant.join("\n"))
+  }
+}
+
+test "a commented-out question above the first one takes nothing from the lines below it" {
+  expect refusal("# question a:\ndefault threshold: most votes\nquestion b:\notherwise: yes")
+    == "accepted"
+}
