@@ -68,6 +68,8 @@
 - A label in a wording is found with any spacing, as in `ask  if :`. It's the end of a longer word
   if it runs on from a letter or digit of any script, even through `_`, but not through a hyphen. Its
   NAME has to be one that a question could have, so `The question is: why?` is fine.
+- A comment begins after all of its leading `#` signs and spaces, so `## question charge:` is a
+  commented-out question too.
 - A share is above zero, with terms up to 1,000,000 or a percentage of up to four decimals.
   That goes for quorums and abstentions too, so `abstentions: at most 0%` is refused.
 - A `default threshold:` of votes cast, or a `default quorum:`, needs `abstentions:` even if no

@@ -110,6 +110,10 @@ and how to rewrite it. Each rule refuses some innocent drafts, and none catches 
   letter case. Other colons are fine, and so is the end of a longer word, as in `Adoptions:`. The
   innocent `Two options: bus or tram?` has to be reworded too. A label isn't caught if it's
   misspelled, lacks its colon, runs on from a word, as in `levythreshold:`, or is in a comment.
+- **A setting below a commented-out question,** which would go to the question above. A setting is
+  refused if, between it and its question, a comment begins with `question NAME:` for another name.
+  Comment it out too, or move it above that comment. It isn't caught if the question's line was
+  deleted, or if the comment begins in some other way, as in `# dropped: question charge:`.
 
 ### Abstentions and quorums
 

@@ -18,7 +18,12 @@ const ballot_labels: List<Text> = [
 ]
 
 // A question's lines, before their values are read.
-type Entry { name: Text, wording: Source, settings: Map<Setting, Source> = Map() }
+type Entry {
+  name: Text,
+  wording: Source,
+  settings: Map<Setting, Source> = Map(),
+  commented_out: Source? = none,  // The name in the first comment below it that's another question.
+}
 
 type Outline {
   abstentions: Abstentions? = none,
@@ -36,7 +41,12 @@ pub fn read_ballot(text: Str) -> Ballot {
   for index, untrimmed in with_line_feeds.lines() {
     line = unicode.trim(untrimmed)
     refuse_inner_break(line, index + 1)
-    if line.is_empty() or line.starts_with("#") { continue }
+    if line.is_empty() { continue }
+    if line.starts_with("#") {
+      outline.add_comment(line, index + 1)
+      continue
+    }
+
     (label, some(value)) = line.cut(':') else fail Mistake {
       line: index + 1,
       message: "expected a label and a colon, as in 'question NAME: WORDING'",
@@ -135,8 +145,28 @@ fn Outline.add(edit self, label: Str, value: Source) {
       else fail mistake(value, "there's no label '{key}'")
 
     edit entry = @entries.last() else fail mistake(value, "'{key}' has to come below a question")
+    if entry.commented_out is some(other) {
+      fail mistake(
+        value,
+        "'{key}' is below the commented-out question '{other.text}', so comment it out too, or move it above line {other.line} if it's meant for '{entry.name}'",
+      )
+    }
+
     if entry.settings.has(setting) { fail mistake(value, "'{entry.name}' already has '{key}'") }
     entry.settings[setting] = value
+  }
+}
+
+// The settings below a commented-out question may be its own, and mustn't go to the one above it.
+fn Outline.add_comment(edit self, line: Str, line_number: Size) {
+  (_, comment) = unicode.split_prefix_where(line, c => c == '#' or c.is_space())
+  (label, some(_)) = comment.cut(':') else return
+  [first, name] = unicode.words(label) else return
+  if first.lower_ascii() != "question" or name_fault(name) is not none { return }
+
+  edit entry = @entries.last() else return
+  if entry.commented_out is none and unicode.name_key(name) != unicode.name_key(entry.name) {
+    entry.commented_out = Source { line: line_number, text: name }
   }
 }
 
