@@ -992,3 +992,23 @@ test "the threshold of a commented-out question doesn't go to the question above
     expect run_command("-", input: meant).stdout.starts_with("CONTRADICTION: 5 ")
   })
 }
+
+test "'levy or charge is no' isn't taken for 'levy is yes or charge is no'" with scenarios {
+  text = """
+    question trams:
+    question levy:
+    threshold: at least 2/3
+    question charge:
+    statement: trams excludes levy or charge is no
+    """
+
+  with_draft(text, () => {
+    expect run_command("draft") == refused(
+      "line 5: 'levy' is unclear before 'or charge is no', so write 'levy is no' or 'levy is yes'"
+    )
+
+    meant = text.replace("levy or", "levy is no or")
+    expect run_command("-", input: meant).stdout.starts_with("CONTRADICTION: 5 ")
+    expect run_command("-", input: text.replace("levy or", "levy is yes or")).exit_code == 0
+  })
+}
