@@ -110,3 +110,42 @@ test "a list of options is read as those options or refused, whatever the questi
   expect condition_among_namesakes("{start} {listed} is yes{after}") is not none
   expect condition_among_namesakes("{start} buses{after}") is not none
 }
+
+// What the words mean in a condition and on each side of a statement, or none where they're
+// refused. Each question has the option yes.
+fn readings(words: Str) -> List<Formula?> {
+  names = Names.new([
+    Question { name: "levy" },
+    Question { name: "fares", options: ["Yes", "free"] },
+    Question { name: "parking", options: ["No", "free", "yes"] },
+  ])
+
+  source = Source { line: 1, text: words }
+  on_left = Source { line: 1, text: "{words} excludes levy" }
+  on_right = Source { line: 1, text: "levy requires {words}" }
+  [
+    some(read_condition(names, source)) catch _ { none },
+    some(read_statement(names, on_left).left) catch _ { none },
+    some(read_statement(names, on_right).right) catch _ { none },
+  ]
+}
+
+test "a name alone is refused if the next 'is' could give it another meaning, and else means yes" {
+  name = each("levy", "Fares", "parking")
+  joiner = each("or", "AND")
+  next = each("levy", "fares", "parking")
+  ending = "{each("is", "IS NOT")} {each("YES", "no", "free")}"
+  (before, after) = each(("", ""), ("levy {joiner} ", " {joiner} levy"), ("levy and (", ")"))
+  rest = "{joiner} {next} {ending}{after}"
+
+  as_yes = readings("{before}{name} is yes {rest}")
+  as_shared = readings("{before}{name} {ending} {rest}")
+  is_unclear = as_shared[0] is not none and as_shared != as_yes
+  expect readings("{before}{name} {rest}").all(reading => {
+    reading == if is_unclear { none } else { as_yes[0] }
+  })
+
+  // Parentheses keep the 'is' away from the name.
+  expect readings("{before}({name}) {rest}") == as_yes
+  expect readings("{before}{name} {joiner} ({next} {ending}){after}") == as_yes
+}
