@@ -92,8 +92,7 @@ A draft is plain text, with the questions in the order of voting.
 
 A condition, and each side of a statement, is made of `QUESTION is OPTION` and
 `QUESTION is not OPTION`, joined by `and` or `or`. Mixing those two takes parentheses. A question's
-name alone means `is yes`, so `a or b is no` means `a is yes or b is no`. A question with no result
-meets neither `is` nor `is not`.
+name alone means `is yes`. A question with no result meets neither `is` nor `is not`.
 
 Write `requires` when something must be adopted too, and `excludes` when something only mustn't be.
 `trams requires bonds is for` is unmet if the bonds are skipped, undecided or short of their
@@ -114,6 +113,11 @@ and how to rewrite it. Each rule refuses some innocent drafts, and none catches 
   refused if, between it and its question, a comment begins with `question NAME:` for another name.
   Comment it out too, or move it above that comment. It isn't caught if the question's line was
   deleted, or if the comment begins in some other way, as in `# dropped: question charge:`.
+- **`levy or charge is no`,** which could mean `levy is no` or `levy is yes`. Write the one that you
+  mean. A name alone is refused if `and` or `or` joins it directly to a following `NAME is OPTION` or
+  `NAME is not OPTION`, and its own question has that option too, except before a plain `is yes`.
+  The levy is still read as `is yes`, with no warning, in `charge is no or levy`, in
+  `levy or (charge is no)`, and in `levy or fares is free` if it has no option `free`.
 
 ### Abstentions and quorums
 

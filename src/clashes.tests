@@ -14,7 +14,8 @@ test "a chain clashes at each link, and from end to end" {
 }
 
 test "a clash includes each way to get its questions asked" {
-  expect clashes_of("ask if: a or b is no\nstatement: c excludes c") == [[0, none, 0], [none, 1, 0]]
+  expect clashes_of("ask if: a is yes or b is no\nstatement: c excludes c")
+    == [[0, none, 0], [none, 1, 0]]
 }
 
 test "results that are never reached together are no clash" {

@@ -107,15 +107,18 @@ fn Reader.side(edit self) -> Formula {
 fn Reader.series(edit self) -> (Formula, Text) {
   max_depth 200
 
-  var terms: List<Formula> = [], joiner = ""
+  var terms: List<Formula> = [], joiner = "", lone_name: Size? = none
   loop {
+    start = @at
     if @eat("(") {
       terms.push(@series().0)
       if not @eat(")") { fail @unexpected("')'") }
     } else {
       terms.push(@comparison())
+      if lone_name is some(at) { @refuse_shared_option(@words[at..@at]) }
     }
 
+    lone_name = if @at == start + 1 { start } else { none }
     next = if @eat("and") { "and" } else if @eat("or") { "or" } else { break }
     if joiner != "" and joiner != next {
       fail mistake(@source, "'and' and 'or' are mixed: add parentheses to say which comes first")
@@ -155,6 +158,21 @@ fn Reader.comparison(edit self) -> Formula {
 
   choice = Choice { question, option }
   if is_negated { :other_than(choice) } else { :chosen(choice) }
+}
+
+// In "levy or charge is no", the levy may be meant as no too. The words are a name that stands
+// alone, an 'and' or an 'or', and a comparison.
+fn Reader.refuse_shared_option(self, words: [Text]) {
+  [name, _, _, _, .., option] = words else return
+  ending = words[3..].join(" ")
+  question = @names.questions[unicode.name_key(name)]
+  if unicode.name_key(ending) != "is yes"
+      and @names.options[question].has(unicode.name_key(option)) {
+    fail mistake(
+      @source,
+      "'{name}' is unclear before '{words[1..].join(" ")}', so write '{name} {ending}' or '{name} is yes'",
+    )
+  }
 }
 
 // Looks ahead for 'and' or 'or', and returns the word after it, unless that has an 'is' of its own.

@@ -68,6 +68,7 @@ fn drawn_formula(edit rng: random.Rng, depth: Int) -> (Formula, Text) {
   var parts = List<Formula>(), words = List<Text>()
   for _ in 0..rng.between(2, 4) {
     (inner, wording) = drawn_formula(edit rng, depth - 1)
+    if wording == "b is no" and words.last() == "a" { words[words.size - 1] = "a is yes" }
     parts.push(inner)
     words.push(wording)
   }
@@ -135,7 +136,7 @@ test "a name alone is refused if the next 'is' could give it another meaning, an
   joiner = each("or", "AND")
   next = each("levy", "fares", "parking")
   ending = "{each("is", "IS NOT")} {each("YES", "no", "free")}"
-  (before, after) = each(("", ""), ("levy {joiner} ", " {joiner} levy"), ("levy and (", ")"))
+  (before, after) = each(("", ""), ("levy is no {joiner} ", " {joiner} levy"), ("levy and (", ")"))
   rest = "{joiner} {next} {ending}{after}"
 
   as_yes = readings("{before}{name} is yes {rest}")
@@ -148,4 +149,12 @@ test "a name alone is refused if the next 'is' could give it another meaning, an
   // Parentheses keep the 'is' away from the name.
   expect readings("{before}({name}) {rest}") == as_yes
   expect readings("{before}{name} {joiner} ({next} {ending}){after}") == as_yes
+}
+
+test "only the name that's directly before the comparison can be unclear" {
+  expect readings("fares or levy or parking is no") == [none, none, none]
+  expect readings("levy or fares or parking is no").all(reading => reading is not none)
+  expect refusal("a requires b is no") == "accepted"
+  expect refusal("a requires a or b is not yes")
+    == "'a' is unclear before 'or b is not yes', so write 'a is not yes' or 'a is yes'"
 }

@@ -19,13 +19,13 @@ test "an option is ruled out by a chain of statements" {
 
 test "statements that nobody can keep are one finding" {
   expect obstacles(
-    "statement: a or a is no requires b\nstatement: a requires c\nstatement: b excludes b"
+    "statement: a is yes or a is no requires b\nstatement: a requires c\nstatement: b excludes b"
   ) == [(:no_position, [4, 6])]
 }
 
 test "a question whose condition can't be met is never asked" {
   expect obstacles("ask if: a and b\nstatement: a excludes b") == [(:never_asked(2), [5])]
-  expect obstacles("ask if: a and a is no") == [(:never_asked(2), [])]
+  expect obstacles("ask if: a is yes and a is no") == [(:never_asked(2), [])]
   expect obstacles("ask if: d\nquestion d:") == [(:never_asked(2), [])]
 }
 

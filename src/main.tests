@@ -72,11 +72,11 @@ test "the second option in a list isn't taken for a question of the same name" w
 test "each later vote that a condition depends on is reported once" with scenarios {
   expected = """
     LATER VOTE: asking b depends on c, which is voted on after it
-        line 3: ask b if a or c or b or c is no
+        line 3: ask b if a or c or b is yes or c is no
       There's no such result yet when it comes up, so that part counts as not met.
 
     LATER VOTE: asking b depends on its own result
-        line 3: ask b if a or c or b or c is no
+        line 3: ask b if a or c or b is yes or c is no
       There's no such result yet when it comes up, so that part counts as not met.
 
     3 questions in 1 group: 2 problems, 0 groups unchecked.
@@ -84,7 +84,7 @@ test "each later vote that a condition depends on is reported once" with scenari
 
     """
 
-  with_draft("question a:\nquestion b:\nask if: a or c or b or c is no\nquestion c:", () => {
+  with_draft("question a:\nquestion b:\nask if: a or c or b is yes or c is no\nquestion c:", () => {
     expect run_command("draft") == CommandResult { exit_code: 1, stdout: expected }
   })
 }
@@ -105,9 +105,9 @@ test "impossible options are reported with the lines behind them" with scenarios
       ask if: b
     question d:
     statement: b excludes a
-    statement: d requires a and a is no
+    statement: d requires a is yes and a is no
     question e:
-    statement: e or e is no requires e and e is no
+    statement: e is yes or e is no requires e is yes and e is no
     """
 
   expected = """
@@ -124,11 +124,11 @@ test "impossible options are reported with the lines behind them" with scenarios
 
     IMPOSSIBLE: d is yes
       No consistent position includes this option:
-        line 8: d requires a and a is no
+        line 8: d requires a is yes and a is no
 
     IMPOSSIBLE: every option of e
       Nobody can hold a position that keeps all of these:
-        line 10: e or e is no requires e and e is no
+        line 10: e is yes or e is no requires e is yes and e is no
 
     5 questions in 2 groups: 4 problems, 0 groups unchecked.
     The search was for electorates of up to 200 voters.
@@ -488,7 +488,7 @@ test "a statement that a contradiction quotes isn't reported as unmet too" with 
 }
 
 test "a group whose search for unmet requirements runs out of steps is named as unchecked" {
-  text = "question a:\nquestion b:\nask if: a\nstatement: b requires a\nstatement: a requires b or b is no"
+  text = "question a:\nquestion b:\nask if: a\nstatement: b requires a\nstatement: a requires b is yes or b is no"
   reviews = review.review_ballot(draft.read_ballot(text), 25, steps: 10_000)
   expect report.report(reviews, 25) == """
     UNCHECKED: a, b
@@ -501,7 +501,8 @@ test "a group whose search for unmet requirements runs out of steps is named as 
 }
 
 test "unmet requirements are reported even if the search for contradictions stops early" {
-  text = chain(8) + "question last:\nask if: q1 is no\nstatement: q1 requires last or last is no"
+  text =
+    chain(8) + "question last:\nask if: q1 is no\nstatement: q1 requires last is yes or last is no"
   printed = report.report(review.review_ballot(draft.read_ballot(text), 1000, steps: 100_000), 1000)
   expect printed.starts_with("UNMET: 3 consistent voters")
     and printed.contains("The search for contradictions grew too large")

@@ -25,14 +25,15 @@ test "an exclusion is never unmet" {
 }
 
 test "a required question can be skipped, but not if what requires it has it asked" {
-  text = "question a:\nquestion b:\nquestion c:\nask if: a\nstatement: a or b requires c or c is no"
-  expect outline(search(text)) == ["3: a or b requires c or c is no"]
+  text = "question a:\nquestion b:\nquestion c:\nask if: a\nstatement: a or b requires c is yes or c is no"
+  expect outline(search(text)) == ["3: a or b requires c is yes or c is no"]
   expect outline(search(text.replace("a or b", "a and b"))).is_empty()
 }
 
 test "a condition on a later vote leaves its question skipped" {
-  expect outline(search("question a:\nask if: b\nquestion b:\nstatement: b requires a or a is no"))
-    == ["3: b requires a or a is no"]
+  expect outline(
+    search("question a:\nask if: b\nquestion b:\nstatement: b requires a is yes or a is no")
+  ) == ["3: b requires a is yes or a is no"]
 }
 
 test "three voters are preferred to a tie between two" {
@@ -47,9 +48,9 @@ test "a statement that a contradiction quotes gets no second example" {
 }
 
 test "a required question can miss its quorum, if enough voters may abstain" {
-  text = "abstentions: at most 10%\nquestion a:\nquestion b:\nstatement: a requires b or b is no\n"
+  text = "abstentions: at most 10%\nquestion a:\nquestion b:\nstatement: a requires b is yes or b is no\n"
   expect outline(search(text + "quorum: at least 90%")).is_empty()
-  expect outline(search(text + "quorum: more than 90%")) == ["10: a requires b or b is no"]
+  expect outline(search(text + "quorum: more than 90%")) == ["10: a requires b is yes or b is no"]
 }
 
 test "a question is skipped if the one that it waits for misses its quorum" {
@@ -58,12 +59,12 @@ test "a question is skipped if the one that it waits for misses its quorum" {
     question a:
       quorum: at least 100%
     question b:
-      ask if: a or a is no
+      ask if: a is yes or a is no
     question c:
-    statement: c requires b or b is no
+    statement: c requires b is yes or b is no
     """
 
-  expect outline(search(text)) == ["4: c requires b or b is no"]
+  expect outline(search(text)) == ["4: c requires b is yes or b is no"]
 }
 
 test "abstentions can leave a required question undecided" {
