@@ -1013,3 +1013,21 @@ test "'levy or charge is no' isn't taken for 'levy is yes or charge is no'" with
     expect run_command("-", input: text.replace("levy or", "levy is yes or")).exit_code == 0
   })
 }
+
+test "a sum of money isn't split into two options" with scenarios {
+  text = """
+    question a:
+    question fee:
+    options: none, 2,500
+    threshold: most votes
+    statement: a requires fee is not none
+    """
+
+  with_draft(text, () => {
+    expect run_command("draft") == refused(
+      "line 3: a comma between two digits is unclear, so write one number like 2500 or 2.5, or two options like 2, 500"
+    )
+
+    expect run_command("-", input: text.replace("2,500", "2500")) == passed_with(200)
+  })
+}
