@@ -262,3 +262,45 @@ test "a commented-out question above the first one takes nothing from the lines 
   expect refusal("# question a:\ndefault threshold: most votes\nquestion b:\notherwise: yes")
     == "accepted"
 }
+
+test "a list is read as the options that were meant, unless a comma could be part of a number" (
+  seed: Int,
+) {
+  var rng = random.new(seed)
+  sum = rng.between(1000, 9_999_999)
+  decimal = "{rng.below(10)},{rng.below(10)}"
+  meant = rng.sample<Text>(
+    [
+      "bus",
+      "tram",
+      "{sum}",
+      "A{rng.below(10)}",
+      "{rng.below(10)}%",
+      "£{sum.with_commas()}",
+      decimal,
+    ],
+    rng.between(2, 4),
+  )
+
+  var typed = copy meant[0], is_unclear = meant.any(option => option.has(','))
+  for option in meant[1..] {
+    comma = [",", ", ", " ,", " , "][rng.below(4)]
+    if comma == "," and typed[typed.size - 1].is_digit() and option[0].is_digit() {
+      is_unclear = true
+    }
+
+    typed.add(comma + option)
+  }
+
+  text = "question a:\noptions: {typed}"
+  if is_unclear {
+    expect refusal(text).starts_with("2: a comma between two digits")
+  } else {
+    expect read_ballot(text).questions[0].options == meant
+  }
+}
+
+test "only the digits 0 to 9 make a comma unclear, and only in a list of options" {
+  expect refusal("question a:\noptions: 1,2,3").starts_with("2: a comma between two digits")
+  expect refusal("question a: 2,500?\noptions: {each("1, 2, 3", "bus,tram", "٢,٥")}") == "accepted"
+}
