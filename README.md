@@ -118,6 +118,9 @@ and how to rewrite it. Each rule refuses some innocent drafts, and none catches 
   `NAME is not OPTION`, and its own question has that option too, except before a plain `is yes`.
   The levy is still read as `is yes`, with no warning, in `charge is no or levy`, in
   `levy or (charge is no)`, and in `levy or fares is free` if it has no option `free`.
+- **A comma between two digits in `options:`,** since `none, 2,500` would be three options. Write
+  `2500`. The innocent `1,2,3` is refused too, but `1, 2, 3` and `bus,tram` are fine. A number isn't
+  caught if it has a space beside its comma, as in `2, 500`, or digits other than 0 to 9.
 
 ### Abstentions and quorums
 

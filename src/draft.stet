@@ -250,6 +250,16 @@ fn read_question(entry: Entry, outline: Outline) -> Question {
 }
 
 fn read_options(source: Source) -> List<Text> {
+  typed = source.text.bytes
+  for at in 2..typed.size {
+    if typed[at - 2].is_digit() and typed[at - 1] == ',' and typed[at].is_digit() {
+      fail mistake(
+        source,
+        "a comma between two digits is unclear, so write one number like 2500 or 2.5, or two options like 2, 500",
+      )
+    }
+  }
+
   options = source.text.split(',').map(name => checked_name(unicode.trim(name), source))
   if options.size < 2 {
     fail mistake(source, "a question needs two options or more, with commas between")

@@ -100,14 +100,14 @@ expect_line '14 questions in 1 group: 1 problem, 0 groups unchecked.'
 
 # There are too many options to try leaving each one short of its share.
 printf 'question a:\nquestion b:\noptions: %s\nstatement: a requires b is not 1\n' \
-  "$(seq -s , 8192)" > draft
+  "$(seq -s ', ' 8192)" > draft
 expect_exit 3 draft
 expect_line '  The search for unmet requirements grew too large at 3 voters, so some may have been missed.'
 
 # Two questions with 128 options each are few enough to list, but too many to search.
 {
   echo 'default threshold: most votes'
-  for name in a b; do printf 'question %s:\noptions: %s\n' "$name" "$(seq -s , 128)"; done
+  for name in a b; do printf 'question %s:\noptions: %s\n' "$name" "$(seq -s ', ' 128)"; done
   for n in $(seq 128); do echo "statement: a is $n requires b is $n"; done
 } > draft
 expect_exit 3 draft
