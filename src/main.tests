@@ -943,6 +943,70 @@ test "--full-size shows a tie with 98 voters, since 99 would break it" with scen
   })
 }
 
+test "--full-size says why a contradiction stops short" with scenarios {
+  text = """
+    abstentions: at most 10%
+    question trams: Build trams?
+    question levy: Raise a levy?
+    statement: trams requires levy
+    """
+
+  expected = """
+    CONTRADICTION: 94 consistent voters could adopt
+        trams is yes  (Build trams?)
+        levy is no  (Raise a levy?)
+      although the draft says
+        line 4: trams requires levy
+      Rounding spoils this example for 99 voters, so it has 94. That doesn't mean that 99 are safe.
+
+      Question  Voters 1-47  Voters 48-56  Voters 57-94  Tally                        Threshold                  Result
+      trams     yes          yes           no            yes 56, no 38                more than 1/2, or else no  yes
+      levy      yes          (abstains)    no            yes 47, no 38 (9 abstained)  more than 1/2, or else no  no
+
+    2 questions in 1 group: 1 problem, 0 groups unchecked.
+    The search was for electorates of up to 99 voters, with at most 10% abstaining on each question.
+
+    """
+
+  with_draft(text, () => {
+    expect run_command("--voters 99 --full-size draft")
+      == CommandResult { exit_code: 1, stdout: expected }
+  })
+}
+
+test "--full-size says why an unmet requirement stops short" with scenarios {
+  text = """
+    question trams: Build trams?
+      threshold: at least 1/2
+    question depot: Where is the depot?
+      options: north, south
+      threshold: most votes
+    statement: trams requires depot is north
+    """
+
+  expected = """
+    UNMET: 98 consistent voters could adopt
+        trams is yes  (Build trams?)
+      although the draft says
+        line 6: trams requires depot is north
+      There's no result for depot, so that isn't met.
+      Rounding spoils this example for 99 voters, so it has 98. That doesn't mean that 99 are safe.
+
+      Question  Voters 1-49  Voters 50-98  Tally               Threshold                 Result
+      trams     yes          no            yes 49, no 49       at least 1/2, or else no  yes
+      depot     north        south         north 49, south 49  most votes                (undecided)
+
+    2 questions in 1 group: 1 problem, 0 groups unchecked.
+    The search was for electorates of up to 99 voters.
+
+    """
+
+  with_draft(text, () => {
+    expect run_command("--voters 99 --full-size draft")
+      == CommandResult { exit_code: 1, stdout: expected }
+  })
+}
+
 test "--full-size leaves an unchecked group as it is" with scenarios {
   with_draft(chain(15), () => {
     expect run_command("--full-size draft") == run_command("draft")
