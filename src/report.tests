@@ -180,6 +180,11 @@ fn check_example(
   expected.push("  although the draft says")
   open = named.filter(at => results[at] == blank).map(at => "q{at}").join(", ")
   if open != "" { expected.push("  There's no result for {open}, {remark}.") }
+  if is_enlarged and sizes.sum() != most_voters {
+    warning = "  Rounding spoils this example for {most_voters} voters, so it has {sizes.sum()}. That doesn't mean that {most_voters} are safe."
+    expected.push(warning)
+    expect finding.ends_with(warning)
+  }
 
   expect finding.lines().filter(line => not line.starts_with("    line ")).join("\n")
     == expected.join("\n")
