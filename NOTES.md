@@ -1,11 +1,7 @@
 # Notes
 
 ## Open questions
-- What should `--full-size` show when its rounding spoils an example? Columns of 1 and 1 become 50
-  and 49 of 99, which is no longer a tie, and one abstainer in 3 becomes 67 of 200, which is more
-  than `at most 1/3`. The ticket doesn't say, and such a table would break rules 1 to 3. For now, the
-  example gets the most voters for which the same rounding keeps those rules, such as 98 for that
-  tie. Other columns might work at the full size, but aren't looked for.
+None.
 
 ## Rules that must always hold
 1. Every invented voter's votes belong to a consistent position, and no question of an example has

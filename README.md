@@ -59,7 +59,10 @@ abstentions grows like any other, even if some of them become idle.
 **An example may stop short of the full size.** Rounding can break a tie, cross a threshold or let
 too many abstain. If the table would then break the limit on abstentions or no longer show the
 fault, the example gets the most voters for which it still works, and its heading says how many. So
-a tie between two voters is shown with 98 in an assembly of 99. That doesn't mean that 99 are safe.
+a tie between two voters is shown with 98 in an assembly of 99. No other columns are tried, so the
+report warns above the table:
+
+    Rounding spoils this example for 99 voters, so it has 98. That doesn't mean that 99 are safe.
 
 ## Writing a draft
 
@@ -264,8 +267,9 @@ The proofs also rely on four facts that are checked for every question:
 - That the searches' examples pass their check, have no more voters than `--voters`, and are the
   smallest, counting three voters before two.
 - That no abstention in an example is idle, before it's enlarged.
-- That `--full-size` keeps each example's columns, and gives it the most voters for which it still
-  works. On drawn ballots, the tests compare the two reports and exit codes, for up to 100 voters.
+- That `--full-size` keeps each example's columns, gives it the most voters for which it still
+  works, and warns if that's short of the full size. On drawn ballots, the tests compare the two
+  reports and exit codes, for up to 100 voters.
 - That UNMET findings are in the order of the statements, with no statement shown twice.
 - That questions share a group only if they're linked.
 - That the searches of a small group finish within their limits of work. The tests try short ballots

@@ -60,9 +60,8 @@ fn main() -> u8 {
     reviews = reviews.map(reviewed => reviewed.enlarged(options.voters))
   }
 
-  io.write_stdout(report.report(reviews, options.voters, whole.abstentions)) catch e {
-    return give_up("the report is incomplete: {e}")
-  }
+  printed = report.report(reviews, options.voters, whole.abstentions, options.full_size)
+  io.write_stdout(printed) catch e { return give_up("the report is incomplete: {e}") }
 
   if reviews.any(reviewed => reviewed.problem_count() > 0) { return Exit.problems.code }
   if reviews.any(reviewed => reviewed.is_unchecked()) { return Exit.unchecked.code }

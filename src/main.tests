@@ -927,6 +927,7 @@ test "--full-size shows a tie with 98 voters, since 99 would break it" with scen
       although the draft says
         line 5: trams requires depot is north or depot is south
       There's no result for depot, so that isn't met.
+      Rounding spoils this example for 99 voters, so it has 98. That doesn't mean that 99 are safe.
 
       Question  Voters 1-49  Voters 50-98  Tally               Threshold                  Result
       trams     yes          yes           yes 98, no 0        more than 1/2, or else no  yes

@@ -16,16 +16,24 @@ table Fault     | heading: Str    | remark: Str {
   unmet         | "UNMET"         | "so that isn't met"
 }
 
-pub fn report(reviews: [Review], max_voters: Size, abstentions: Abstentions? = none) -> Text {
+pub fn report(
+  reviews: [Review],
+  max_voters: Size,
+  abstentions: Abstentions? = none,
+  is_full_size: Bool = false,
+) -> Text {
+  full_size: Size? = if is_full_size { max_voters } else { none }
   var sections = List<List<Text>>()
   for reviewed in reviews {
     for later in reviewed.later_votes { sections.push(later_vote_lines(reviewed.group, later)) }
     for found in reviewed.impossible { sections.push(impossible_lines(reviewed.group, found)) }
     for found in reviewed.examples {
-      sections.push(example_lines(reviewed.group, found, :contradiction))
+      sections.push(example_lines(reviewed.group, found, :contradiction, full_size))
     }
 
-    for found in reviewed.unmet { sections.push(example_lines(reviewed.group, found, :unmet)) }
+    for found in reviewed.unmet {
+      sections.push(example_lines(reviewed.group, found, :unmet, full_size))
+    }
   }
 
   for reviewed in reviews {
@@ -90,7 +98,7 @@ fn path_lines(group: Ballot, last: Size) -> List<Text> {
   lines
 }
 
-fn example_lines(group: Ballot, found: Example, fault: Fault) -> List<Text> {
+fn example_lines(group: Ballot, found: Example, fault: Fault, full_size: Size?) -> List<Text> {
   named = Set.of(
     found.statements.flat_map(statement => statement.left.questions() + statement.right.questions())
   )
@@ -111,6 +119,12 @@ fn example_lines(group: Ballot, found: Example, fault: Fault) -> List<Text> {
   lines.append(statement_lines(found.statements))
   if not open.is_empty() {
     lines.push("  There's no result for {open.join(", ")}, {fault.remark}.")
+  }
+
+  if full_size is some(size) and found.voters.size < size {
+    lines.push(
+      "  Rounding spoils this example for {size} voters, so it has {found.voters.size}. That doesn't mean that {size} are safe."
+    )
   }
 
   lines.push("")

@@ -43,6 +43,7 @@ expect_exit 0 --voters 13 draft
 # That leaves no vote to spare, so it only grows to a multiple of 14.
 expect_exit 1 --voters 1000 --full-size draft
 expect_line 'CONTRADICTION: 994 consistent voters could adopt'
+expect_line "  Rounding spoils this example for 1000 voters, so it has 994. That doesn't mean that 1000 are safe."
 
 # The same chain, where each question can be left undecided. It passes until the last question
 # has a lower threshold than the others.
