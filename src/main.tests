@@ -1096,3 +1096,49 @@ test "a sum of money isn't split into two options" with scenarios {
     expect run_command("-", input: text.replace("2,500", "2500")) == passed_with(200)
   })
 }
+
+test "marks of direction aren't printed, and aren't part of a name" with scenarios {
+  text = """
+    \u{200F}question trams: לבנות?\u{200F}
+    question levy\u{200F}: \u{61C}ضريبة؟
+      threshold: at least 2/3\u{200E}
+    statement: trams\u{200E} requires levy
+    """
+
+  expected = """
+    CONTRADICTION: 5 consistent voters could adopt
+        trams is yes  (לבנות?)
+        levy is no  (ضريبة؟)
+      although the draft says
+        line 4: trams requires levy
+
+      Question  Voters 1-3  Voters 4-5  Tally        Threshold                  Result
+      trams     yes         no          yes 3, no 2  more than 1/2, or else no  yes
+      levy      yes         no          yes 3, no 2  at least 2/3, or else no   no
+
+    2 questions in 1 group: 1 problem, 0 groups unchecked.
+    The search was for electorates of up to 200 voters.
+
+    """
+
+  with_draft(text, () => {
+    expect run_command("draft") == CommandResult { exit_code: 1, stdout: expected }
+  })
+}
+
+test "other characters that change the direction of text are printed as U+FFFD" with scenarios {
+  control = each(
+    "\u{202A}",
+    "\u{202B}",
+    "\u{202C}",
+    "\u{202D}",
+    "\u{202E}",
+    "\u{2066}",
+    "\u{2067}",
+    "\u{2068}",
+    "\u{2069}",
+  )
+  with_draft("question a{control}:\nask if: a{control}", () => {
+    expect run_command("draft").stdout.starts_with("LATER VOTE: asking a\u{FFFD} depends")
+  })
+}
