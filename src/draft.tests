@@ -304,3 +304,34 @@ test "only the digits 0 to 9 make a comma unclear, and only in a list of options
   expect refusal("question a:\noptions: 1,2,3").starts_with("2: a comma between two digits")
   expect refusal("question a: 2,500?\noptions: {each("1, 2, 3", "bus,tram", "٢,٥")}") == "accepted"
 }
+
+// Each of these is refused.
+const slips: List<Text> = [
+  "question a: Why? ask if: a",
+  "question a:\n# question b:\nthreshold: most votes",
+  "question a:\nask if: a or a is no",
+  "question a:\noptions: none, 2,500",
+  "question a: Why?\u{2028}More",
+]
+
+test "marks of direction change nothing, wherever they are" (seed: Int) {
+  var rng = random.new(seed)
+  sound: List<Text> = [
+    whole_draft,
+    abstaining_draft,
+    "\u{FEFF}" + whole_draft.replace("\n", "\r\n"),
+  ]
+  for text in sound + slips {
+    var marked = ""
+    for c in "{text}\n".chars {
+      while rng.chance(0.3) {
+        marked.add(["\u{200E}", "\u{200F}", "\u{61C}"][rng.below(3)])
+      }
+
+      marked.push_char(c)
+    }
+
+    expect refusal(marked) == refusal(text) and (refusal(text) == "accepted") == sound.has(text)
+    if sound.has(text) { expect read_ballot(marked) == read_ballot(text) }
+  }
+}
