@@ -28,6 +28,7 @@ None.
 12. With or without `--full-size`, a draft has the same findings, quoting the same statements in the
     same order, and the same exit code.
 13. A draft with one of the slips that README.md lists is refused, never passed.
+14. Adding U+200E, U+200F or U+061C anywhere in a draft changes no answer.
 
 ## Other rules that a user would notice
 - Examples are tried with 3 voters, then 2, then 4 and up. Two voters can only disagree by a tie.
@@ -75,4 +76,5 @@ None.
 - A line ends with LF, CR LF or CR. Any other line break, such as a word processor's, is refused in
   the middle of a line, even in a comment, and is ignored at either end of one.
 - Only the first mistake in a draft is reported. A draft with no questions is refused.
-- Control characters and marks of text direction in a draft are printed as U+FFFD.
+- Control characters in a draft, and those that embed, override or isolate a direction of text, are
+  printed as U+FFFD.

@@ -66,7 +66,8 @@ report warns above the table:
 
 ## Writing a draft
 
-A draft is plain text, with the questions in the order of voting.
+A draft is plain text, with the questions in the order of voting. It's read as if the invisible marks
+of direction in Hebrew or Arabic text, U+200E, U+200F and U+061C, weren't there.
 
     # A line that begins with # is a comment.
     default threshold: at least 60%
@@ -259,7 +260,8 @@ The proofs also rely on four facts that are checked for every question:
 ### Only tested
 
 - Reading the draft, which includes refusing a threshold that two options could both meet, a quorum
-  that can't be reached, and a quorum or `of votes cast` without `abstentions:`.
+  that can't be reached, and a quorum or `of votes cast` without `abstentions:`. It also includes
+  refusing the slips above, and ignoring marks of direction, which are tested on drawn drafts.
 - The printed report, which includes naming the unchecked groups, and the choice among the exit
   codes 1, 2 and 3. On drawn ballots, the tests read the report back, and recount its votes, voter
   ranges, tallies, abstentions and results, for up to 100 voters.

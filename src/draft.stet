@@ -37,7 +37,11 @@ type Outline {
 // Conditions and statements are read last, since they may name a question that comes below them.
 pub fn read_ballot(text: Str) -> Ballot {
   var outline = Outline {}
-  with_line_feeds = text.trim_prefix("\u{FEFF}").replace("\r\n", "\n").replace("\r", "\n")
+
+  // Hebrew and Arabic text often holds these invisible marks of direction. They go first, so that
+  // they can't hide anything from the rules below.
+  unmarked = text.replace("\u{200E}", "").replace("\u{200F}", "").replace("\u{61C}", "")
+  with_line_feeds = unmarked.trim_prefix("\u{FEFF}").replace("\r\n", "\n").replace("\r", "\n")
   for index, untrimmed in with_line_feeds.lines() {
     line = unicode.trim(untrimmed)
     refuse_inner_break(line, index + 1)
