@@ -1,4 +1,5 @@
 import ./draft { read_ballot }
+import ./samples { dilemma, divided }
 
 // Enlarges the example that these voters make of a draft's statements.
 fn contradiction_at(full_size: Size, text: Str, voters: [Answers]) -> Example {
@@ -12,9 +13,6 @@ fn unmet_at(full_size: Size, text: Str, voters: [Answers]) -> Example {
   found = unmet_example(group, voters, group.statements[0]) else panic("the voters are an example")
   enlarged_unmet(found, group, full_size)
 }
-
-const dilemma = "question a:\nquestion b:\nquestion c:\nstatement: a and b requires c"
-const divided: List<Answers> = [[0, 0, 0], [0, 1, 1], [1, 0, 1]]
 
 test "an enlarged example has the new tallies" {
   expect contradiction_at(200, dilemma, divided).count.tallies
@@ -47,7 +45,7 @@ test "rounding doesn't take an example over the limit on abstentions" {
 }
 
 test "a result that the fault doesn't rest on is counted afresh" {
-  text = dilemma + "\nquestion d:\nthreshold: at least 2/3"
+  text = dilemma + "question d:\nthreshold: at least 2/3"
   voters: List<Answers> = [[0, 0, 0, 1], [0, 1, 1, 0], [1, 0, 1, 0]]
   expect contradiction_at(198, text, voters).count.results == [0, 0, 1, 0]
 

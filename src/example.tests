@@ -1,12 +1,10 @@
 import ./draft { read_ballot }
+import ./samples { dilemma, divided, link }
 
 fn example_on(text: Str, voters: [Answers]) -> Example? {
   group = read_ballot(text)
   example_of(group, voters, group.statements)
 }
-
-const dilemma = "question a:\nquestion b:\nquestion c:\nstatement: a and b requires c"
-const divided: List<Answers> = [[0, 0, 0], [0, 1, 1], [1, 0, 1]]
 
 test "the classic dilemma is an example" {
   example = example_on(dilemma, divided) else panic("a and b pass, and c fails")
@@ -23,14 +21,12 @@ test "results that fit together are no example" {
 }
 
 test "a vote that would be skipped contradicts nothing" {
-  expect example_on(dilemma + "\nask if: a is no", divided) is none
+  expect example_on(dilemma + "ask if: a is no", divided) is none
 }
 
 test "an empty room is no example" {
   expect example_on("question a:\nstatement: a is no requires a", []) is none
 }
-
-const link = "question a:\nquestion b:\nstatement: a requires b"
 
 test "voters may abstain in an example, but no more than the draft allows on one question" {
   voters: List<Answers> = [[0, 0], [0, none], [none, 1]]
@@ -40,7 +36,7 @@ test "voters may abstain in an example, but no more than the draft allows on one
 }
 
 test "an abstention doesn't hide that a voter's other votes are inconsistent" {
-  text = "abstentions: at most 100%\nquestion c:\n" + link + "\nstatement: b requires c"
+  text = "abstentions: at most 100%\nquestion c:\n" + link + "statement: b requires c"
   expect example_on(text, [[none, 0, none]]) is not none
   expect example_on(text, [[1, 0, none]]) is none
 }

@@ -1,12 +1,11 @@
 import ./draft { read_ballot }
+import ./samples { link }
 
 fn tidied(text: Str, voters: [Answers]) -> List<Answers> {
   group = read_ballot("abstentions: at most 100%\n" + text)
   var budget = Budget.new(1_000_000)
   without_idle_abstentions(group, group.consistent_positions(), voters, edit budget)
 }
-
-const link = "question a:\nquestion b:\nstatement: a requires b\n"
 
 test "only the abstentions that change a result are kept" {
   expect tidied(link, [[0, none], [0, none], [none, 1]]) == [[0, 0], [0, none], [1, 1]]

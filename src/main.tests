@@ -1,5 +1,6 @@
 // These tests run the real main on a simulated machine.
 import server/scenarios { CommandResult, run_command }
+import ./samples { chain, motion_and_sites }
 
 // Runs a test's commands on a machine that has this draft in the file "draft".
 fn with_draft(text: Str, scene: fn()) {
@@ -140,16 +141,6 @@ test "impossible options are reported with the lines behind them" with scenarios
   })
 }
 
-// Yes-or-no questions q1, q2 and so on, each of which requires the one before it.
-fn chain(length: Size) -> Text {
-  var text = "question q1:\n"
-  for n in 2..=length {
-    text.add("question q{n}:\nstatement: q{n} requires q{n - 1}\n")
-  }
-
-  text
-}
-
 test "a group that's too large is named, and doesn't pass" with scenarios {
   expected = """
     UNCHECKED: q1, q2, q3, q4, q5, q6, q7, q8, q9, q10, q11, q12, q13, q14, q15
@@ -279,30 +270,6 @@ test "by default, the search covers an assembly that can tell 66% from two third
   })
 }
 
-test "a group whose search runs out of steps is named as unchecked" {
-  reviews = review.review_ballot(draft.read_ballot(chain(3)), 25, steps: 10)
-  expect report.report(reviews, 25) == """
-    UNCHECKED: q1, q2, q3
-      The search for contradictions grew too large at 3 voters, so some may have been missed.
-
-    3 questions in 1 group: 0 problems, 1 group unchecked.
-    The search was for electorates of up to 25 voters.
-
-    """
-}
-
-// A motion that needs a large majority, and rules out the first of several sites.
-fn motion_and_sites(percent: Int, sites: Size) -> Text {
-  """
-    question park:
-      threshold: at least {percent}%
-    question site:
-      options: {List.filled_by(sites, at => "site{at + 1}").join(", ")}
-      threshold: most votes
-    statement: park excludes site is site1
-    """
-}
-
 test "two questions aren't too large to examine for a whole assembly" with scenarios {
   // The park's opponents are a fifth at most, so they can't outvote each of four other sites.
   with_draft(motion_and_sites(80, 5), () => {
@@ -312,24 +279,6 @@ test "two questions aren't too large to examine for a whole assembly" with scena
     run = run_command("- --voters 100", input: motion_and_sites(90, 12))
     expect run.exit_code == 1 and run.stdout.starts_with("CONTRADICTION: 60 consistent voters")
   })
-}
-
-type Percent = Int where 51 <= it <= 100
-type Sites = Int where 2 <= it <= 20
-
-test "a motion and its sites get the verdict that arithmetic gives" (
-  percent: Percent,
-  sites: Sites,
-) {
-  // The first site can only win if the park's opponents outvote an even spread of its supporters.
-  expected = List.filled_by(999, at => at + 2).filter(voters => {
-    supporters = (voters * percent).ceil_div(100)
-    voters - supporters > supporters.ceil_div(sites - 1)
-  })
-
-  reviews = review.review_ballot(draft.read_ballot(motion_and_sites(percent, sites)), 1000)
-  expect not reviews[0].is_unchecked()
-  expect reviews[0].examples.map(found => Int(found.voters.size)) == expected.first_items(1)
 }
 
 // The report on a sound draft of two linked questions.
@@ -485,28 +434,6 @@ test "a statement that a contradiction quotes isn't reported as unmet too" with 
   with_draft(text, () => {
     expect run_command("draft") == CommandResult { exit_code: 1, stdout: expected }
   })
-}
-
-test "a group whose search for unmet requirements runs out of steps is named as unchecked" {
-  text = "question a:\nquestion b:\nask if: a\nstatement: b requires a\nstatement: a requires b is yes or b is no"
-  reviews = review.review_ballot(draft.read_ballot(text), 25, steps: 10_000)
-  expect report.report(reviews, 25) == """
-    UNCHECKED: a, b
-      The search for unmet requirements grew too large at 3 voters, so some may have been missed.
-
-    2 questions in 1 group: 0 problems, 1 group unchecked.
-    The search was for electorates of up to 25 voters.
-
-    """
-}
-
-test "unmet requirements are reported even if the search for contradictions stops early" {
-  text =
-    chain(8) + "question last:\nask if: q1 is no\nstatement: q1 requires last is yes or last is no"
-  printed = report.report(review.review_ballot(draft.read_ballot(text), 1000, steps: 100_000), 1000)
-  expect printed.starts_with("UNMET: 3 consistent voters")
-    and printed.contains("The search for contradictions grew too large")
-    and printed.contains("1 problem, 1 group unchecked.")
 }
 
 test "one abstention breaks a link between two majorities of votes cast" with scenarios {

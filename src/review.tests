@@ -1,6 +1,7 @@
 // Compares the whole review of a draft with a model that tries every electorate.
 import ./draft { read_ballot }
 import ./model { Model, few_abstain, many_abstain, numbers, random_model, realistic_model }
+import ./samples { motion_and_sites }
 
 // The options that the reviews call impossible, as "q0 o1".
 fn called_impossible(reviews: [Review]) -> Set<Text> {
@@ -171,6 +172,24 @@ test "a contradiction that takes nearly a whole assembly is found" {
   expect review_ballot(whole, 98)[0].examples.is_empty()
   expect review_ballot(whole, 100)[0].examples.map(found => found.count.tallies[0])
     == [some([50, 49])]
+}
+
+type Percent = Int where 51 <= it <= 100
+type Sites = Int where 2 <= it <= 20
+
+test "a motion and its sites get the verdict that arithmetic gives" (
+  percent: Percent,
+  sites: Sites,
+) {
+  // The first site can only win if the park's opponents outvote an even spread of its supporters.
+  expected = List.filled_by(999, at => at + 2).filter(voters => {
+    supporters = (voters * percent).ceil_div(100)
+    voters - supporters > supporters.ceil_div(sites - 1)
+  })
+
+  reviews = review_ballot(read_ballot(motion_and_sites(percent, sites)), 1000)
+  expect not reviews[0].is_unchecked()
+  expect reviews[0].examples.map(found => Int(found.voters.size)) == expected.first_items(1)
 }
 
 test "on a long ballot, no drawn electorate of up to 100 voters finds what the review missed" (
