@@ -1,31 +1,22 @@
 // These tests run the real main on a simulated machine.
-import server/scenarios { CommandResult, run_command }
+import server/scenarios { run_command }
+import ./end_to_end/command { pair_passed, passed, problems, refused, run_on, unchecked }
 import ./samples { chain, motion_and_sites }
-
-// Runs a test's commands on a machine that has this draft in the file "draft".
-fn with_draft(text: Str, scene: fn()) {
-  scenarios.run(main, autostart: false, files: [("draft", text)], scene)
-}
-
-fn refused(message: Str) -> CommandResult {
-  CommandResult { exit_code: 2, stderr: "ballotcheck: {message}\n" }
-}
 
 test "a sound draft passes, from a file or from standard input" with scenarios {
   text = "question a:\nquestion b:\nask if: a\nquestion c:"
-  passed = CommandResult {
-    stdout: "3 questions in 2 groups: 0 problems, 0 groups unchecked.\nThe search was for electorates of up to 200 voters.\n",
-  }
+  expected = passed(
+    "3 questions in 2 groups: 0 problems, 0 groups unchecked.\nThe search was for electorates of up to 200 voters.\n"
+  )
 
-  with_draft(text, () => {
-    expect run_command("draft") == passed
-    expect run_command("-", input: text) == passed
-  })
+  expect run_on(text) == expected
+  scenarios.run(main, autostart: false, () => { expect run_command("-", input: text) == expected })
 }
 
 test "a draft that can't be read is refused" with scenarios {
-  with_draft("question a:\nstatement: a requires b", () => {
-    expect run_command("draft") == refused("line 2: there's no question named 'b'")
+  expect run_on("question a:\nstatement: a requires b")
+    == refused("line 2: there's no question named 'b'")
+  scenarios.run(main, autostart: false, () => {
     expect run_command("missing") == refused("\"missing\": no such file or folder")
     expect run_command("-", input: "# Nothing yet.") == refused("the draft has no questions")
     scenarios.write_file("binary", [0xff, 0xfe])
@@ -34,20 +25,22 @@ test "a draft that can't be read is refused" with scenarios {
   })
 }
 
+test "--help lists --full-size" with scenarios {
+  scenarios.run(main, autostart: false, () => {
+    expect run_command("--help").stdout.contains("\n  --full-size ")
+  })
+}
+
 test "a draft whose lines end with a carriage return is checked in full" with scenarios {
   text = "question a: A?\nquestion b: B?\nquestion c: C?\nstatement: a and b requires c\n"
-  with_draft(text, () => {
-    expect run_command("draft").exit_code == 1
-    expect run_command("-", input: text.replace("\n", "\r")) == run_command("draft")
-  })
+  expect run_on(text).exit_code == 1
+  expect run_on(text.replace("\n", "\r")) == run_on(text)
 }
 
 test "a word processor's line break doesn't hide a threshold" with scenarios {
   text = "question a:\nquestion b: B?\u{2028}threshold: at least 2/3\nstatement: a requires b"
-  with_draft(text, () => {
-    expect run_command("draft")
-      == refused("line 2: there's an unusual line break (U+2028), so retype it or remove it")
-  })
+  expect run_on(text)
+    == refused("line 2: there's an unusual line break (U+2028), so retype it or remove it")
 }
 
 test "the second option in a list isn't taken for a question of the same name" with scenarios {
@@ -60,14 +53,12 @@ test "the second option in a list isn't taken for a question of the same name" w
     statement: buses excludes funding is levy or charge
     """
 
-  with_draft(text, () => {
-    expect run_command("draft") == refused(
-      "line 6: 'charge' is an option of 'funding', so write 'funding is charge', or 'charge is yes' if you mean a question"
-    )
+  expect run_on(text) == refused(
+    "line 6: 'charge' is an option of 'funding', so write 'funding is charge', or 'charge is yes' if you mean a question"
+  )
 
-    spelled_out = text.replace("or charge", "or funding is charge")
-    expect run_command("-", input: spelled_out).exit_code == 0
-  })
+  spelled_out = text.replace("or charge", "or funding is charge")
+  expect run_on(spelled_out).exit_code == 0
 }
 
 test "each later vote that a condition depends on is reported once" with scenarios {
@@ -85,16 +76,13 @@ test "each later vote that a condition depends on is reported once" with scenari
 
     """
 
-  with_draft("question a:\nquestion b:\nask if: a or c or b is yes or c is no\nquestion c:", () => {
-    expect run_command("draft") == CommandResult { exit_code: 1, stdout: expected }
-  })
+  text = "question a:\nquestion b:\nask if: a or c or b is yes or c is no\nquestion c:"
+  expect run_on(text) == problems(expected)
 }
 
 test "a draft can't send commands to the terminal" with scenarios {
-  with_draft("question a\u{1b}[2J:\nask if: a\u{1b}[2J", () => {
-    printed = run_command("draft").stdout
-    expect printed.contains("a\u{FFFD}[2J") and not printed.contains("\u{1b}")
-  })
+  printed = run_on("question a\u{1b}[2J:\nask if: a\u{1b}[2J").stdout
+  expect printed.contains("a\u{FFFD}[2J") and not printed.contains("\u{1b}")
 }
 
 test "impossible options are reported with the lines behind them" with scenarios {
@@ -136,9 +124,7 @@ test "impossible options are reported with the lines behind them" with scenarios
 
     """
 
-  with_draft(text, () => {
-    expect run_command("draft") == CommandResult { exit_code: 1, stdout: expected }
-  })
+  expect run_on(text) == problems(expected)
 }
 
 test "a group that's too large is named, and doesn't pass" with scenarios {
@@ -151,17 +137,13 @@ test "a group that's too large is named, and doesn't pass" with scenarios {
 
     """
 
-  with_draft(chain(15) + "question other:", () => {
-    expect run_command("draft") == CommandResult { exit_code: 3, stdout: expected }
-  })
+  expect run_on(chain(15) + "question other:") == unchecked(expected)
 }
 
 test "later votes are reported even in a group that's too large" with scenarios {
-  with_draft("question first:\nask if: q100\n" + chain(100), () => {
-    run = run_command("draft")
-    expect run.exit_code == 1 and run.stdout.starts_with("LATER VOTE: asking first depends on q100")
-    expect run.stdout.contains("UNCHECKED: first, q1, ") and run.stdout.contains(" q99, q100\n")
-  })
+  run = run_on("question first:\nask if: q100\n" + chain(100))
+  expect run.exit_code == 1 and run.stdout.starts_with("LATER VOTE: asking first depends on q100")
+  expect run.stdout.contains("UNCHECKED: first, q1, ") and run.stdout.contains(" q99, q100\n")
 }
 
 test "a contradiction is shown with every vote" with scenarios {
@@ -190,9 +172,7 @@ test "a contradiction is shown with every vote" with scenarios {
 
     """
 
-  with_draft(text, () => {
-    expect run_command("draft") == CommandResult { exit_code: 1, stdout: expected }
-  })
+  expect run_on(text) == problems(expected)
 }
 
 test "a contradiction can run through a question that has no result" with scenarios {
@@ -229,15 +209,13 @@ test "a contradiction can run through a question that has no result" with scenar
 
     """
 
-  with_draft(text, () => {
-    expect run_command("draft --voters 5") == CommandResult { exit_code: 1, stdout: expected }
-    expect run_command("draft --voters 2").exit_code == 2
+  expect run_on(text, "--voters 5") == problems(expected)
+  expect run_on(text, "--voters 2").exit_code == 2
 
-    // Fewer voters can't contradict themselves, so nothing else quotes the unmet requirement.
-    fewer = run_command("draft --voters 4")
-    expect fewer.exit_code == 1 and fewer.stdout.starts_with("UNMET: 3 consistent voters")
-    expect fewer.stdout.contains("1 problem, 0 groups unchecked.")
-  })
+  // Fewer voters can't contradict themselves, so nothing else quotes the unmet requirement.
+  fewer = run_on(text, "--voters 4")
+  expect fewer.exit_code == 1 and fewer.stdout.starts_with("UNMET: 3 consistent voters")
+  expect fewer.stdout.contains("1 problem, 0 groups unchecked.")
 }
 
 test "by default, the search covers an assembly that can tell 66% from two thirds" with scenarios {
@@ -265,27 +243,16 @@ test "by default, the search covers an assembly that can tell 66% from two third
 
     """
 
-  with_draft(text, () => {
-    expect run_command("draft") == CommandResult { exit_code: 1, stdout: expected }
-  })
+  expect run_on(text) == problems(expected)
 }
 
 test "two questions aren't too large to examine for a whole assembly" with scenarios {
   // The park's opponents are a fifth at most, so they can't outvote each of four other sites.
-  with_draft(motion_and_sites(80, 5), () => {
-    expect run_command("draft --voters 100").exit_code == 0
+  expect run_on(motion_and_sites(80, 5), "--voters 100").exit_code == 0
 
-    // Six opponents can beat 54 voters who are spread over eleven sites.
-    run = run_command("- --voters 100", input: motion_and_sites(90, 12))
-    expect run.exit_code == 1 and run.stdout.starts_with("CONTRADICTION: 60 consistent voters")
-  })
-}
-
-// The report on a sound draft of two linked questions.
-fn passed_with(voters: Int) -> CommandResult {
-  CommandResult {
-    stdout: "2 questions in 1 group: 0 problems, 0 groups unchecked.\nThe search was for electorates of up to {voters} voters.\n",
-  }
+  // Six opponents can beat 54 voters who are spread over eleven sites.
+  run = run_on(motion_and_sites(90, 12), "--voters 100")
+  expect run.exit_code == 1 and run.stdout.starts_with("CONTRADICTION: 60 consistent voters")
 }
 
 test "a requirement is unmet if its question can be left undecided" with scenarios {
@@ -313,14 +280,10 @@ test "a requirement is unmet if its question can be left undecided" with scenari
 
     """
 
-  with_draft(text, () => {
-    expect run_command("draft") == CommandResult { exit_code: 1, stdout: expected }
-    expect run_command("draft --voters 4") == passed_with(4)
-    expect run_command(
-      "-",
-      input: text.replace("requires bonds is for", "excludes bonds is against"),
-    ) == passed_with(200)
-  })
+  expect run_on(text) == problems(expected)
+  expect run_on(text, "--voters 4") == pair_passed(4)
+  expect run_on(text.replace("requires bonds is for", "excludes bonds is against"))
+    == pair_passed(200)
 }
 
 test "each requirement on a question that can be skipped gets its own example" with scenarios {
@@ -366,9 +329,7 @@ test "each requirement on a question that can be skipped gets its own example" w
 
     """
 
-  with_draft(text, () => {
-    expect run_command("draft") == CommandResult { exit_code: 1, stdout: expected }
-  })
+  expect run_on(text) == problems(expected)
 }
 
 test "a tie leaves a requirement unmet, even if any option would do" with scenarios {
@@ -396,9 +357,7 @@ test "a tie leaves a requirement unmet, even if any option would do" with scenar
 
     """
 
-  with_draft(text, () => {
-    expect run_command("draft") == CommandResult { exit_code: 1, stdout: expected }
-  })
+  expect run_on(text) == problems(expected)
 }
 
 test "a statement that a contradiction quotes isn't reported as unmet too" with scenarios {
@@ -431,9 +390,7 @@ test "a statement that a contradiction quotes isn't reported as unmet too" with 
 
     """
 
-  with_draft(text, () => {
-    expect run_command("draft") == CommandResult { exit_code: 1, stdout: expected }
-  })
+  expect run_on(text) == problems(expected)
 }
 
 test "one abstention breaks a link between two majorities of votes cast" with scenarios {
@@ -461,9 +418,7 @@ test "one abstention breaks a link between two majorities of votes cast" with sc
 
     """
 
-  with_draft(text, () => {
-    expect run_command("draft") == CommandResult { exit_code: 1, stdout: expected }
-  })
+  expect run_on(text) == problems(expected)
 }
 
 test "a 60% motion that requires a majority one is contradicted with an abstention on each"
@@ -493,9 +448,7 @@ test "a 60% motion that requires a majority one is contradicted with an abstenti
 
     """
 
-  with_draft(text, () => {
-    expect run_command("draft") == CommandResult { exit_code: 1, stdout: expected }
-  })
+  expect run_on(text) == problems(expected)
 }
 
 test "a plain share is still of all voters" with scenarios {
@@ -522,9 +475,7 @@ test "a plain share is still of all voters" with scenarios {
 
     """
 
-  with_draft(text, () => {
-    expect run_command("--voters 99 draft") == CommandResult { exit_code: 1, stdout: expected }
-  })
+  expect run_on(text, "--voters 99") == problems(expected)
 }
 
 test "a missed quorum leaves a requirement unmet" with scenarios {
@@ -555,9 +506,7 @@ test "a missed quorum leaves a requirement unmet" with scenarios {
 
     """
 
-  with_draft(text, () => {
-    expect run_command("draft") == CommandResult { exit_code: 1, stdout: expected }
-  })
+  expect run_on(text) == problems(expected)
 }
 
 test "if everyone abstains, the fallback is adopted" with scenarios {
@@ -586,9 +535,7 @@ test "if everyone abstains, the fallback is adopted" with scenarios {
 
     """
 
-  with_draft(text, () => {
-    expect run_command("draft") == CommandResult { exit_code: 1, stdout: expected }
-  })
+  expect run_on(text) == problems(expected)
 }
 
 test "abstentions can give an option the most votes" with scenarios {
@@ -618,9 +565,7 @@ test "abstentions can give an option the most votes" with scenarios {
 
     """
 
-  with_draft(text, () => {
-    expect run_command("draft") == CommandResult { exit_code: 1, stdout: expected }
-  })
+  expect run_on(text) == problems(expected)
 }
 
 test "a link that abstentions break is mended by 'ask if', or by a higher threshold"
@@ -645,9 +590,7 @@ test "a link that abstentions break is mended by 'ask if', or by a higher thresh
 
     """
 
-  with_draft(text, () => {
-    expect run_command("draft") == CommandResult { exit_code: 0, stdout: expected }
-  })
+  expect run_on(text) == passed(expected)
 }
 
 test "a share of votes cast is refused unless the draft allows abstentions" with scenarios {
@@ -658,11 +601,9 @@ test "a share of votes cast is refused unless the draft allows abstentions" with
     statement: trams requires levy
     """
 
-  with_draft(text, () => {
-    expect run_command("draft") == refused(
-      "line 2: 'of votes cast' only matters if members abstain, so add a line like 'abstentions: at most 10%' above the first question"
-    )
-  })
+  expect run_on(text) == refused(
+    "line 2: 'of votes cast' only matters if members abstain, so add a line like 'abstentions: at most 10%' above the first question"
+  )
 }
 
 test "--full-size enlarges an example to --voters, or else to 200" with scenarios {
@@ -709,11 +650,8 @@ test "--full-size enlarges an example to --voters, or else to 200" with scenario
 
     """
 
-  with_draft(text, () => {
-    expect run_command("--voters 99 --full-size draft")
-      == CommandResult { exit_code: 1, stdout: of_99 }
-    expect run_command("--full-size draft") == CommandResult { exit_code: 1, stdout: of_200 }
-  })
+  expect run_on(text, "--voters 99 --full-size") == problems(of_99)
+  expect run_on(text, "--full-size") == problems(of_200)
 }
 
 test "--full-size rounds uneven columns, and leaves a full example alone" with scenarios {
@@ -756,12 +694,8 @@ test "--full-size rounds uneven columns, and leaves a full example alone" with s
 
     """
 
-  with_draft(text, () => {
-    expect run_command("--voters 99 --full-size draft")
-      == CommandResult { exit_code: 1, stdout: of_99 }
-    expect run_command("--voters 5 --full-size draft")
-      == CommandResult { exit_code: 1, stdout: of_5 }
-  })
+  expect run_on(text, "--voters 99 --full-size") == problems(of_99)
+  expect run_on(text, "--voters 5 --full-size") == problems(of_5)
 }
 
 test "--full-size enlarges an unmet requirement" with scenarios {
@@ -789,10 +723,7 @@ test "--full-size enlarges an unmet requirement" with scenarios {
 
     """
 
-  with_draft(text, () => {
-    expect run_command("--voters 1000 --full-size draft")
-      == CommandResult { exit_code: 1, stdout: expected }
-  })
+  expect run_on(text, "--voters 1000 --full-size") == problems(expected)
 }
 
 test "--full-size enlarges a column of abstentions" with scenarios {
@@ -820,10 +751,7 @@ test "--full-size enlarges a column of abstentions" with scenarios {
 
     """
 
-  with_draft(text, () => {
-    expect run_command("--voters 150 --full-size draft")
-      == CommandResult { exit_code: 1, stdout: expected }
-  })
+  expect run_on(text, "--voters 150 --full-size") == problems(expected)
 }
 
 test "--full-size changes nothing on a sound draft" with scenarios {
@@ -834,9 +762,7 @@ test "--full-size changes nothing on a sound draft" with scenarios {
     statement: trams requires levy
     """
 
-  with_draft(text, () => {
-    expect run_command("--full-size --voters 99 draft") == passed_with(99)
-  })
+  expect run_on(text, "--full-size --voters 99") == pair_passed(99)
 }
 
 test "--full-size shows a tie with 98 voters, since 99 would break it" with scenarios {
@@ -865,10 +791,7 @@ test "--full-size shows a tie with 98 voters, since 99 would break it" with scen
 
     """
 
-  with_draft(text, () => {
-    expect run_command("--voters 99 --full-size draft")
-      == CommandResult { exit_code: 1, stdout: expected }
-  })
+  expect run_on(text, "--voters 99 --full-size") == problems(expected)
 }
 
 test "--full-size says why a contradiction stops short" with scenarios {
@@ -896,10 +819,7 @@ test "--full-size says why a contradiction stops short" with scenarios {
 
     """
 
-  with_draft(text, () => {
-    expect run_command("--voters 99 --full-size draft")
-      == CommandResult { exit_code: 1, stdout: expected }
-  })
+  expect run_on(text, "--voters 99 --full-size") == problems(expected)
 }
 
 test "--full-size says why an unmet requirement stops short" with scenarios {
@@ -929,22 +849,12 @@ test "--full-size says why an unmet requirement stops short" with scenarios {
 
     """
 
-  with_draft(text, () => {
-    expect run_command("--voters 99 --full-size draft")
-      == CommandResult { exit_code: 1, stdout: expected }
-  })
+  expect run_on(text, "--voters 99 --full-size") == problems(expected)
 }
 
 test "--full-size leaves an unchecked group as it is" with scenarios {
-  with_draft(chain(15), () => {
-    expect run_command("--full-size draft") == run_command("draft")
-  })
-}
-
-test "--help lists --full-size" with scenarios {
-  with_draft("", () => {
-    expect run_command("--help").stdout.contains("\n  --full-size ")
-  })
+  text = chain(15)
+  expect run_on(text, "--full-size") == run_on(text)
 }
 
 test "a threshold or a statement isn't lost in a question's wording" with scenarios {
@@ -955,15 +865,12 @@ test "a threshold or a statement isn't lost in a question's wording" with scenar
     """
 
   advice = "so start a new line there, or reword it without the colon"
-  with_draft(text, () => {
-    expect run_command("draft")
-      == refused("line 2: the wording holds the label 'threshold:', {advice}")
+  expect run_on(text) == refused("line 2: the wording holds the label 'threshold:', {advice}")
 
-    meant = text.replace(" threshold", "\nthreshold")
-    expect run_command("-", input: meant).stdout.starts_with("CONTRADICTION: 5 ")
-    expect run_command("-", input: "question a:\nquestion b: B? statement: a requires b")
-      == refused("line 2: the wording holds the label 'statement:', {advice}")
-  })
+  meant = text.replace(" threshold", "\nthreshold")
+  expect run_on(meant).stdout.starts_with("CONTRADICTION: 5 ")
+  expect run_on("question a:\nquestion b: B? statement: a requires b")
+    == refused("line 2: the wording holds the label 'statement:', {advice}")
 }
 
 test "the threshold of a commented-out question doesn't go to the question above" with scenarios {
@@ -976,14 +883,12 @@ test "the threshold of a commented-out question doesn't go to the question above
     statement: trams requires levy
     """
 
-  with_draft(text, () => {
-    expect run_command("draft") == refused(
-      "line 5: 'threshold' is below the commented-out question 'charge', so comment it out too, or move it above line 4 if it's meant for 'trams'"
-    )
+  expect run_on(text) == refused(
+    "line 5: 'threshold' is below the commented-out question 'charge', so comment it out too, or move it above line 4 if it's meant for 'trams'"
+  )
 
-    meant = text.replace("charge:\n", "charge:\n# ")
-    expect run_command("-", input: meant).stdout.starts_with("CONTRADICTION: 5 ")
-  })
+  meant = text.replace("charge:\n", "charge:\n# ")
+  expect run_on(meant).stdout.starts_with("CONTRADICTION: 5 ")
 }
 
 test "'levy or charge is no' isn't taken for 'levy is yes or charge is no'" with scenarios {
@@ -995,15 +900,13 @@ test "'levy or charge is no' isn't taken for 'levy is yes or charge is no'" with
     statement: trams excludes levy or charge is no
     """
 
-  with_draft(text, () => {
-    expect run_command("draft") == refused(
-      "line 5: 'levy' is unclear before 'or charge is no', so write 'levy is no' or 'levy is yes'"
-    )
+  expect run_on(text) == refused(
+    "line 5: 'levy' is unclear before 'or charge is no', so write 'levy is no' or 'levy is yes'"
+  )
 
-    meant = text.replace("levy or", "levy is no or")
-    expect run_command("-", input: meant).stdout.starts_with("CONTRADICTION: 5 ")
-    expect run_command("-", input: text.replace("levy or", "levy is yes or")).exit_code == 0
-  })
+  meant = text.replace("levy or", "levy is no or")
+  expect run_on(meant).stdout.starts_with("CONTRADICTION: 5 ")
+  expect run_on(text.replace("levy or", "levy is yes or")).exit_code == 0
 }
 
 test "a sum of money isn't split into two options" with scenarios {
@@ -1015,13 +918,11 @@ test "a sum of money isn't split into two options" with scenarios {
     statement: a requires fee is not none
     """
 
-  with_draft(text, () => {
-    expect run_command("draft") == refused(
-      "line 3: a comma between two digits is unclear, so write one number like 2500 or 2.5, or two options like 2, 500"
-    )
+  expect run_on(text) == refused(
+    "line 3: a comma between two digits is unclear, so write one number like 2500 or 2.5, or two options like 2, 500"
+  )
 
-    expect run_command("-", input: text.replace("2,500", "2500")) == passed_with(200)
-  })
+  expect run_on(text.replace("2,500", "2500")) == pair_passed(200)
 }
 
 test "marks of direction aren't printed, and aren't part of a name" with scenarios {
@@ -1048,9 +949,7 @@ test "marks of direction aren't printed, and aren't part of a name" with scenari
 
     """
 
-  with_draft(text, () => {
-    expect run_command("draft") == CommandResult { exit_code: 1, stdout: expected }
-  })
+  expect run_on(text) == problems(expected)
 }
 
 test "other characters that change the direction of text are printed as U+FFFD" with scenarios {
@@ -1065,7 +964,6 @@ test "other characters that change the direction of text are printed as U+FFFD" 
     "\u{2068}",
     "\u{2069}",
   )
-  with_draft("question a{control}:\nask if: a{control}", () => {
-    expect run_command("draft").stdout.starts_with("LATER VOTE: asking a\u{FFFD} depends")
-  })
+  expect run_on("question a{control}:\nask if: a{control}").stdout
+    .starts_with("LATER VOTE: asking a\u{FFFD} depends")
 }
