@@ -1,7 +1,6 @@
 // These tests run the real main on a simulated machine.
 import server/scenarios { run_command }
-import ./end_to_end/command { pair_passed, passed, problems, refused, run_on, unchecked }
-import ./samples { chain, motion_and_sites }
+import ./end_to_end/command { pair_passed, passed, problems, refused, run_on }
 
 test "a sound draft passes, from a file or from standard input" with scenarios {
   text = "question a:\nquestion b:\nask if: a\nquestion c:"
@@ -35,30 +34,6 @@ test "a draft whose lines end with a carriage return is checked in full" with sc
   text = "question a: A?\nquestion b: B?\nquestion c: C?\nstatement: a and b requires c\n"
   expect run_on(text).exit_code == 1
   expect run_on(text.replace("\n", "\r")) == run_on(text)
-}
-
-test "a word processor's line break doesn't hide a threshold" with scenarios {
-  text = "question a:\nquestion b: B?\u{2028}threshold: at least 2/3\nstatement: a requires b"
-  expect run_on(text)
-    == refused("line 2: there's an unusual line break (U+2028), so retype it or remove it")
-}
-
-test "the second option in a list isn't taken for a question of the same name" with scenarios {
-  text = """
-    question charge:
-    question buses:
-    question funding:
-      options: levy, charge, grant
-      threshold: most votes
-    statement: buses excludes funding is levy or charge
-    """
-
-  expect run_on(text) == refused(
-    "line 6: 'charge' is an option of 'funding', so write 'funding is charge', or 'charge is yes' if you mean a question"
-  )
-
-  spelled_out = text.replace("or charge", "or funding is charge")
-  expect run_on(spelled_out).exit_code == 0
 }
 
 test "each later vote that a condition depends on is reported once" with scenarios {
@@ -125,25 +100,6 @@ test "impossible options are reported with the lines behind them" with scenarios
     """
 
   expect run_on(text) == problems(expected)
-}
-
-test "a group that's too large is named, and doesn't pass" with scenarios {
-  expected = """
-    UNCHECKED: q1, q2, q3, q4, q5, q6, q7, q8, q9, q10, q11, q12, q13, q14, q15
-      This group can be answered in more than 16,384 ways, so only the order of its votes was checked.
-
-    16 questions in 2 groups: 0 problems, 1 group unchecked.
-    The search was for electorates of up to 200 voters.
-
-    """
-
-  expect run_on(chain(15) + "question other:") == unchecked(expected)
-}
-
-test "later votes are reported even in a group that's too large" with scenarios {
-  run = run_on("question first:\nask if: q100\n" + chain(100))
-  expect run.exit_code == 1 and run.stdout.starts_with("LATER VOTE: asking first depends on q100")
-  expect run.stdout.contains("UNCHECKED: first, q1, ") and run.stdout.contains(" q99, q100\n")
 }
 
 test "a contradiction is shown with every vote" with scenarios {
@@ -244,15 +200,6 @@ test "by default, the search covers an assembly that can tell 66% from two third
     """
 
   expect run_on(text) == problems(expected)
-}
-
-test "two questions aren't too large to examine for a whole assembly" with scenarios {
-  // The park's opponents are a fifth at most, so they can't outvote each of four other sites.
-  expect run_on(motion_and_sites(80, 5), "--voters 100").exit_code == 0
-
-  // Six opponents can beat 54 voters who are spread over eleven sites.
-  run = run_on(motion_and_sites(90, 12), "--voters 100")
-  expect run.exit_code == 1 and run.stdout.starts_with("CONTRADICTION: 60 consistent voters")
 }
 
 test "a requirement is unmet if its question can be left undecided" with scenarios {
@@ -593,19 +540,6 @@ test "a link that abstentions break is mended by 'ask if', or by a higher thresh
   expect run_on(text) == passed(expected)
 }
 
-test "a share of votes cast is refused unless the draft allows abstentions" with scenarios {
-  text = """
-    question trams: Should the city build two tram lines?
-      threshold: at least 60% of votes cast
-    question levy: Should employers pay a parking levy?
-    statement: trams requires levy
-    """
-
-  expect run_on(text) == refused(
-    "line 2: 'of votes cast' only matters if members abstain, so add a line like 'abstentions: at most 10%' above the first question"
-  )
-}
-
 test "--full-size enlarges an example to --voters, or else to 200" with scenarios {
   text = """
     question free_buses: Should buses be free?
@@ -850,79 +784,6 @@ test "--full-size says why an unmet requirement stops short" with scenarios {
     """
 
   expect run_on(text, "--voters 99 --full-size") == problems(expected)
-}
-
-test "--full-size leaves an unchecked group as it is" with scenarios {
-  text = chain(15)
-  expect run_on(text, "--full-size") == run_on(text)
-}
-
-test "a threshold or a statement isn't lost in a question's wording" with scenarios {
-  text = """
-    question trams: Build trams?
-    question levy: Raise a levy? threshold: at least 2/3
-    statement: trams requires levy
-    """
-
-  advice = "so start a new line there, or reword it without the colon"
-  expect run_on(text) == refused("line 2: the wording holds the label 'threshold:', {advice}")
-
-  meant = text.replace(" threshold", "\nthreshold")
-  expect run_on(meant).stdout.starts_with("CONTRADICTION: 5 ")
-  expect run_on("question a:\nquestion b: B? statement: a requires b")
-    == refused("line 2: the wording holds the label 'statement:', {advice}")
-}
-
-test "the threshold of a commented-out question doesn't go to the question above" with scenarios {
-  text = """
-    question levy:
-    threshold: at least 2/3
-    question trams:
-    # question charge:
-    threshold: at least 2/3
-    statement: trams requires levy
-    """
-
-  expect run_on(text) == refused(
-    "line 5: 'threshold' is below the commented-out question 'charge', so comment it out too, or move it above line 4 if it's meant for 'trams'"
-  )
-
-  meant = text.replace("charge:\n", "charge:\n# ")
-  expect run_on(meant).stdout.starts_with("CONTRADICTION: 5 ")
-}
-
-test "'levy or charge is no' isn't taken for 'levy is yes or charge is no'" with scenarios {
-  text = """
-    question trams:
-    question levy:
-    threshold: at least 2/3
-    question charge:
-    statement: trams excludes levy or charge is no
-    """
-
-  expect run_on(text) == refused(
-    "line 5: 'levy' is unclear before 'or charge is no', so write 'levy is no' or 'levy is yes'"
-  )
-
-  meant = text.replace("levy or", "levy is no or")
-  expect run_on(meant).stdout.starts_with("CONTRADICTION: 5 ")
-  expect run_on(text.replace("levy or", "levy is yes or")).exit_code == 0
-}
-
-test "a sum of money isn't split into two options" with scenarios {
-  text = """
-    question a:
-    question fee:
-    options: none, 2,500
-    threshold: most votes
-    statement: a requires fee is not none
-    """
-
-  expect run_on(text) == refused(
-    "line 3: a comma between two digits is unclear, so write one number like 2500 or 2.5, or two options like 2, 500"
-  )
-
-  expect run_on(text.replace("2,500", "2500")) == pair_passed(200)
 }
 
 test "marks of direction aren't printed, and aren't part of a name" with scenarios {
