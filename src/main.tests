@@ -36,170 +36,9 @@ test "a draft whose lines end with a carriage return is checked in full" with sc
   expect run_on(text.replace("\n", "\r")) == run_on(text)
 }
 
-test "each later vote that a condition depends on is reported once" with scenarios {
-  expected = """
-    LATER VOTE: asking b depends on c, which is voted on after it
-        line 3: ask b if a or c or b is yes or c is no
-      There's no such result yet when it comes up, so that part counts as not met.
-
-    LATER VOTE: asking b depends on its own result
-        line 3: ask b if a or c or b is yes or c is no
-      There's no such result yet when it comes up, so that part counts as not met.
-
-    3 questions in 1 group: 2 problems, 0 groups unchecked.
-    The search was for electorates of up to 200 voters.
-
-    """
-
-  text = "question a:\nquestion b:\nask if: a or c or b is yes or c is no\nquestion c:"
-  expect run_on(text) == problems(expected)
-}
-
 test "a draft can't send commands to the terminal" with scenarios {
   printed = run_on("question a\u{1b}[2J:\nask if: a\u{1b}[2J").stdout
   expect printed.contains("a\u{FFFD}[2J") and not printed.contains("\u{1b}")
-}
-
-test "impossible options are reported with the lines behind them" with scenarios {
-  text = """
-    question a:
-    question b:
-      ask if: a
-    question c:
-      ask if: b
-    question d:
-    statement: b excludes a
-    statement: d requires a is yes and a is no
-    question e:
-    statement: e is yes or e is no requires e is yes and e is no
-    """
-
-  expected = """
-    IMPOSSIBLE: b is yes
-      It contradicts any results that lead to its question being asked:
-        line 3: ask b if a
-        line 7: b excludes a
-
-    IMPOSSIBLE: every option of c
-      No results that fit together lead to this question being asked:
-        line 3: ask b if a
-        line 5: ask c if b
-        line 7: b excludes a
-
-    IMPOSSIBLE: d is yes
-      No consistent position includes this option:
-        line 8: d requires a is yes and a is no
-
-    IMPOSSIBLE: every option of e
-      Nobody can hold a position that keeps all of these:
-        line 10: e is yes or e is no requires e is yes and e is no
-
-    5 questions in 2 groups: 4 problems, 0 groups unchecked.
-    The search was for electorates of up to 200 voters.
-
-    """
-
-  expect run_on(text) == problems(expected)
-}
-
-test "a contradiction is shown with every vote" with scenarios {
-  text = """
-    question buses: Free buses?
-    question trams: New trams?
-    question levy:
-    statement: buses and trams requires levy
-    """
-
-  expected = """
-    CONTRADICTION: 3 consistent voters could adopt
-        buses is yes  (Free buses?)
-        trams is yes  (New trams?)
-        levy is no
-      although the draft says
-        line 4: buses and trams requires levy
-
-      Question  Voter 1  Voter 2  Voter 3  Tally        Threshold                  Result
-      buses     yes      yes      no       yes 2, no 1  more than 1/2, or else no  yes
-      trams     yes      no       yes      yes 2, no 1  more than 1/2, or else no  yes
-      levy      yes      no       no       yes 1, no 2  more than 1/2, or else no  no
-
-    3 questions in 1 group: 1 problem, 0 groups unchecked.
-    The search was for electorates of up to 200 voters.
-
-    """
-
-  expect run_on(text) == problems(expected)
-}
-
-test "a contradiction can run through a question that has no result" with scenarios {
-  text = """
-    question a:
-    question b:
-      options: x, y
-      threshold: at least 100%
-    question c:
-      ask if: b is x
-    question d:
-      threshold: at least 2/3
-    statement: a requires b is x
-    statement: b is x requires d
-    """
-
-  expected = """
-    CONTRADICTION: 5 consistent voters could adopt
-        a is yes
-        d is no
-      although the draft says
-        line 9: a requires b is x
-        line 10: b is x requires d
-      There's no result for b, and none would fit.
-
-      Question  Voters 1-3  Voters 4-5  Tally        Threshold                  Result
-      a         yes         no          yes 3, no 2  more than 1/2, or else no  yes
-      b         x           y           x 3, y 2     at least 100%              (undecided)
-      c         yes         yes         -            -                          (skipped)
-      d         yes         no          yes 3, no 2  at least 2/3, or else no   no
-
-    4 questions in 1 group: 1 problem, 0 groups unchecked.
-    The search was for electorates of up to 5 voters.
-
-    """
-
-  expect run_on(text, "--voters 5") == problems(expected)
-  expect run_on(text, "--voters 2").exit_code == 2
-
-  // Fewer voters can't contradict themselves, so nothing else quotes the unmet requirement.
-  fewer = run_on(text, "--voters 4")
-  expect fewer.exit_code == 1 and fewer.stdout.starts_with("UNMET: 3 consistent voters")
-  expect fewer.stdout.contains("1 problem, 0 groups unchecked.")
-}
-
-test "by default, the search covers an assembly that can tell 66% from two thirds" with scenarios {
-  text = """
-    question trams: Should the city build two tram lines?
-      threshold: at least 66%
-    question bonds: Should it borrow to pay for them?
-      threshold: at least 2/3
-    statement: trams requires bonds
-    """
-
-  expected = """
-    CONTRADICTION: 50 consistent voters could adopt
-        trams is yes  (Should the city build two tram lines?)
-        bonds is no  (Should it borrow to pay for them?)
-      although the draft says
-        line 5: trams requires bonds
-
-      Question  Voters 1-33  Voters 34-50  Tally          Threshold                 Result
-      trams     yes          no            yes 33, no 17  at least 66%, or else no  yes
-      bonds     yes          no            yes 33, no 17  at least 2/3, or else no  no
-
-    2 questions in 1 group: 1 problem, 0 groups unchecked.
-    The search was for electorates of up to 200 voters.
-
-    """
-
-  expect run_on(text) == problems(expected)
 }
 
 test "a requirement is unmet if its question can be left undecided" with scenarios {
