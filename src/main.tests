@@ -37,6 +37,36 @@ test "a draft whose lines end with a carriage return is checked in full" with sc
   expect run_on(text.replace("\n", "\r")) == run_on(text)
 }
 
+test "a draft from Windows is read in any letter case, and quoted as it was typed" with scenarios {
+  text = """
+    \u{FEFF}# Saved on Windows.
+    Default Threshold: At Least 2/3
+    QUESTION Trams: Phase two: build trams?
+    \tThreshold: More than 1/2
+    Question Levy: Raise a levy?
+    Statement: TRAMS Requires levy
+
+    """
+
+  expected = """
+    CONTRADICTION: 5 consistent voters could adopt
+        Trams is yes  (Phase two: build trams?)
+        Levy is no  (Raise a levy?)
+      although the draft says
+        line 6: TRAMS Requires levy
+
+      Question  Voters 1-3  Voters 4-5  Tally        Threshold                  Result
+      Trams     yes         no          yes 3, no 2  More than 1/2, or else no  yes
+      Levy      yes         no          yes 3, no 2  At Least 2/3, or else no   no
+
+    2 questions in 1 group: 1 problem, 0 groups unchecked.
+    The search was for electorates of up to 200 voters.
+
+    """
+
+  expect run_on(text.replace("\n", "\r\n")) == problems(expected)
+}
+
 test "marks of direction aren't printed, and aren't part of a name" with scenarios {
   text = """
     \u{200F}question trams: לבנות?\u{200F}

@@ -106,3 +106,22 @@ test "'levy or charge is no' isn't taken for 'levy is yes or charge is no'" with
   expect run_on(meant).stdout.starts_with("CONTRADICTION: 5 ")
   expect run_on(text.replace("levy or", "levy is yes or")).exit_code == 0
 }
+
+test "'and' is unclear after 'excludes'" with scenarios {
+  text =
+    "question trams:\nquestion levy:\nquestion charge:\nstatement: trams excludes levy and charge\n"
+  expect run_on(text) == refused(
+    "line 4: 'and' is unclear after 'excludes': use 'or' to exclude each, or parentheses to exclude only the combination"
+  )
+}
+
+test "a wrong label is reported before a wrong name that's above it" with scenarios {
+  text = """
+    statement: trams requires lvey
+    question trams:
+    question levy:
+      treshold: at least 2/3
+    """
+
+  expect run_on(text) == refused("line 4: there's no label 'treshold'")
+}

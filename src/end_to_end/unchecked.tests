@@ -1,7 +1,7 @@
 // Groups that are too large to examine. The searches that stop early are in budget.tests.
 import server/scenarios
 import /src/samples { chain, motion_and_sites }
-import ./command { run_on, unchecked }
+import ./command { problems, run_on, unchecked }
 
 test "a group that's too large is named, and doesn't pass" with scenarios {
   expected = """
@@ -20,6 +20,24 @@ test "later votes are reported even in a group that's too large" with scenarios 
   run = run_on("question first:\nask if: q100\n" + chain(100))
   expect run.exit_code == 1 and run.stdout.starts_with("LATER VOTE: asking first depends on q100")
   expect run.stdout.contains("UNCHECKED: first, q1, ") and run.stdout.contains(" q99, q100\n")
+}
+
+test "a problem in one group sets the exit code, though another is unchecked" with scenarios {
+  text = chain(15) + "question levy:\nquestion trams:\n  ask if: levy or trams\n"
+  expected = """
+    LATER VOTE: asking trams depends on its own result
+        line 32: ask trams if levy or trams
+      There's no such result yet when it comes up, so that part counts as not met.
+
+    UNCHECKED: q1, q2, q3, q4, q5, q6, q7, q8, q9, q10, q11, q12, q13, q14, q15
+      This group can be answered in more than 16,384 ways, so only the order of its votes was checked.
+
+    17 questions in 2 groups: 1 problem, 1 group unchecked.
+    The search was for electorates of up to 200 voters.
+
+    """
+
+  expect run_on(text) == problems(expected)
 }
 
 test "--full-size leaves an unchecked group as it is" with scenarios {
