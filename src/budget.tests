@@ -2,7 +2,7 @@
 import ./draft
 import ./report
 import ./review
-import ./samples { chain }
+import ./samples { chain, dilemma, motion_and_sites }
 
 test "a group whose search runs out of steps is named as unchecked" {
   reviews = review.review_ballot(draft.read_ballot(chain(3)), 25, steps: 10)
@@ -36,4 +36,33 @@ test "unmet requirements are reported even if the search for contradictions stop
   expect printed.starts_with("UNMET: 3 consistent voters")
     and printed.contains("The search for contradictions grew too large")
     and printed.contains("1 problem, 1 group unchecked.")
+}
+
+// The fewest steps with which a draft's searches both finish, for up to 25 voters.
+fn steps_needed(text: Str) -> Size {
+  whole = draft.read_ballot(text)
+  var too_few: Size = 0, enough: Size = 1_000_000
+  while enough - too_few > 1 {
+    steps = (too_few + enough) / 2
+    if review.review_ballot(whole, 25, steps).any(reviewed => reviewed.is_unchecked()) {
+      too_few = steps
+    } else {
+      enough = steps
+    }
+  }
+
+  enough
+}
+
+const tie = "question a:\nquestion b:\noptions: x, y, z\nthreshold: most votes\nstatement: a requires b is x or b is not x"
+const abstaining = "abstentions: at most 1/3\n"
+
+// If these numbers change, so does where a large search stops, and which groups are unchecked.
+test steps_needed {
+  dilemma                              => 2031
+  abstaining + dilemma                 => 2262
+  motion_and_sites(70, 4)              => 22_918
+  abstaining + motion_and_sites(70, 4) => 13_270
+  tie                                  => 35_188
+  abstaining + tie                     => 40_592
 }

@@ -158,3 +158,13 @@ test "only the name that's directly before the comparison can be unclear" {
   expect refusal("a requires a or b is not yes")
     == "'a' is unclear before 'or b is not yes', so write 'a is not yes' or 'a is yes'"
 }
+
+test "of several faults in one statement, just one is reported" {
+  expect refusal("a or b is no and c requires b").starts_with("'a' is unclear before")
+  expect refusal("b is no or a and b is no requires c").starts_with("'and' and 'or' are mixed")
+  expect refusal("a excludes a and b b").starts_with("expected the end of the line")
+  expect refusal("a or größe is low or mid and b requires b").starts_with("'mid' is an option")
+
+  // Here the name before the comparison is unclear too.
+  expect refusal("a or b is no or yes requires b").starts_with("'yes' is an option")
+}

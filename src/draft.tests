@@ -97,6 +97,49 @@ test "mistakes are refused with their line" {
     == "4: 'most votes' can't go with the 'otherwise' of 'a'"
 }
 
+test "of several mistakes, the one from the earliest stage of reading is reported" {
+  // Each wrong line comes with a right one, in the order in which they're reported.
+  mends: List<(Text, Text)> = [
+    ("default threshold: lots", "default threshold: at least 2/3"),
+    ("treshold: most votes", "# No label"),
+    ("question c: Why?\u{2028}More", "question c:"),
+    ("options: yes", "options: yes, no"),
+    ("otherwise: maybe", "otherwise: no"),
+    ("quorum: some", "# No quorum"),
+    ("threshold: some", "# No threshold"),
+    ("default quorum: at least 1/2", "# No default"),
+    ("threshold: at least 60% of votes cast", "threshold: most votes"),
+    ("quorum: at least 3/4", "# No quorum"),
+    ("ask if: d", "ask if: b"),
+    ("statement: a requires d", "statement: a requires b"),
+  ]
+
+  var lines: List<Text> = [
+    "statement: a requires d",
+    "default quorum: at least 1/2",
+    "default threshold: lots",
+    "question a:",
+    "ask if: d",
+    "quorum: at least 3/4",
+    "threshold: at least 60% of votes cast",
+    "question b:",
+    "threshold: some",
+    "quorum: some",
+    "otherwise: maybe",
+    "options: yes",
+    "treshold: most votes",
+    "question c: Why?\u{2028}More",
+  ]
+
+  for (wrong, right) in mends {
+    at = lines.find(wrong) else panic("the draft has each wrong line")
+    expect refusal(lines.join("\n")).starts_with("{at + 1}: ")
+    lines[at] = right
+  }
+
+  expect refusal(lines.join("\n")) == "accepted"
+}
+
 const abstaining_draft = """
   default quorum: at least 3/4
   default threshold: more than 1/2 of votes cast
@@ -181,6 +224,13 @@ test "no line of any kind is lost by being typed after a wording" (seed: Int) {
     expect refusal("question x:\nquestion y:{start}{retyped(edit rng, label)}:{value}")
       .starts_with("2: the wording holds the label ")
   }
+}
+
+test "a refused wording names just one label, even if its words could be two" {
+  start = "1: the wording holds the label"
+  expect refusal("question a: Default Quorum: 1/2").starts_with("{start} 'default quorum:'")
+  expect refusal("question a: question Quorum: Why?").starts_with("{start} 'quorum:'")
+  expect refusal("question a: Why?QUESTION Levy: Why?").starts_with("{start} 'question Levy:'")
 }
 
 test "a wording with no label in it is kept, whatever its colons" {
