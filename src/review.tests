@@ -77,12 +77,12 @@ fn expect_unmet_once(modeled: Model, reviewed: Review) {
 }
 
 // Expects the review to find all that these electorates show, which include every one of size 1.
-// Returns the sizes of the contradictions, in the order of the search.
+// Returns the review of each group.
 fn expect_nothing_missed(
   modeled: Model,
   most_voters: MaxVoters,
   results_by_size: Map<Int, Set<List<Int>>>,
-) -> List<Int> {
+) -> List<Review> {
   reviews = review_ballot(read_ballot(modeled.draft()), most_voters)
   expect not reviews.any(reviewed => reviewed.is_unchecked())
   for reviewed in reviews { expect_unmet_once(modeled, reviewed) }
@@ -96,7 +96,7 @@ fn expect_nothing_missed(
   has_no_position =
     reviews.any(reviewed => reviewed.impossible.any(found => found.obstacle is :no_position))
   expect has_no_position == modeled.consistent_positions().is_empty()
-  if has_no_position { return [] }
+  if has_no_position { return reviews }
 
   var never_adopted = Set<Text>(), seen = Set<List<Int>>()
   for at, item in modeled.items {
@@ -116,18 +116,34 @@ fn expect_nothing_missed(
   }
 
   expect called_impossible(reviews) == never_adopted
-
   reviews
-    .flat_map(reviewed => reviewed.examples.map(found => Int(found.voters.size)))
-    .sorted_by(size => turn_of(size))
 }
 
-// The same with every electorate, which also shows that no example is made up.
-fn compare_with_model(modeled: Model, most_voters: MaxVoters = 5) -> List<Int> {
+// The number of voters in each example of either kind, in the order of the search.
+data Sizes { contradictions: List<Int> = [], unmet: List<Int> = [] }
+
+fn sizes_of(examples: [Example]) -> List<Int> {
+  examples.map(found => Int(found.voters.size)).sorted_by(size => turn_of(size))
+}
+
+// Compares the review with every electorate, so that no example is missed and none is made up.
+fn compare_with_model(modeled: Model, most_voters: MaxVoters = 5) -> Sizes {
   results_by_size = modeled.results_by_size(most_voters)
-  sizes = expect_nothing_missed(modeled, most_voters, results_by_size)
-  expect sizes.all(size => results_by_size[size].any(results => not modeled.fits_together(results)))
-  sizes
+  reviews = expect_nothing_missed(modeled, most_voters, results_by_size)
+  if modeled.consistent_positions().is_empty() { return Sizes {} }
+
+  contradicting = reviews.flat_map(reviewed => reviewed.examples)
+  for found in contradicting {
+    expect results_by_size[found.voters.size].any(results => not modeled.fits_together(results))
+  }
+
+  left_unmet = reviews.flat_map(reviewed => reviewed.unmet)
+  for found in left_unmet {
+    rule = modeled.rule_on(found.statements[0].source.line)
+    expect results_by_size[found.voters.size].any(results => modeled.leaves_unmet(rule, results))
+  }
+
+  Sizes { contradictions: sizes_of(contradicting), unmet: sizes_of(left_unmet) }
 }
 
 test "later votes, impossible options and contradictions match the model" (seed: Int) {
@@ -139,7 +155,7 @@ test "the drawn ballots include safe ones, and ones that need each size of elect
   set_time_limit(120s)
   var first_sizes = Set<Int?>()
   for seed in 0..500 {
-    first_sizes.add(compare_with_model(random_model(seed)).first())
+    first_sizes.add(compare_with_model(random_model(seed)).contradictions.first())
   }
 
   expect first_sizes == Set.of([none, some(2), some(3), some(4), some(5)])
@@ -147,21 +163,28 @@ test "the drawn ballots include safe ones, and ones that need each size of elect
 
 test "ballots with several separate contradictions get an example of each" {
   set_time_limit(120s)
-  drawn = numbers(200).map(seed => compare_with_model(realistic_model(seed, [2, 2, 2, 2], 3)))
+  drawn = numbers(200)
+    .map(seed => compare_with_model(realistic_model(seed, [2, 2, 2, 2], 3)).contradictions)
   expect drawn.count(sizes => sizes.size == 2) >= 20 and drawn.count(sizes => sizes.size > 2) >= 5
 }
 
 test "three questions match the model on every electorate of up to 25 voters" {
   set_time_limit(120s)
-  drawn = numbers(40)
-    .map(seed => compare_with_model(realistic_model(seed, [2, 2, 2], 2).with_close_bars(seed), 25))
+  drawn = numbers(40).map(seed => {
+    modeled = realistic_model(seed, [2, 2, 2], 2).with_close_bars(seed)
+    compare_with_model(modeled, 25).contradictions
+  })
+
   expect drawn.any(sizes => sizes.is_empty()) and drawn.any(sizes => sizes.any(size => size > 15))
 }
 
 test "two questions match the model on every electorate of up to 100 voters" {
   set_time_limit(120s)
-  drawn = numbers(30)
-    .map(seed => compare_with_model(realistic_model(seed, [2, 2], 1).with_close_bars(seed), 100))
+  drawn = numbers(30).map(seed => {
+    modeled = realistic_model(seed, [2, 2], 1).with_close_bars(seed)
+    compare_with_model(modeled, 100).contradictions
+  })
+
   expect drawn.any(sizes => sizes.is_empty()) and drawn.any(sizes => sizes.any(size => size > 25))
 }
 
@@ -206,31 +229,15 @@ test "a short ballot with high thresholds and many options is examined in full" 
   _ = expect_nothing_missed(modeled, 1000, modeled.drawn_results_by_size(100, seed))
 }
 
-// Returns the sizes of the examples of unmet requirements, which have to be just the model's.
-fn compare_unmet_with_model(modeled: Model, most_voters: MaxVoters = 5) -> List<Int> {
-  results_by_size = modeled.results_by_size(most_voters)
-  _ = expect_nothing_missed(modeled, most_voters, results_by_size)
-  if modeled.consistent_positions().is_empty() { return [] }
-
-  examples =
-    review_ballot(read_ballot(modeled.draft()), most_voters).flat_map(reviewed => reviewed.unmet)
-  for found in examples {
-    rule = modeled.rule_on(found.statements[0].source.line)
-    expect results_by_size[found.voters.size].any(results => modeled.leaves_unmet(rule, results))
-  }
-
-  examples.map(found => Int(found.voters.size))
-}
-
 test "unmet requirements match the model" (seed: Int) {
-  _ = compare_unmet_with_model(random_model(seed).with_open_questions())
-  _ = compare_unmet_with_model(realistic_model(seed, [2, 3, 2], 2).with_open_questions())
+  _ = compare_with_model(random_model(seed).with_open_questions())
+  _ = compare_with_model(realistic_model(seed, [2, 3, 2], 2).with_open_questions())
 }
 
 test "the drawn ballots include unmet requirements that need each size of electorate" {
   set_time_limit(120s)
   drawn =
-    numbers(300).map(seed => compare_unmet_with_model(random_model(seed).with_open_questions()))
+    numbers(300).map(seed => compare_with_model(random_model(seed).with_open_questions()).unmet)
   expect Set.of(drawn.flat_map(sizes => sizes)) == Set.of([2, 3, 4, 5])
   expect drawn.any(sizes => sizes.is_empty()) and drawn.any(sizes => sizes.size > 1)
 }
@@ -239,7 +246,7 @@ test "unmet requirements on two questions match the model for up to 100 voters" 
   set_time_limit(120s)
   drawn = numbers(30).flat_map(seed => {
     modeled = realistic_model(seed, [2, 2], 1).with_close_bars(seed).with_open_questions()
-    compare_unmet_with_model(modeled, 100)
+    compare_with_model(modeled, 100).unmet
   })
 
   expect drawn.any(size => size > 25)
@@ -253,14 +260,9 @@ test "a longer ballot whose questions can be undecided is examined in full" (see
   }
 }
 
-// Returns the sizes of the contradictions and of the unmet requirements.
-fn compare_both_with_model(modeled: Model, most_voters: MaxVoters) -> (List<Int>, List<Int>) {
-  (compare_with_model(modeled, most_voters), compare_unmet_with_model(modeled, most_voters))
-}
-
 test "both searches match the model, however the voters abstain" (seed: Int) {
   for modeled in [random_model(seed), realistic_model(seed, [2, 3, 2], 2).with_open_questions()] {
-    _ = compare_both_with_model(modeled.with_abstentions(seed, many_abstain), 5)
+    _ = compare_with_model(modeled.with_abstentions(seed, many_abstain), 5)
   }
 }
 
@@ -268,12 +270,12 @@ test "with abstentions, the drawn ballots include safe ones, and faults that nee
   set_time_limit(120s)
   drawn = numbers(200).flat_map(seed => {
     modeled = random_model(seed).with_abstentions(seed, many_abstain)
-    [modeled, modeled.with_open_questions()].map(variant => compare_both_with_model(variant, 5))
+    [modeled, modeled.with_open_questions()].map(variant => compare_with_model(variant, 5))
   })
 
-  expect Set.of(drawn.flat_map(sizes => sizes.0)) == Set.of([2, 3, 4, 5])
-  expect Set.of(drawn.flat_map(sizes => sizes.1)) == Set.of([2, 3, 4, 5])
-  expect drawn.has(([], []))
+  expect Set.of(drawn.flat_map(sizes => sizes.contradictions)) == Set.of([2, 3, 4, 5])
+  expect Set.of(drawn.flat_map(sizes => sizes.unmet)) == Set.of([2, 3, 4, 5])
+  expect drawn.has(Sizes {})
 }
 
 test "abstentions among several rivals match the model for up to 12 voters" {
@@ -282,11 +284,11 @@ test "abstentions among several rivals match the model for up to 12 voters" {
     modeled = realistic_model(seed, [4, 2], 2)
       .with_high_bars(seed)
       .with_abstentions(seed, [(1, 7), (1, 4), (1, 3)])
-    [modeled, modeled.with_open_questions()].map(variant => compare_both_with_model(variant, 12))
+    [modeled, modeled.with_open_questions()].map(variant => compare_with_model(variant, 12))
   })
 
-  expect drawn.any(sizes => sizes.0.any(size => size > 6))
-    and drawn.any(sizes => sizes.1.any(size => size > 6))
+  expect drawn.any(sizes => sizes.contradictions.any(size => size > 6))
+    and drawn.any(sizes => sizes.unmet.any(size => size > 6))
 }
 
 test "a few abstentions on two questions match the model for up to 60 voters" {
@@ -294,11 +296,11 @@ test "a few abstentions on two questions match the model for up to 60 voters" {
   drawn = numbers(30).flat_map(seed => {
     modeled =
       realistic_model(seed, [2, 2], 1).with_close_bars(seed).with_abstentions(seed, few_abstain)
-    [modeled, modeled.with_open_questions()].map(variant => compare_both_with_model(variant, 60))
+    [modeled, modeled.with_open_questions()].map(variant => compare_with_model(variant, 60))
   })
 
-  expect drawn.any(sizes => sizes.0.any(size => size > 15))
-    and drawn.any(sizes => sizes.1.any(size => size > 15))
+  expect drawn.any(sizes => sizes.contradictions.any(size => size > 15))
+    and drawn.any(sizes => sizes.unmet.any(size => size > 15))
 }
 
 test "a dozen motions are examined in full for 200 voters, with a tenth abstaining" (seed: Int) {
