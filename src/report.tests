@@ -66,15 +66,38 @@ fn printed_votes(modeled: Model, rows: [List<Text>], columns: Int) -> List<List<
   blocs
 }
 
-// Adds up the printed votes. Those of each column have to belong to a consistent position.
-fn recounted(modeled: Model, group: [Int], blocs: [List<Int>], sizes: [Int]) -> model.Tallies {
+// The questions of a printed table, and the votes and the size of each of its columns.
+data Columns { group: List<Int>, blocs: List<List<Int>>, sizes: List<Int> }
+
+// `counts` has what each row says under Tally, Threshold and Result.
+data Table { columns: Columns, counts: List<List<Text>> }
+
+fn read_table(modeled: Model, printed: Str) -> Table {
+  rows = printed.lines().map(row => cells(row))
+  tally_column = rows[0].size - 3
+  expect rows[0][0] == "Question" and rows[0][tally_column..] == ["Tally", "Threshold", "Result"]
+
+  sizes = bloc_sizes(rows[0][1..tally_column])
+  Table {
+    columns: Columns {
+      group: rows[1..].map(row => index_of(row[0])),
+      blocs: printed_votes(modeled, rows[1..], sizes.size),
+      sizes,
+    },
+    counts: rows[1..].map(row => copy row[tally_column..]),
+  }
+}
+
+// Adds up the columns' votes. Returns none if a question has too many abstentions.
+fn recounted(modeled: Model, shown: Columns) -> model.Tallies? {
   var tallies = modeled.no_votes()
-  for column, votes in blocs {
-    expect modeled.can_keep(modeled.rules_on(group), votes)
-    tallies = with_votes(tallies, votes, sizes[column])
+  for column, votes in shown.blocs { tallies = with_votes(tallies, votes, shown.sizes[column]) }
+
+  voters = shown.sizes.sum()
+  if shown.group.any(at => voters - tallies[at].sum() > modeled.most_abstentions(voters)) {
+    return none
   }
 
-  expect group.all(at => sizes.sum() - tallies[at].sum() <= modeled.most_abstentions(sizes.sum()))
   tallies
 }
 
@@ -134,26 +157,19 @@ fn check_example(
   most_voters: Int,
   is_enlarged: Bool = false,
 ) {
-  rows = votes.lines().map(row => cells(row))
-  tally_column = rows[0].size - 3
-  expect rows[0][0] == "Question" and rows[0][tally_column..] == ["Tally", "Threshold", "Result"]
-  sizes = bloc_sizes(rows[0][1..tally_column])
-  expect 2 <= sizes.sum() <= most_voters
+  shown = read_table(modeled, votes)
+  Columns { group, blocs, sizes } = shown.columns
+  voters = sizes.sum()
+  expect 2 <= voters <= most_voters and modeled.groups().has(group)
 
-  group = rows[1..].map(row => index_of(row[0]))
-  expect modeled.groups().has(group)
-
-  blocs = printed_votes(modeled, rows[1..], sizes.size)
-  tallies = recounted(modeled, group, blocs, sizes)
-  if not is_enlarged {
-    for bloc in blocs { expect_none_idle(modeled, group, bloc, tallies, sizes.sum()) }
+  tallies = recounted(modeled, shown.columns) else panic("too many voters abstain")
+  for bloc in blocs {
+    expect modeled.can_keep(modeled.rules_on(group), bloc)
+    if not is_enlarged { expect_none_idle(modeled, group, bloc, tallies, voters) }
   }
 
-  results = results_on(modeled, group, tallies, sizes.sum())
-  for row in rows[1..] {
-    at = index_of(row[0])
-    expect row[tally_column..] == expected_cells(modeled, at, tallies[at], sizes.sum(), results)
-  }
+  results = results_on(modeled, group, tallies, voters)
+  expect shown.counts == group.map(at => expected_cells(modeled, at, tallies[at], voters, results))
 
   rules = quoted_rules(modeled, finding)
   is_unmet = finding.starts_with("UNMET: ")
@@ -172,7 +188,7 @@ fn check_example(
     ("CONTRADICTION", "and none would fit")
   }
 
-  var expected: List<Text> = ["{heading}: {sizes.sum()} consistent voters could adopt"]
+  var expected: List<Text> = ["{heading}: {voters} consistent voters could adopt"]
   for at in named.filter(at => results[at] != blank) {
     expected.push("    q{at} is o{results[at]}")
   }
@@ -180,8 +196,8 @@ fn check_example(
   expected.push("  although the draft says")
   open = named.filter(at => results[at] == blank).map(at => "q{at}").join(", ")
   if open != "" { expected.push("  There's no result for {open}, {remark}.") }
-  if is_enlarged and sizes.sum() != most_voters {
-    warning = "  Rounding spoils this example for {most_voters} voters, so it has {sizes.sum()}. That doesn't mean that {most_voters} are safe."
+  if is_enlarged and voters != most_voters {
+    warning = "  Rounding spoils this example for {most_voters} voters, so it has {voters}. That doesn't mean that {most_voters} are safe."
     expected.push(warning)
     expect finding.ends_with(warning)
   }
@@ -311,34 +327,14 @@ test "the recounted reports have every way that an abstention is shown" with sce
   })
 }
 
-// The questions of a printed table, and the votes and the size of each of its columns.
-data Table { group: List<Int>, blocs: List<List<Int>>, sizes: List<Int> }
-
-fn read_table(modeled: Model, votes: Str) -> Table {
-  rows = votes.lines().map(row => cells(row))
-  sizes = bloc_sizes(rows[0][1..rows[0].size - 3])
-  Table {
-    group: rows[1..].map(row => index_of(row[0])),
-    blocs: printed_votes(modeled, rows[1..], sizes.size),
-    sizes,
-  }
-}
-
-fn Table.enlarged(self, voters: Int) -> Table {
-  Table { ..self, sizes: model.enlarged_columns(@sizes, voters) }
+fn Columns.enlarged(self, voters: Int) -> Columns {
+  Columns { ..self, sizes: model.enlarged_columns(@sizes, voters) }
 }
 
 // Whether these voters keep to the limit on abstentions, and their results bear out the finding.
-fn bears_out(modeled: Model, shown: Table, finding: Str) -> Bool {
-  voters = shown.sizes.sum()
-  var tallies = modeled.no_votes()
-  for column, votes in shown.blocs { tallies = with_votes(tallies, votes, shown.sizes[column]) }
-
-  if shown.group.any(at => voters - tallies[at].sum() > modeled.most_abstentions(voters)) {
-    return false
-  }
-
-  results = results_on(modeled, shown.group, tallies, voters)
+fn bears_out(modeled: Model, shown: Columns, finding: Str) -> Bool {
+  tallies = recounted(modeled, shown) else return false
+  results = results_on(modeled, shown.group, tallies, shown.sizes.sum())
   rules = quoted_rules(modeled, finding)
   if finding.starts_with("UNMET: ") {
     modeled.leaves_unmet(rules[0], results)
@@ -365,11 +361,12 @@ fn check_full_size(modeled: Model, full_size: Int) -> List<Int> {
       expect quoted_rules(modeled, after[at]) == quoted_rules(modeled, section)
       check_example(modeled, after[at], after[at + 1], full_size, is_enlarged: true)
     } else if section.starts_with("  Question ") {
-      small = read_table(modeled, section)
+      small = read_table(modeled, section).columns
       var voters = full_size
       while not bears_out(modeled, small.enlarged(voters), before[at - 1]) { voters -= 1 }
 
-      expect read_table(modeled, after[at]) == small.enlarged(voters) and 2 * voters > full_size
+      expect read_table(modeled, after[at]).columns == small.enlarged(voters)
+        and 2 * voters > full_size
       shortfalls.push(full_size - voters)
     } else {
       expect after[at] == section
