@@ -1,29 +1,9 @@
 // Reads the text of conditions and statements, such as "free_buses requires levy is not low".
 import unicode
-import ./ballot { Question, Source, Statement }
+import ./ballot { Source, Statement }
 import ./formula { Choice, Formula }
-
-pub data Mistake { line: Size, message: Text }
-
-pub const keywords: List<Text> = ["and", "or", "is", "not", "requires", "excludes"]
-
-pub fn mistake(source: Source, message: Str) -> Mistake { Mistake { line: source.line, message } }
-
-// The positions of the questions and of each one's options, by their `unicode.name_key`.
-pub type Names { questions: Map<Text, Size>, options: List<Map<Text, Size>> }
-
-pub fn Names.new(questions: [Question]) -> Names {
-  Names {
-    questions: positions_by_key(questions.map(question => question.name)),
-    options: questions.map(question => positions_by_key(question.options)),
-  }
-}
-
-fn positions_by_key(names: [Text]) -> Map<Text, Size> {
-  var positions = Map<Text, Size>()
-  for at, name in names { positions[unicode.name_key(name)] = at }
-  positions
-}
+import ./mistakes { Mistake, mistake }
+import ./names { Names, is_keyword }
 
 pub fn read_condition(names: Names, source: Source) -> Formula {
   var reader = Reader.new(names, source)
@@ -88,7 +68,7 @@ fn Reader.expect_end(self) {
 
 fn Reader.name(edit self, wanted: Str) -> Text {
   word = @words.get(@at) else fail @unexpected(wanted)
-  if word == "(" or word == ")" or keywords.has(word.lower_ascii()) { fail @unexpected(wanted) }
+  if word == "(" or word == ")" or is_keyword(word) { fail @unexpected(wanted) }
   @at += 1
   word
 }
@@ -134,21 +114,18 @@ fn Reader.series(edit self) -> (Formula, Text) {
 // Reads "QUESTION is OPTION", "QUESTION is not OPTION", or "QUESTION", which means "is yes".
 fn Reader.comparison(edit self) -> Formula {
   name = @name("a question's name")
-  question = @names.questions.get(unicode.name_key(name))
-    else fail mistake(@source, "there's no question named '{name}'")
+  question = @names.question(name) else fail mistake(@source, "there's no question named '{name}'")
 
   has_option = @eat("is")
   is_negated = has_option and @eat("not")
   option_name = if has_option { @name("an option") } else { "yes" }
-  option = @names.options[question].get(unicode.name_key(option_name)) else {
+  option = @names.option(question, option_name) else {
     hint = if has_option { "" } else { ", so write '{name} is OPTION'" }
     fail mistake(@source, "'{name}' has no option '{option_name}'{hint}")
   }
 
   // In "funding is levy or charge", charge mustn't be taken for a question of that name.
-  if has_option
-      and @joined_name() is some(next)
-      and @names.options[question].has(unicode.name_key(next)) {
+  if has_option and @joined_name() is some(next) and @names.option(question, next) is not none {
     verb = if is_negated { "is not" } else { "is" }
     fail mistake(
       @source,
@@ -165,9 +142,8 @@ fn Reader.comparison(edit self) -> Formula {
 fn Reader.refuse_shared_option(self, words: [Text]) {
   [name, _, _, _, .., option] = words else return
   ending = words[3..].join(" ")
-  question = @names.questions[unicode.name_key(name)]
-  if unicode.name_key(ending) != "is yes"
-      and @names.options[question].has(unicode.name_key(option)) {
+  question = @names.question(name) else panic("the name was read")
+  if unicode.name_key(ending) != "is yes" and @names.option(question, option) is not none {
     fail mistake(
       @source,
       "'{name}' is unclear before '{words[1..].join(" ")}', so write '{name} {ending}' or '{name} is yes'",

@@ -1,4 +1,5 @@
 import random
+import ./ballot { Question }
 
 fn statement(text: Str) -> Statement {
   names = Names.new([

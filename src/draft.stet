@@ -1,7 +1,9 @@
 // Reads a draft ballot's file, whose format README.md describes.
 import unicode
 import ./ballot { Abstentions, Ballot, Question, Source, can_pass_twice }
-import ./clauses { Mistake, Names, mistake }
+import ./clauses
+import ./mistakes { Mistake, mistake }
+import ./names { Names, checked_name, name_fault }
 import ./thresholds { read_abstentions, read_quorum, read_threshold }
 
 table Setting | label: Str {
@@ -195,25 +197,6 @@ fn refuse_turnout_rules(threshold: Source?, quorum: Source?) {
   }
 
   if quorum is some(source) { fail mistake(source, "a quorum {advice}") }
-}
-
-fn checked_name(name: Str, source: Source) -> Text {
-  if name_fault(name) is some(message) { fail mistake(source, message) }
-  name
-}
-
-// Why this can't be the name of a question or an option, or none if it can.
-fn name_fault(name: Str) -> Text? {
-  if name.is_empty() { return "a name is missing" }
-  if name.char_list().any(c => c.is_space() or c is '(' | ')' | ',' | ':') {
-    return "'{name}' has to be one word, with none of ( ) , :"
-  }
-
-  if clauses.keywords.has(name.lower_ascii()) {
-    return "'{name}' has a meaning in statements, so it can't be a name"
-  }
-
-  none
 }
 
 fn read_question(entry: Entry, outline: Outline) -> Question {

@@ -2,7 +2,7 @@
 // votes". Quorums and the limit on abstentions have the same kind of share.
 import unicode
 import ./ballot { Abstentions, Base, Quorum, Share, Source, Term, Threshold, can_pass_twice }
-import ./clauses { mistake }
+import ./mistakes { mistake }
 
 pub fn read_threshold(source: Source) -> Threshold {
   phrase = phrase_of(source)
@@ -122,7 +122,7 @@ test "a threshold that's vague, empty or out of reach is refused" {
     "most votes of votes cast",
   )
 
-  expect threshold_of(text) fails clauses.Mistake { .. }
+  expect threshold_of(text) fails mistakes.Mistake { .. }
 }
 
 test "only a share above half rules out two winners" {
