@@ -1,10 +1,10 @@
 // Reads a draft ballot's file, whose format README.md describes.
 import unicode
-import ./ballot { Abstentions, Ballot, Question, Source, can_pass_twice }
+import ./ballot { Abstentions, Ballot, Question, Source, Threshold, can_pass_twice }
 import ./clauses
 import ./mistakes { Mistake, mistake }
 import ./names { Names, checked_name, name_fault }
-import ./thresholds { read_abstentions, read_quorum, read_threshold }
+import ./voting_rules { Stated, VotingRules, read_abstentions, read_quorum, read_threshold }
 
 table Setting | label: Str {
   options     | "options"
@@ -29,8 +29,7 @@ type Entry {
 
 type Outline {
   abstentions: Abstentions? = none,
-  default_threshold: Source? = none,
-  default_quorum: Source? = none,
+  defaults: VotingRules = VotingRules {},
   entries: List<Entry> = [],
   name_keys: Set<Text> = Set(),
   statements: List<Source> = [],
@@ -61,9 +60,7 @@ pub fn read_ballot(text: Str) -> Ballot {
     outline.add(label, Source { line: index + 1, text: unicode.trim(value) })
   }
 
-  var questions = outline.entries.map(entry => read_question(entry, outline))
-  if outline.abstentions is none { outline.refuse_what_needs_abstentions() }
-
+  var questions = read_questions(outline)
   names = Names.new(questions)
   for edit question in questions {
     if question.condition_source is some(source) {
@@ -139,13 +136,11 @@ fn Outline.add(edit self, label: Str, value: Source) {
     @expect_at_top(key, value, is_repeat: @abstentions is not none)
     @abstentions = read_abstentions(value)
   } else if key == "default threshold" {
-    @expect_at_top(key, value, is_repeat: @default_threshold is not none)
-    _ = read_threshold(value)  // A mistake in it is reported even if no question uses it.
-    @default_threshold = value
+    @expect_at_top(key, value, is_repeat: @defaults.threshold is not none)
+    @defaults.threshold = read_threshold(value)
   } else if key == "default quorum" {
-    @expect_at_top(key, value, is_repeat: @default_quorum is not none)
-    _ = read_quorum(value)
-    @default_quorum = value
+    @expect_at_top(key, value, is_repeat: @defaults.quorum is not none)
+    @defaults.quorum = read_quorum(value)
   } else {
     setting = Setting.all.first_where(setting => setting.label == key)
       else fail mistake(value, "there's no label '{key}'")
@@ -182,24 +177,27 @@ fn Outline.expect_at_top(self, key: Str, value: Source, is_repeat: Bool) {
   }
 }
 
-// If nobody may abstain, these lines do nothing, and a pass would mislead whoever wrote them.
-fn Outline.refuse_what_needs_abstentions(self) {
-  refuse_turnout_rules(@default_threshold, @default_quorum)
-  for entry in @entries {
-    refuse_turnout_rules(entry.settings.get(:threshold), entry.settings.get(:quorum))
+// The questions have no conditions yet, just their sources.
+fn read_questions(outline: Outline) -> List<Question> {
+  var questions = List<Question>(), needless_rule = outline.defaults.mistake_without_abstentions()
+  for entry in outline.entries {
+    var question = question_with_options(entry)
+    own = own_rules(entry)
+    if (own.quorum else outline.defaults.quorum) is some(stated) { question.quorum = stated.rule }
+    if (own.threshold else outline.defaults.threshold) is some(stated) {
+      set_threshold(edit question, stated)
+    }
+
+    questions.push(question)
+    if needless_rule is none { needless_rule = own.mistake_without_abstentions() }
   }
+
+  // Any other mistake in the questions is reported first, even if it's further down.
+  if outline.abstentions is none and needless_rule is some(first) { fail first }
+  questions
 }
 
-fn refuse_turnout_rules(threshold: Source?, quorum: Source?) {
-  advice = "only matters if members abstain, so add a line like 'abstentions: at most 10%' above the first question"
-  if threshold is some(source) and read_threshold(source) is :share(_, :votes_cast) {
-    fail mistake(source, "'of votes cast' {advice}")
-  }
-
-  if quorum is some(source) { fail mistake(source, "a quorum {advice}") }
-}
-
-fn read_question(entry: Entry, outline: Outline) -> Question {
+fn question_with_options(entry: Entry) -> Question {
   var question = Question {
     name: entry.name,
     wording: entry.wording.text,
@@ -208,22 +206,28 @@ fn read_question(entry: Entry, outline: Outline) -> Question {
 
   if entry.settings.get(:options) is some(source) { question.options = read_options(source) }
   question.fallback = read_fallback(question.options, entry.settings.get(:otherwise))
-  if (entry.settings.get(:quorum) else outline.default_quorum) is some(source) {
-    question.quorum = read_quorum(source)
-  }
+  question
+}
 
-  source = entry.settings.get(:threshold) else outline.default_threshold else return question
-  threshold = read_threshold(source)
+fn own_rules(entry: Entry) -> VotingRules {
+  var rules = VotingRules {}
+  if entry.settings.get(:quorum) is some(source) { rules.quorum = read_quorum(source) }
+  if entry.settings.get(:threshold) is some(source) { rules.threshold = read_threshold(source) }
+  rules
+}
+
+fn set_threshold(edit question: Question, stated: Stated<Threshold>) {
+  Stated { rule: threshold, source } = stated
 
   // A motion is one option against a fallback. Only that option is held to the threshold.
   is_motion = question.options.size == 2 and question.fallback is not none
   if can_pass_twice(threshold) and not is_motion {
     of_what = if threshold is :share(_, :all_voters) { " of the votes" } else { "" }
-    fail mistake(source, "two options of '{entry.name}' could both get {source.text}{of_what}")
+    fail mistake(source, "two options of '{question.name}' could both get {source.text}{of_what}")
   }
 
   if threshold is :most_votes and question.fallback is not none and not is_motion {
-    fail mistake(source, "'most votes' can't go with the 'otherwise' of '{entry.name}'")
+    fail mistake(source, "'most votes' can't go with the 'otherwise' of '{question.name}'")
   }
 
   question.threshold = if threshold is :most_votes and is_motion {
@@ -233,7 +237,6 @@ fn read_question(entry: Entry, outline: Outline) -> Question {
   }
 
   question.threshold_text = source.text
-  question
 }
 
 fn read_options(source: Source) -> List<Text> {

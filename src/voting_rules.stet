@@ -1,12 +1,28 @@
-// Reads a voting threshold, such as "at least 2/3", "more than 62.5% of votes cast" or "most
-// votes". Quorums and the limit on abstentions have the same kind of share.
+// Reads thresholds, quorums and the limit on abstentions, such as "more than 62.5% of votes cast",
+// "at least 2/3" and "at most 10%". They all have the same kind of share.
 import unicode
 import ./ballot { Abstentions, Base, Quorum, Share, Source, Term, Threshold, can_pass_twice }
-import ./mistakes { mistake }
+import ./mistakes { Mistake, mistake }
 
-pub fn read_threshold(source: Source) -> Threshold {
+// A rule, and the line that states it.
+pub data Stated<T> { rule: T, source: Source }
+
+// What one question states, or what the draft gives as its defaults.
+pub data VotingRules { threshold: Stated<Threshold>? = none, quorum: Stated<Quorum>? = none }
+
+// If nobody may abstain, some rules do nothing, and a pass would mislead whoever wrote them.
+pub fn VotingRules.mistake_without_abstentions(self) -> Mistake? {
+  advice = "only matters if members abstain, so add a line like 'abstentions: at most 10%' above the first question"
+  if @threshold is some(stated) and stated.rule is :share(_, :votes_cast) {
+    return mistake(stated.source, "'of votes cast' {advice}")
+  }
+
+  @quorum.map(stated => mistake(stated.source, "a quorum {advice}"))
+}
+
+pub fn read_threshold(source: Source) -> Stated<Threshold> {
   phrase = phrase_of(source)
-  if phrase == "most votes" { return :most_votes }
+  if phrase == "most votes" { return Stated { rule: :most_votes, source } }
 
   base: Base = if phrase.ends_with(" of votes cast") { :votes_cast } else { :all_voters }
   share = read_share(phrase.trim_suffix(" of votes cast"), source) else fail mistake(
@@ -14,10 +30,10 @@ pub fn read_threshold(source: Source) -> Threshold {
     "expected a threshold like 'more than 1/2', 'at least 60%' or 'most votes'",
   )
 
-  :share(share, base)
+  Stated { rule: :share(share, base), source }
 }
 
-pub fn read_quorum(source: Source) -> Quorum {
+pub fn read_quorum(source: Source) -> Stated<Quorum> {
   phrase = phrase_of(source)
   if phrase.ends_with(" of votes cast") {
     fail mistake(source, "a quorum is a share of all voters, so it can't be 'of votes cast'")
@@ -25,7 +41,7 @@ pub fn read_quorum(source: Source) -> Quorum {
 
   share = read_share(phrase, source)
     else fail mistake(source, "expected a quorum like 'more than 1/2' or 'at least 75%'")
-  Quorum { share, text: source.text }
+  Stated { rule: Quorum { share, text: source.text }, source }
 }
 
 pub fn read_abstentions(source: Source) -> Abstentions {
@@ -74,7 +90,7 @@ fn read_fraction(text: Str) -> (Term, Term)? {
 
 fn read_term(digits: Str) -> Term? { Term.of(try digits.parse_digits(10)) }
 
-fn threshold_of(text: Str) -> Threshold { read_threshold(Source { line: 1, text }) }
+fn threshold_of(text: Str) -> Threshold { read_threshold(Source { line: 1, text }).rule }
 
 test "fractions and percentages are read exactly" {
   expect threshold_of("More  than 1/2") == ballot.majority
@@ -122,7 +138,7 @@ test "a threshold that's vague, empty or out of reach is refused" {
     "most votes of votes cast",
   )
 
-  expect threshold_of(text) fails mistakes.Mistake { .. }
+  expect threshold_of(text) fails Mistake { .. }
 }
 
 test "only a share above half rules out two winners" {
