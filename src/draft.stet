@@ -2,28 +2,16 @@
 import unicode
 import ./ballot { Abstentions, Ballot, Question, Source, Threshold, can_pass_twice }
 import ./clauses
+import ./labels { Label, label_within, question_name, spelling_of }
 import ./mistakes { Mistake, mistake }
 import ./names { Names, checked_name, name_fault }
 import ./voting_rules { Stated, VotingRules, read_abstentions, read_quorum, read_threshold }
-
-table Setting | label: Str {
-  options     | "options"
-  threshold   | "threshold"
-  quorum      | "quorum"
-  otherwise   | "otherwise"
-  condition   | "ask if"
-}
-
-// Every label but a setting's and `question NAME`.
-const ballot_labels: List<Text> = [
-  "statement", "abstentions", "default threshold", "default quorum",
-]
 
 // A question's lines, before their values are read.
 type Entry {
   name: Text,
   wording: Source,
-  settings: Map<Setting, Source> = Map(),
+  settings: Map<Label, Source> = Map(),
   commented_out: Source? = none,  // The name in the first comment below it that's another question.
 }
 
@@ -87,83 +75,73 @@ fn refuse_inner_break(line: Str, line_number: Size) {
   }
 }
 
-// If the line break after a wording is left out, the next line would be read as more wording.
-fn refuse_inner_label(wording: Source) {
-  (before_last_colon, some(_)) = wording.text.cut_last(':') else return
-  for before_colon in before_last_colon.split(':') {
-    if final_label(before_colon) is some(label) {
-      fail mistake(
-        wording,
-        "the wording holds the label '{label}:', so start a new line there, or reword it without the colon",
-      )
+fn Outline.add(edit self, typed_label: Str, value: Source) {
+  words = unicode.words(typed_label)
+  if question_name(words) is some(name) {
+    @add_question(name, value)
+    return
+  }
+
+  spelling = spelling_of(words)
+  label = Label.spelled(spelling) else fail mistake(value, "there's no label '{spelling}'")
+  match label {
+    :statement => @statements.push(value)
+    :abstentions => {
+      @expect_at_top(label, value, is_repeat: @abstentions is not none)
+      @abstentions = read_abstentions(value)
     }
+    :default_threshold => {
+      @expect_at_top(label, value, is_repeat: @defaults.threshold is not none)
+      @defaults.threshold = read_threshold(value)
+    }
+    :default_quorum => {
+      @expect_at_top(label, value, is_repeat: @defaults.quorum is not none)
+      @defaults.quorum = read_quorum(value)
+    }
+    :options | :threshold | :quorum | :otherwise | :condition => @add_setting(label, value)
   }
 }
 
-// The label that the text ends with, unless it's just the end of a longer word.
-fn final_label(text: Str) -> Text? {
-  words = unicode.words(text)
-  var labels = ballot_labels + Setting.all.map(setting => copy setting.label)
-  if words.last() is some(name) and name_fault(name) is none { labels.push("question {name}") }
-
-  phrase = words.join(" ").lower_ascii()
-  labels.first_where(label => {
-    phrase.strip_suffix(label.lower_ascii()) is some(before) and not ends_in_word(before)
-  })
-}
-
-// Whether the text ends with a letter or a digit, apart from any accents or underscores after it.
-fn ends_in_word(text: Str) -> Bool {
-  last = text.char_list()
-    .last_where(c => c != '_' and unicode.category(c) is not :nonspacing_mark | :spacing_mark)
-  last is some(c) and (unicode.is_letter(c) or unicode.is_digit(c))
-}
-
-fn Outline.add(edit self, label: Str, value: Source) {
-  words = unicode.words(label).map(word => copy word)
-  key = words.join(" ").lower_ascii()
-  if words is [first, ..] and first.lower_ascii() == "question" {
-    name = checked_name(words[1..].join(" "), value)
-    if not @name_keys.add(unicode.name_key(name)) {
-      fail mistake(value, "there's already a question named '{name}'")
-    }
-
-    refuse_inner_label(value)
-    @entries.push(Entry { name, wording: value })
-  } else if key == "statement" {
-    @statements.push(value)
-  } else if key == "abstentions" {
-    @expect_at_top(key, value, is_repeat: @abstentions is not none)
-    @abstentions = read_abstentions(value)
-  } else if key == "default threshold" {
-    @expect_at_top(key, value, is_repeat: @defaults.threshold is not none)
-    @defaults.threshold = read_threshold(value)
-  } else if key == "default quorum" {
-    @expect_at_top(key, value, is_repeat: @defaults.quorum is not none)
-    @defaults.quorum = read_quorum(value)
-  } else {
-    setting = Setting.all.first_where(setting => setting.label == key)
-      else fail mistake(value, "there's no label '{key}'")
-
-    edit entry = @entries.last() else fail mistake(value, "'{key}' has to come below a question")
-    if entry.commented_out is some(other) {
-      fail mistake(
-        value,
-        "'{key}' is below the commented-out question '{other.text}', so comment it out too, or move it above line {other.line} if it's meant for '{entry.name}'",
-      )
-    }
-
-    if entry.settings.has(setting) { fail mistake(value, "'{entry.name}' already has '{key}'") }
-    entry.settings[setting] = value
+fn Outline.add_question(edit self, typed_name: Str, wording: Source) {
+  name = checked_name(typed_name, wording)
+  if not @name_keys.add(unicode.name_key(name)) {
+    fail mistake(wording, "there's already a question named '{name}'")
   }
+
+  // If the line break after a wording is left out, the next line would be read as more wording.
+  if label_within(wording.text) is some(label) {
+    fail mistake(
+      wording,
+      "the wording holds the label '{label}:', so start a new line there, or reword it without the colon",
+    )
+  }
+
+  @entries.push(Entry { name, wording })
+}
+
+fn Outline.add_setting(edit self, label: Label, value: Source) {
+  edit entry =
+    @entries.last() else fail mistake(value, "'{label.text}' has to come below a question")
+  if entry.commented_out is some(other) {
+    fail mistake(
+      value,
+      "'{label.text}' is below the commented-out question '{other.text}', so comment it out too, or move it above line {other.line} if it's meant for '{entry.name}'",
+    )
+  }
+
+  if entry.settings.has(label) {
+    fail mistake(value, "'{entry.name}' already has '{label.text}'")
+  }
+
+  entry.settings[label] = value
 }
 
 // The settings below a commented-out question may be its own, and mustn't go to the one above it.
 fn Outline.add_comment(edit self, line: Str, line_number: Size) {
   (_, comment) = unicode.split_prefix_where(line, c => c == '#' or c.is_space())
   (label, some(_)) = comment.cut(':') else return
-  [first, name] = unicode.words(label) else return
-  if first.lower_ascii() != "question" or name_fault(name) is not none { return }
+  name = question_name(unicode.words(label)) else return
+  if name_fault(name) is not none { return }
 
   edit entry = @entries.last() else return
   if entry.commented_out is none and unicode.name_key(name) != unicode.name_key(entry.name) {
@@ -171,9 +149,9 @@ fn Outline.add_comment(edit self, line: Str, line_number: Size) {
   }
 }
 
-fn Outline.expect_at_top(self, key: Str, value: Source, is_repeat: Bool) {
+fn Outline.expect_at_top(self, label: Label, value: Source, is_repeat: Bool) {
   if is_repeat or not @entries.is_empty() {
-    fail mistake(value, "'{key}' can only come once, above the first question")
+    fail mistake(value, "'{label.text}' can only come once, above the first question")
   }
 }
 
