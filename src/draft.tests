@@ -1,4 +1,6 @@
 import random
+import unicode
+import ./ballot { Abstentions, Source }
 import ./formula { Choice }
 
 const whole_draft = """
