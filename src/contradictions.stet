@@ -7,7 +7,7 @@ import ./budget { Budget, OutOfSteps }
 import ./clashes { is_minimal_clash, minimal_clashes }
 import ./count { Vote, is_vote_on }
 import ./electorates { Pool, is_never_adopted }
-import ./example { Example, example_of, is_sound }
+import ./example { Example, contradiction_example, shows_contradiction }
 import ./formula { Answers }
 import ./idle { without_idle_abstentions }
 
@@ -36,7 +36,7 @@ spec fn shows(shown: Example, clash: [Size?], group: Ballot) -> Bool {
 }
 
 // Whether each separate contradiction that up to so many voters could adopt has an example.
-pub spec fn miss_nothing(examples: [Example], group: Ballot, max_voters: Int) -> Bool {
+pub spec fn miss_no_contradiction(examples: [Example], group: Ballot, max_voters: Int) -> Bool {
   every clash: Answers {
     if is_minimal_clash(clash, group) and not is_shown(clash, examples, group) {
       every size in 2..=max_voters { is_never_adopted(clash, group, size) }
@@ -56,8 +56,8 @@ pub spec fn is_safe(group: Ballot, max_voters: Int) -> Bool {
 // Tries the smallest electorates first. A clash gets no example of its own if it rests on all the
 // statements of an earlier example, since it's then the same fault seen from further away.
 pub fn find_contradictions(group: Ballot, max_voters: MaxVoters, steps: Size) -> Contradictions {
-  claim every found in result.examples { is_sound(found, group) }
-  claim if result.stopped_at is none { miss_nothing(result.examples, group, max_voters) }
+  claim every found in result.examples { shows_contradiction(found, group) }
+  claim if result.stopped_at is none { miss_no_contradiction(result.examples, group, max_voters) }
 
   consistent = group.consistent_positions()
   if consistent.is_empty() {
@@ -104,8 +104,8 @@ fn try_size(
   edit budget: Budget,
 ) -> List<Target> {
   proved require ballot.has_all_consistent(consistent, group) and have_their_pools(targets, group)
-  proved require every found in examples { is_sound(found, group) }
-  claim every found in examples { is_sound(found, group) }
+  proved require every found in examples { shows_contradiction(found, group) }
+  claim every found in examples { shows_contradiction(found, group) }
   claim if succeeds {
     have_their_pools(result, group)
       and (every found in old examples { examples.has(found) })
@@ -151,7 +151,7 @@ fn new_example(
   earlier: [Example],
   edit budget: Budget,
 ) -> Example? {
-  claim if succeeds and result is some(found) { is_sound(found, group) }
+  claim if succeeds and result is some(found) { shows_contradiction(found, group) }
   claim if succeeds and are_answers(clash, group.questions) {
     if result is some(found) { shows(found, clash, group) } else { is_shown(clash, earlier, group) }
   }
@@ -166,7 +166,7 @@ fn new_example(
   }
 
   tidied = without_idle_abstentions(group, consistent, voters, edit budget)
-  some(example_of(group, tidied, suspects) else panic("the electorate adopts its clash"))
+  some(contradiction_example(group, tidied, suspects) else panic("the electorate adopts its clash"))
 }
 
 fn completion_count(group: Ballot, answers: [Size?]) -> Size {

@@ -4,14 +4,18 @@
 // the larger electorate is checked like any other, and a smaller size is taken if it's no example.
 import ./ballot { Ballot }
 import ./columns { in_proportion }
-import ./example { Example, example_of, is_sound, shows_unmet, unmet_example }
+import ./example { Example, contradiction_example, shows_contradiction, shows_unmet, unmet_example }
 import ./formula { Answers }
 
 pub fn enlarged_contradiction(found: Example, group: Ballot, full_size: Size) -> Example {
-  proved require is_sound(found, group)
-  claim is_sound(result, group) and result.statements == found.statements
+  proved require shows_contradiction(found, group)
+  claim shows_contradiction(result, group) and result.statements == found.statements
 
-  larger = largest_example(found, full_size, voters => example_of(group, voters, found.statements))
+  larger = largest_example(
+    found,
+    full_size,
+    voters => contradiction_example(group, voters, found.statements),
+  )
 
   // The new results may need fewer of the statements, but the finding has to quote the same ones.
   Example { ..larger, statements: found.statements }

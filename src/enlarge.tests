@@ -4,7 +4,8 @@ import ./samples { dilemma, divided }
 // Enlarges the example that these voters make of a draft's statements.
 fn contradiction_at(full_size: Size, text: Str, voters: [Answers]) -> Example {
   group = read_ballot(text)
-  found = example_of(group, voters, group.statements) else panic("the voters are an example")
+  found =
+    contradiction_example(group, voters, group.statements) else panic("the voters are an example")
   enlarged_contradiction(found, group, full_size)
 }
 

@@ -7,7 +7,8 @@ import ./formula { Answers }
 
 pub data Example { voters: List<Answers>, count: Count, statements: List<Statement> }
 
-pub spec fn is_sound(example: Example, group: Ballot) -> Bool {
+// Whether these are consistent voters with their exact count, which contradicts what it quotes.
+pub spec fn shows_contradiction(example: Example, group: Ballot) -> Bool {
   is_electorate(example.voters, group)
     // The tallies and the results are those of these voters.
     and is_count(example.count, group.questions, example.voters)
@@ -27,9 +28,11 @@ fn could_vote(voters: [Answers], group: Ballot) -> Bool {
 }
 
 // Returns none unless the voters are an electorate whose results contradict the suspects.
-pub fn example_of(group: Ballot, voters: [Answers], suspects: [Statement]) -> Example? {
+pub fn contradiction_example(group: Ballot, voters: [Answers], suspects: [Statement]) -> Example? {
   proved require every statement in suspects { group.statements.has(statement) }
-  claim if result is some(example) { is_sound(example, group) and example.voters == voters }
+  claim if result is some(example) {
+    shows_contradiction(example, group) and example.voters == voters
+  }
 
   if not could_vote(voters, group) { return none }
   count = count_votes(group.questions, voters)

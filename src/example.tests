@@ -3,7 +3,7 @@ import ./samples { dilemma, divided, link }
 
 fn example_on(text: Str, voters: [Answers]) -> Example? {
   group = read_ballot(text)
-  example_of(group, voters, group.statements)
+  contradiction_example(group, voters, group.statements)
 }
 
 test "the classic dilemma is an example" {

@@ -27,7 +27,7 @@ pub fn report(
   for reviewed in reviews {
     for later in reviewed.later_votes { sections.push(later_vote_lines(reviewed.group, later)) }
     for found in reviewed.impossible { sections.push(impossible_lines(reviewed.group, found)) }
-    for found in reviewed.examples {
+    for found in reviewed.contradictions {
       sections.push(example_lines(reviewed.group, found, :contradiction, full_size))
     }
 
@@ -178,7 +178,7 @@ fn count_cells(question: Question, at: Size, found: Example) -> List<Text> {
 fn unchecked_reason(reviewed: Review) -> Text? {
   match reviewed.coverage {
     :complete => none
-    :stopped(voters) => "The search for contradictions grew too large at {voters} voters, so some may have been missed."
+    :stopped_on_contradictions(voters) => "The search for contradictions grew too large at {voters} voters, so some may have been missed."
     :stopped_on_unmet(voters) => "The search for unmet requirements grew too large at {voters} voters, so some may have been missed."
     :too_large => "This group can be answered in more than {review.max_positions.with_commas()} ways, so only the order of its votes was checked."
   }

@@ -1,8 +1,8 @@
 // Runs every check on a ballot.
 import ./ballot { Ballot, Question }
-import ./contradictions { MaxVoters, find_contradictions, is_safe, miss_nothing }
+import ./contradictions { MaxVoters, find_contradictions, is_safe, miss_no_contradiction }
 import ./enlarge { enlarged_contradiction, enlarged_unmet }
-import ./example { Example, is_sound, shows_unmet }
+import ./example { Example, shows_contradiction, shows_unmet }
 import ./groups { Origin, is_split }
 import ./impossible { Impossible, is_borne_out, name_just_the_impossible }
 import ./order { LaterVote, are_the_later_votes }
@@ -17,8 +17,9 @@ const max_steps = 2_000_000_000
 pub type Coverage =
   | complete
   | too_large
-  | stopped(voters: Size)  // The search for contradictions ran out of steps at this many voters.
-  // That search finished, but the one for unmet requirements didn't.
+  // The search for contradictions ran out of steps at this many voters.
+  // A search ran out of steps at this many voters. If both did, this is the one for contradictions.
+  | stopped_on_contradictions(voters: Size)
   | stopped_on_unmet(voters: Size)
 
 // What was found in one group of linked questions.
@@ -27,11 +28,11 @@ pub type Review {
   pub readonly coverage: Coverage,
   pub readonly later_votes: List<LaterVote>,
   pub readonly impossible: List<Impossible> = [],
-  pub readonly examples: List<Example> = [],
+  pub readonly contradictions: List<Example> = [],
   pub readonly unmet: List<Example> = [],
 }
   claim are_the_later_votes(@later_votes, @group.questions)
-  claim every found in @examples { is_sound(found, @group) }
+  claim every found in @contradictions { shows_contradiction(found, @group) }
   claim every found in @unmet { shows_unmet(found, @group) }
   claim every found in @impossible { is_borne_out(found, @group) }
   claim @coverage is :too_large or name_just_the_impossible(@impossible, @group)
@@ -68,14 +69,14 @@ pub fn review_ballot(
 
   claim every reviewed in result {
     if reviewed.coverage is :complete {
-      miss_nothing(reviewed.examples, reviewed.group, max_voters)
-        and miss_no_unmet(reviewed.unmet, reviewed.examples, reviewed.group, max_voters)
+      miss_no_contradiction(reviewed.contradictions, reviewed.group, max_voters)
+        and miss_no_unmet(reviewed.unmet, reviewed.contradictions, reviewed.group, max_voters)
     }
   }
 
   // An assembly that trusts a clean review never ends up with results that don't fit together.
   claim if every reviewed in result {
-    reviewed.coverage is :complete and reviewed.examples.is_empty()
+    reviewed.coverage is :complete and reviewed.contradictions.is_empty()
   } {
     is_safe(whole, max_voters)
   }
@@ -88,12 +89,12 @@ pub fn review_ballot(
   parts = groups.split(whole)
   reviews = parts.map(group => review_group(group, max_voters, steps))
   prove if every reviewed in reviews {
-    reviewed.coverage is :complete and reviewed.examples.is_empty()
+    reviewed.coverage is :complete and reviewed.contradictions.is_empty()
   } {
     is_safe(whole, max_voters)
   } by {
     prove every at, group in parts { is_safe(group, max_voters) } by {
-      contradictions.safe_without_examples(reviews[at].examples, group, max_voters)
+      contradictions.safe_without_examples(reviews[at].contradictions, group, max_voters)
     }
 
     prove every origins: List<Origin> {
@@ -108,8 +109,8 @@ pub fn review_ballot(
   } by {
     prove every at, group in parts { meets_requirements(group, max_voters) } by {
       // Results that break a requirement either contradict it or leave it unmet.
-      contradictions.safe_without_examples(reviews[at].examples, group, max_voters)
-      unmet.met_without_examples(reviews[at].unmet, reviews[at].examples, group, max_voters)
+      contradictions.safe_without_examples(reviews[at].contradictions, group, max_voters)
+      unmet.met_without_examples(reviews[at].unmet, reviews[at].contradictions, group, max_voters)
     }
 
     prove every origins: List<Origin> {
@@ -125,8 +126,8 @@ pub fn review_ballot(
 fn review_group(group: Ballot, max_voters: MaxVoters, steps: Size) -> Review {
   claim result.group == group
   claim if result.coverage is :complete {
-    miss_nothing(result.examples, group, max_voters)
-      and miss_no_unmet(result.unmet, result.examples, group, max_voters)
+    miss_no_contradiction(result.contradictions, group, max_voters)
+      and miss_no_unmet(result.unmet, result.contradictions, group, max_voters)
   }
 
   later_votes = order.later_votes(group.questions)
@@ -137,13 +138,13 @@ fn review_group(group: Ballot, max_voters: MaxVoters, steps: Size) -> Review {
   Review {
     group,
     coverage: match (search.stopped_at, requirements.stopped_at) {
-      (some(voters), _) => :stopped(voters)
+      (some(voters), _) => :stopped_on_contradictions(voters)
       (none, some(voters)) => :stopped_on_unmet(voters)
       (none, none) => :complete
     },
     later_votes,
     impossible: impossible.impossible_options(group),
-    examples: search.examples,
+    contradictions: search.examples,
     unmet: requirements.examples,
   }
 }
@@ -165,11 +166,11 @@ fn is_too_large(group: Ballot) -> Bool {
 pub fn Review.enlarged(self, full_size: Size) -> Review {
   claim result.group == @group and result.coverage == @coverage
   claim result.later_votes == @later_votes and result.impossible == @impossible
-  claim quote_alike(result.examples, @examples) and quote_alike(result.unmet, @unmet)
+  claim quote_alike(result.contradictions, @contradictions) and quote_alike(result.unmet, @unmet)
 
   Review {
     ..self,
-    examples: @examples.map(found => enlarged_contradiction(found, @group, full_size)),
+    contradictions: @contradictions.map(found => enlarged_contradiction(found, @group, full_size)),
     unmet: @unmet.map(found => enlarged_unmet(found, @group, full_size)),
   }
 }
@@ -181,7 +182,7 @@ spec fn quote_alike(examples: [Example], others: [Example]) -> Bool {
 }
 
 pub fn Review.problem_count(self) -> Int {
-  @later_votes.size + @impossible.size + @examples.size + @unmet.size
+  @later_votes.size + @impossible.size + @contradictions.size + @unmet.size
 }
 
 pub fn Review.is_unchecked(self) -> Bool { @coverage is not :complete }
@@ -191,6 +192,6 @@ pub spec fn Review.is_clean(self) -> Bool {
   @coverage is :complete
     and @later_votes.size == 0
     and @impossible.size == 0
-    and @examples.size == 0
+    and @contradictions.size == 0
     and @unmet.size == 0
 }

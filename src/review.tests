@@ -36,7 +36,9 @@ fn turn_of(size: Int) -> Int {
 fn expect_each_shown(modeled: Model, reviews: [Review], results: [Int], size: Int) {
   quoted = reviews
     .flat_map(
-      reviewed => reviewed.examples.filter(found => turn_of(found.voters.size) <= turn_of(size))
+      reviewed => reviewed.contradictions.filter(
+        found => turn_of(found.voters.size) <= turn_of(size)
+      )
     )
     .map(found => found.statements.map(statement => modeled.rule_on(statement.source.line)))
   for contradiction in modeled.contradictions_in(results) {
@@ -60,7 +62,7 @@ fn expect_unmet_shown(modeled: Model, reviews: [Review], results: [Int], size: I
     expect reviews.any(reviewed => reviewed.problem_count() > 0)
     if not modeled.leaves_unmet(rule, results) { continue }
     shown = reviews.flat_map(reviewed => {
-      reviewed.examples
+      reviewed.contradictions
         + reviewed.unmet.filter(found => turn_of(found.voters.size) <= turn_of(size))
     })
 
@@ -72,7 +74,7 @@ fn expect_unmet_shown(modeled: Model, reviews: [Review], results: [Int], size: I
 fn expect_unmet_once(modeled: Model, reviewed: Review) {
   rules = quoted_in(modeled, reviewed.unmet)
   expect rules == Set.of(rules).keys().sorted() and rules.size == reviewed.unmet.size
-  expect not quoted_in(modeled, reviewed.examples).any(rule => rules.has(rule))
+  expect not quoted_in(modeled, reviewed.contradictions).any(rule => rules.has(rule))
   expect reviewed.unmet.all(found => found.voters.size >= 2)
 }
 
@@ -132,7 +134,7 @@ fn compare_with_model(modeled: Model, most_voters: MaxVoters = 5) -> Sizes {
   reviews = expect_nothing_missed(modeled, most_voters, results_by_size)
   if modeled.consistent_positions().is_empty() { return Sizes {} }
 
-  contradicting = reviews.flat_map(reviewed => reviewed.examples)
+  contradicting = reviews.flat_map(reviewed => reviewed.contradictions)
   for found in contradicting {
     expect results_by_size[found.voters.size].any(results => not modeled.fits_together(results))
   }
@@ -192,8 +194,8 @@ test "a contradiction that takes nearly a whole assembly is found" {
   // The first majority that's short of 50.51% is 50 of 99.
   whole =
     read_ballot("question a:\nquestion b:\nthreshold: at least 50.51%\nstatement: a requires b")
-  expect review_ballot(whole, 98)[0].examples.is_empty()
-  expect review_ballot(whole, 100)[0].examples.map(found => found.count.tallies[0])
+  expect review_ballot(whole, 98)[0].contradictions.is_empty()
+  expect review_ballot(whole, 100)[0].contradictions.map(found => found.count.tallies[0])
     == [some([50, 49])]
 }
 
@@ -212,7 +214,7 @@ test "a motion and its sites get the verdict that arithmetic gives" (
 
   reviews = review_ballot(read_ballot(motion_and_sites(percent, sites)), 1000)
   expect not reviews[0].is_unchecked()
-  expect reviews[0].examples.map(found => Int(found.voters.size)) == expected.first_items(1)
+  expect reviews[0].contradictions.map(found => Int(found.voters.size)) == expected.first_items(1)
 }
 
 test "on a long ballot, no drawn electorate of up to 100 voters finds what the review missed" (
@@ -326,7 +328,8 @@ test "a contradiction that needs every one of a few abstentions is found within 
 
   [reviewed] = review_ballot(whole, 200) else panic("one group")
   expect not reviewed.is_unchecked()
-  expect reviewed.examples.map(found => found.count.tallies[1]) == [some([39, 39, 40, 39, 39])]
+  expect reviewed.contradictions.map(found => found.count.tallies[1])
+    == [some([39, 39, 40, 39, 39])]
 }
 
 test "abstentions don't make the search try every way to spread a few votes among many rivals" {

@@ -23,7 +23,7 @@ spec fn is_accounted_for(
 }
 
 pub proof fn safe_without_examples(examples: [Example], group: Ballot, max_voters: Int) {
-  require examples.size == 0, max_voters >= 2, miss_nothing(examples, group, max_voters)
+  require examples.size == 0, max_voters >= 2, miss_no_contradiction(examples, group, max_voters)
   claim is_safe(group, max_voters)
 
   prove every vote: Vote {
