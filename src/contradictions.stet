@@ -1,7 +1,9 @@
 // Searches one group for small electorates that contradict themselves.
 part proofs/contradictions
 
-import ./ballot { Ballot, Statement, agrees, are_answers, fit_together }
+import ./ballot {
+  Ballot, Statement, agrees, are_answers, fit_together, has_all_consistent, is_consistent_on,
+}
 import ./blame { contradicted, contradicts, needs_each }
 import ./budget { Budget, OutOfSteps }
 import ./clashes { is_minimal_clash, minimal_clashes }
@@ -10,11 +12,7 @@ import ./electorates { Pool, is_never_adopted }
 import ./example { Example, contradiction_example, shows_contradiction }
 import ./formula { Answers }
 import ./idle { without_idle_abstentions }
-
-pub type MaxVoters = Int where 3 <= it <= 1000
-
-// If the search ran out of steps, `stopped_at` is the size of the electorates that it was trying.
-pub data Contradictions { examples: List<Example> = [], stopped_at: Size? = none }
+import ./search { Findings, MaxVoters, sizes_to_try }
 
 // A clash that no electorate has adopted so far. Its pool is made when it's first tried.
 type Target { clash: Answers, pool: Pool? = none }
@@ -55,18 +53,16 @@ pub spec fn is_safe(group: Ballot, max_voters: Int) -> Bool {
 
 // Tries the smallest electorates first. A clash gets no example of its own if it rests on all the
 // statements of an earlier example, since it's then the same fault seen from further away.
-pub fn find_contradictions(group: Ballot, max_voters: MaxVoters, steps: Size) -> Contradictions {
+pub fn find_contradictions(
+  group: Ballot,
+  consistent: [Answers],
+  max_voters: MaxVoters,
+  steps: Size,
+) -> Findings {
+  proved require consistent.size > 0 and has_all_consistent(consistent, group)
+  proved require every position in consistent { is_consistent_on(group, position) }
   claim every found in result.examples { shows_contradiction(found, group) }
   claim if result.stopped_at is none { miss_no_contradiction(result.examples, group, max_voters) }
-
-  consistent = group.consistent_positions()
-  if consistent.is_empty() {
-    prove every vote: Vote {
-      if vote.voters.size > 0 { not ballot.can_be_cast(vote.voters[0], group) }
-    }
-
-    return Contradictions {}
-  }
 
   all_clashes = minimal_clashes(group, consistent)
   var targets = all_clashes.map(clash => Target { clash })
@@ -87,11 +83,11 @@ pub fn find_contradictions(group: Ballot, max_voters: MaxVoters, steps: Size) ->
       edit examples,
       edit budget,
     ) catch OutOfSteps(_) {
-      return Contradictions { examples, stopped_at: size }
+      return Findings { examples, stopped_at: size }
     }
   }
 
-  Contradictions { examples }
+  Findings { examples }
 }
 
 // Adds the examples that have so many voters, and returns the targets that they can't adopt.
@@ -103,7 +99,7 @@ fn try_size(
   edit examples: List<Example>,
   edit budget: Budget,
 ) -> List<Target> {
-  proved require ballot.has_all_consistent(consistent, group) and have_their_pools(targets, group)
+  proved require has_all_consistent(consistent, group) and have_their_pools(targets, group)
   proved require every found in examples { shows_contradiction(found, group) }
   claim every found in examples { shows_contradiction(found, group) }
   claim if succeeds {
@@ -130,16 +126,6 @@ fn try_size(
   }
 
   remaining
-}
-
-// One voter gets the same results as several who agree. Two can only disagree by a tie, which makes
-// a less telling example, so three come first.
-pub fn sizes_to_try(max_voters: MaxVoters) -> List<Size> {
-  claim every size in 2..=max_voters { result.has(size) }
-
-  var sizes: List<Size> = [3, 2]
-  for size in 4..=max_voters { sizes.push(size) }
-  sizes
 }
 
 // Returns none if one of the earlier examples covers the clash.

@@ -4,10 +4,11 @@
 import cli
 import io
 import system
-import ./contradictions { MaxVoters, is_safe }
+import ./contradictions { is_safe }
 import ./draft
 import ./report
 import ./review
+import ./search { MaxVoters }
 import ./unmet { meets_requirements }
 
 // Checks a draft ballot for ways that consistent voters could adopt incompatible recommendations.

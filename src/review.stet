@@ -1,11 +1,13 @@
 // Runs every check on a ballot.
 import ./ballot { Ballot, Question }
-import ./contradictions { MaxVoters, find_contradictions, is_safe, miss_no_contradiction }
+import ./contradictions { find_contradictions, is_safe, miss_no_contradiction }
+import ./count { Vote }
 import ./enlarge { enlarged_contradiction, enlarged_unmet }
 import ./example { Example, shows_contradiction, shows_unmet }
 import ./groups { Origin, is_split }
 import ./impossible { Impossible, is_borne_out, name_just_the_impossible }
 import ./order { LaterVote, are_the_later_votes }
+import ./search { MaxVoters }
 import ./unmet { find_unmet, meets_requirements, miss_no_unmet }
 
 // The most ways to answer a group's questions that are examined, which is 14 yes-or-no questions.
@@ -133,19 +135,30 @@ fn review_group(group: Ballot, max_voters: MaxVoters, steps: Size) -> Review {
   later_votes = order.later_votes(group.questions)
   if is_too_large(group) { return Review { group, coverage: :too_large, later_votes } }
 
-  search = find_contradictions(group, max_voters, steps)
-  requirements = find_unmet(group, search.examples, max_voters, steps)
+  impossible_options = impossible.impossible_options(group)
+  consistent = group.consistent_positions()
+  if consistent.is_empty() {
+    // Nobody can vote, so there's no electorate to search for.
+    prove every vote: Vote {
+      if vote.voters.size > 0 { not ballot.can_be_cast(vote.voters[0], group) }
+    }
+
+    return Review { group, coverage: :complete, later_votes, impossible: impossible_options }
+  }
+
+  contradicting = find_contradictions(group, consistent, max_voters, steps)
+  left_unmet = find_unmet(group, consistent, contradicting.examples, max_voters, steps)
   Review {
     group,
-    coverage: match (search.stopped_at, requirements.stopped_at) {
+    coverage: match (contradicting.stopped_at, left_unmet.stopped_at) {
       (some(voters), _) => :stopped_on_contradictions(voters)
       (none, some(voters)) => :stopped_on_unmet(voters)
       (none, none) => :complete
     },
     later_votes,
-    impossible: impossible.impossible_options(group),
-    contradictions: search.examples,
-    unmet: requirements.examples,
+    impossible: impossible_options,
+    contradictions: contradicting.examples,
+    unmet: left_unmet.examples,
   }
 }
 

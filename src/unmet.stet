@@ -7,19 +7,17 @@ part proofs/unmet
 import ./aims { Aim, Plan, reaches, reaches_any }
 import ./ballot { Ballot, Question, Statement, fulfill, has_all_consistent, leave_unmet }
 import ./budget { Budget, OutOfSteps }
-import ./contradictions { MaxVoters, is_safe, sizes_to_try }
+import ./contradictions { is_safe }
 import ./count { Vote, count_votes, is_vote_on }
 import ./electorates { Pool, are_met }
 import ./example { Example, shows_unmet, unmet_example }
 import ./formula { Answers, is_true }
 import ./idle { without_idle_abstentions }
+import ./search { Findings, MaxVoters, sizes_to_try }
 
 // Keeping a plan and its pool costs this many steps beyond their size, which keeps the memory
 // small.
 const steps_to_keep = 10_000
-
-// If the search ran out of steps, `stopped_at` is the size of the electorates that it was trying.
-pub data Unmet { examples: List<Example> = [], stopped_at: Size? = none }
 
 // A plan that no electorate has carried out so far. Its pool is made when it's first tried.
 type Target { plan: Plan, pool: Pool? = none }
@@ -69,10 +67,12 @@ pub spec fn meets_requirements(group: Ballot, max_voters: Int) -> Bool {
 // a hard one doesn't hide the small examples of those below it.
 pub fn find_unmet(
   group: Ballot,
+  consistent: [Answers],
   contradictions: [Example],
   max_voters: MaxVoters,
   steps: Size,
-) -> Unmet {
+) -> Findings {
+  proved require consistent.size > 0 and has_all_consistent(consistent, group)
   claim every found in result.examples { shows_unmet(found, group) }
   claim every found in result.examples { not is_quoted(found.statements[0], contradictions) }
   claim if result.stopped_at is none {
@@ -84,15 +84,7 @@ pub fn find_unmet(
       and not contradictions.any(shown => shown.statements.has(statement))
   })
 
-  if at_risk.is_empty() { return Unmet {} }
-  consistent = group.consistent_positions()
-  if consistent.is_empty() {
-    prove every vote: Vote {
-      if vote.voters.size > 0 { not ballot.can_be_cast(vote.voters[0], group) }
-    }
-
-    return Unmet {}
-  }
+  if at_risk.is_empty() { return Findings {} }
 
   var searches = at_risk.map(statement => Search { statement, targets: [Target { plan: Plan {} }] })
   var budget = Budget.new(steps)
@@ -108,7 +100,7 @@ pub fn find_unmet(
 
       if searches[at].found is not none { continue }
       searches[at].try_size(group, consistent, size, edit budget) catch OutOfSteps(_) {
-        return Unmet { examples: searches.filter_map(search => search.found), stopped_at: size }
+        return Findings { examples: searches.filter_map(search => search.found), stopped_at: size }
       }
     }
   }
@@ -124,7 +116,7 @@ pub fn find_unmet(
     }
   }
 
-  Unmet { examples }
+  Findings { examples }
 }
 
 // Whether the statement requires a question that could be skipped, undecided or short of its
