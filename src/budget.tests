@@ -3,10 +3,16 @@ import ./draft
 import ./report
 import ./review
 import ./samples { chain, dilemma, motion_and_sites }
+import ./search
+
+fn report_within(steps: Size, text: Str, max_voters: search.MaxVoters) -> Text {
+  whole = draft.read_ballot(text)
+  reviews = review.review_ballot(whole, max_voters, steps)
+  report.report(reviews, max_voters, whole.abstentions, full_size: none)
+}
 
 test "a group whose search runs out of steps is named as unchecked" {
-  reviews = review.review_ballot(draft.read_ballot(chain(3)), 25, steps: 10)
-  expect report.report(reviews, 25) == """
+  expect report_within(10, chain(3), 25) == """
     UNCHECKED: q1, q2, q3
       The search for contradictions grew too large at 3 voters, so some may have been missed.
 
@@ -18,8 +24,7 @@ test "a group whose search runs out of steps is named as unchecked" {
 
 test "a group whose search for unmet requirements runs out of steps is named as unchecked" {
   text = "question a:\nquestion b:\nask if: a\nstatement: b requires a\nstatement: a requires b is yes or b is no"
-  reviews = review.review_ballot(draft.read_ballot(text), 25, steps: 10_000)
-  expect report.report(reviews, 25) == """
+  expect report_within(10_000, text, 25) == """
     UNCHECKED: a, b
       The search for unmet requirements grew too large at 3 voters, so some may have been missed.
 
@@ -32,7 +37,7 @@ test "a group whose search for unmet requirements runs out of steps is named as 
 test "unmet requirements are reported even if the search for contradictions stops early" {
   text =
     chain(8) + "question last:\nask if: q1 is no\nstatement: q1 requires last is yes or last is no"
-  printed = report.report(review.review_ballot(draft.read_ballot(text), 1000, steps: 100_000), 1000)
+  printed = report_within(100_000, text, 1000)
   expect printed.starts_with("UNMET: 3 consistent voters")
     and printed.contains("The search for contradictions grew too large")
     and printed.contains("1 problem, 1 group unchecked.")

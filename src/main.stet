@@ -57,11 +57,10 @@ fn main() -> u8 {
   if whole.questions.is_empty() { return give_up("the draft has no questions") }
 
   var reviews = review.review_ballot(whole, options.voters)
-  if options.full_size {
-    reviews = reviews.map(reviewed => reviewed.enlarged(options.voters))
-  }
+  full_size: Size? = if options.full_size { options.voters } else { none }
+  if full_size is some(size) { reviews = reviews.map(reviewed => reviewed.enlarged(size)) }
 
-  printed = report.report(reviews, options.voters, whole.abstentions, options.full_size)
+  printed = report.report(reviews, options.voters, whole.abstentions, full_size)
   io.write_stdout(printed) catch e { return give_up("the report is incomplete: {e}") }
 
   if reviews.any(reviewed => reviewed.problem_count() > 0) { return Exit.problems.code }

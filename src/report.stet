@@ -16,13 +16,13 @@ table Fault     | heading: Str    | remark: Str {
   unmet         | "UNMET"         | "so that isn't met"
 }
 
+// `full_size` is the number of voters that the examples were enlarged toward, if they were.
 pub fn report(
   reviews: [Review],
   max_voters: Size,
-  abstentions: Abstentions? = none,
-  is_full_size: Bool = false,
+  abstentions: Abstentions?,
+  full_size: Size?,
 ) -> Text {
-  full_size: Size? = if is_full_size { max_voters } else { none }
   var sections = List<List<Text>>()
   for reviewed in reviews {
     for later in reviewed.later_votes { sections.push(later_vote_lines(reviewed.group, later)) }
