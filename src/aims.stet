@@ -8,7 +8,7 @@ import ./ballot { Question, Statement, leave_unmet }
 import ./count {
   Count, Vote, is_count, is_enough, is_passed, is_quorate, size_of, turnout, votes_for,
 }
-import ./electorates { Demand, are_met, demands_for, is_met }
+import ./demands { Demand, are_met, demands_for, is_met }
 import ./formula { Choice, Formula, is_true, names }
 
 // Something for a vote to do with one option, or one question. All but the last need the quorum.

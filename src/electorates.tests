@@ -1,4 +1,5 @@
 import ./draft { read_ballot }
+import ./formula { Choice }
 
 fn electorate(text: Str, wanted: [Size?], size: Size) -> List<Answers>? {
   group = read_ballot(text)

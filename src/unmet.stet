@@ -9,7 +9,8 @@ import ./ballot { Ballot, Question, Statement, fulfill, has_all_consistent, leav
 import ./budget { Budget, OutOfSteps }
 import ./contradictions { is_safe }
 import ./count { Vote, count_votes, is_vote_on }
-import ./electorates { Pool, are_met }
+import ./demands { are_met }
+import ./electorates { Pool }
 import ./example { Example, shows_unmet, unmet_example }
 import ./formula { Answers, is_true }
 import ./idle { without_idle_abstentions }
