@@ -4,11 +4,11 @@
 // doesn't get them, this names a few aims, and every vote that does get them reaches one of those.
 part proofs/aims
 
-import ./ballot { Question, Statement, leave_unmet }
+import ./ballot { Ballot, Question, Statement, leave_unmet }
 import ./count {
   Count, Vote, is_count, is_enough, is_passed, is_quorate, size_of, turnout, votes_for,
 }
-import ./demands { Demand, are_met, demands_for, is_met }
+import ./demands { Demand, are_met, demands_for, is_met, poll_shortcut }
 import ./formula { Choice, Formula, is_true, names }
 
 // Something for a vote to do with one option, or one question. All but the last need the quorum.
@@ -60,31 +60,31 @@ pub spec fn Plan.has(self, vote: Vote, questions: [Question]) -> Bool {
 }
 
 // What the tallies of such a vote have to show.
-pub fn Plan.demands(self, questions: [Question]) -> List<Demand> {
+pub fn Plan.demands(self, group: Ballot) -> List<Demand> {
   claim every vote: Vote {
-    if @has(vote, questions) { are_met(result, vote.voters, questions) }
+    if @has(vote, group.questions) { are_met(result, vote.voters, group.questions) }
   }
 
-  @reached.flat_map(aim => aim.demands(questions))
+  @reached.flat_map(aim => aim.demands(group))
 }
 
-fn Aim.demands(self, questions: [Question]) -> List<Demand> {
+fn Aim.demands(self, group: Ballot) -> List<Demand> {
   claim every vote: Vote {
-    if is_count(vote.count, questions, vote.voters) and reaches(vote, self, questions) {
-      are_met(result, vote.voters, questions)
+    if is_count(vote.count, group.questions, vote.voters) and reaches(vote, self, group.questions) {
+      are_met(result, vote.voters, group.questions)
     }
   }
 
   match self {
-    :wins(choice) => demands_for(questions[choice.question], choice)
+    :wins(choice) => demands_for(group, choice)
     :misses(choice) => {
       :share(share, base) =
-        questions[choice.question].threshold else panic("only a share is missed")
+        group.questions[choice.question].threshold else panic("only a share is missed")
       [:falls_short(choice, share, base)]
     }
-    :tops(choice) => questions[choice.question].rivals_of(choice.option)
+    :tops(choice) => group.questions[choice.question].rivals_of(choice.option)
         .map(rival => Demand.keeps_up(choice, rival))
-      + [:heads_poll(choice, 0)]
+      + poll_shortcut(group, choice, margin: 0)
     :lacks_quorum(at) => [:lacks_quorum(at)]
   }
 }

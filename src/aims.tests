@@ -59,7 +59,9 @@ test "a plan leaves out the aims that it avoids or rules out" {
 }
 
 test "an option tops the poll by keeping up with each rival" {
-  questions = read_ballot(sites + "threshold: most votes").questions
-  expect Plan { reached: [:tops(choice(1, 1))] }.demands(questions)
+  text = sites + "threshold: most votes"
+  plan = Plan { reached: [:tops(choice(1, 1))] }
+  expect plan.demands(read_ballot(text)) == [:keeps_up(choice(1, 1), 0), :keeps_up(choice(1, 1), 2)]
+  expect plan.demands(read_ballot("abstentions: at most 10%\n" + text))
     == [:keeps_up(choice(1, 1), 0), :keeps_up(choice(1, 1), 2), :heads_poll(choice(1, 1), 0)]
 }

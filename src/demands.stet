@@ -16,9 +16,7 @@ pub type Demand =
   | falls_short(Choice, Share, Base)
   | leads(Choice, rival: Size)
   | keeps_up(Choice, rival: Size)  // It leads the rival, or ties with it.
-  // It's ahead of every rival by the margin. That repeats the demands above, but rounds its votes
-  // up to a whole number, which saves trying every way to spread the rest among its rivals.
-  | heads_poll(Choice, margin: Size)
+  | heads_poll(Choice, margin: Size)  // It's ahead of every rival by the margin.
   | has_quorum(question: Size)  // Like every demand, it also keeps to the limit on abstentions.
   | lacks_quorum(question: Size)
 
@@ -63,28 +61,40 @@ pub spec fn are_met(demands: [Demand], voters: [Answers], questions: [Question])
 }
 
 // What it takes to adopt one option.
-pub fn demands_for(question: Question, choice: Choice) -> List<Demand> {
+pub fn demands_for(group: Ballot, choice: Choice) -> List<Demand> {
   claim every demand in result {
-    is_demand_of(demand, question, choice.question, choice.option)
+    is_demand_of(demand, group.questions[choice.question], choice.question, choice.option)
   }
 
+  question = group.questions[choice.question]
   rivals = question.rivals_of(choice.option)
   match question.threshold {
-    :most_votes => rivals.map(rival => Demand.leads(choice, rival)) + [:heads_poll(choice, 1)]
+    :most_votes =>
+      rivals.map(rival => Demand.leads(choice, rival)) + poll_shortcut(group, choice, margin: 1)
     :share(share, base) if question.fallback == some(choice.option) =>
       rivals.map(rival => Demand.falls_short(Choice { ..choice, option: rival }, share, base))
     :share(share, base) => [:passes(choice, share, base)]
   }
 }
 
+// Goes with an option's demands over each of its rivals. It says nothing more than they do, but it
+// rounds the option's votes up to a whole number, which saves trying every way to spread the rest
+// among the rivals and the abstainers.
+//
+// So it never decides whether there's an electorate. But it can change which one is found, and how
+// many steps that takes, so adding it where nobody abstains would change some reports.
+pub fn poll_shortcut(group: Ballot, choice: Choice, margin: Size) -> List<Demand> {
+  if group.abstentions is none { [] } else { [:heads_poll(choice, margin)] }
+}
+
 // What it takes to adopt all of these answers.
-pub fn all_demands(questions: [Question], wanted: [Size?]) -> List<Demand> {
-  claim are_demands_of(result, questions, wanted)
+pub fn all_demands(group: Ballot, wanted: [Size?]) -> List<Demand> {
+  claim are_demands_of(result, group.questions, wanted)
 
   var demands = List<Demand>()
   for at, answer in wanted {
     if answer is some(option) {
-      demands.append(demands_for(questions[at], Choice { question: at, option }))
+      demands.append(demands_for(group, Choice { question: at, option }))
     }
   }
 

@@ -77,7 +77,7 @@ pub fn Pool.new(
 ) -> Pool {
   claim if succeeds and has_all_consistent(consistent, group) { result.is_for(wanted, group) }
 
-  Pool.meeting(all_demands(group.questions, wanted), group, consistent, edit budget)
+  Pool.meeting(all_demands(group, wanted), group, consistent, edit budget)
 }
 
 pub fn Pool.meeting(
@@ -89,14 +89,7 @@ pub fn Pool.meeting(
   claim if succeeds { follow_from(result.demands, demands) }
   claim if succeeds and has_all_consistent(consistent, group) { result.is_drawn_from(group) }
 
-  if group.abstentions is none {
-    // The leads say it all, and a further need could change which example is found.
-    return Pool.of(
-      demands.filter(demand => demand is not :heads_poll(_, _)),
-      consistent,
-      edit budget,
-    )
-  }
+  if group.abstentions is none { return Pool.of(demands, consistent, edit budget) }
 
   contests = contested_questions(demands)
   with_turnouts = demands + contests.map(at => Demand.has_quorum(at))
