@@ -113,7 +113,7 @@ fn try_size(
 
   var remaining = List<Target>()
   for target in take targets {
-    pool = target.pool else Pool.new(group, consistent, target.clash, edit budget)
+    pool = target.pool else Pool.for_answers(target.clash, group, consistent, edit budget)
     if pool.electorate(group, size, edit budget) is some(voters) {
       if new_example(group, consistent, voters, target.clash, examples, edit budget)
           is some(found) {

@@ -1,11 +1,12 @@
 // Invents an electorate that adopts a given set of answers, or meets other demands on its tallies.
 //
-// A voter may withhold any vote, so abstentions on one question don't affect another. Voters are
-// therefore seated by their positions, as if as many as possible of those who are no help to a
-// demand abstained. Then just enough of those do.
-//
-// That doesn't work for `most votes`, where the leads over several rivals have to share the
-// abstentions. There an abstainer is seated like any other voter, and the turnout is a demand.
+// A Pool has the voters who are worth trying, and seating.stet chooses how many of each to take.
+// If voters may abstain, three things are done differently:
+// - The pool has abstainers and more demands, as `Pool.with_abstainers` explains. Without that,
+//   some electorates would be missed.
+// - The demands include `poll_shortcut`'s. That can change which electorate is found, and how many
+//   steps it takes, but not whether there is one.
+// - The seating `reweighs`. That changes only the steps, and so where a search stops.
 part proofs/electorates
 
 import ./ballot { Ballot, agrees, can_be_cast, has_all_consistent }
@@ -27,9 +28,14 @@ pub spec fn is_never_adopted(wanted: [Size?], group: Ballot, size: Int) -> Bool 
   }
 }
 
-// The voters who could help to meet some demands. One voter stands for all of those who give
-// the same points.
-pub type Pool { pub readonly demands: List<Demand>, kinds: Kinds, voters: Map<Points, Answers> }
+// The voters who could help to meet some demands. There's one for each kind, in the same order, who
+// stands for all of those who give no more points.
+pub type Pool {
+  pub readonly demands: List<Demand>,
+  kinds: Kinds,
+  voters: List<Answers>,
+  reweighs: Bool = false,
+}
 
 // Whether the pool has someone who is as much help as any consistent voter.
 pub spec fn Pool.is_drawn_from(self, group: Ballot) -> Bool {
@@ -47,6 +53,106 @@ pub spec fn Pool.is_for(self, wanted: [Size?], group: Ballot) -> Bool {
   opaque
 
   are_demands_of(@demands, group.questions, wanted) and @is_drawn_from(group)
+}
+
+// The pool for adopting all of the wanted answers.
+pub fn Pool.for_answers(
+  wanted: [Size?],
+  group: Ballot,
+  consistent: [Answers],
+  edit budget: Budget,
+) -> Pool {
+  claim if succeeds and has_all_consistent(consistent, group) { result.is_for(wanted, group) }
+
+  Pool.for_demands(all_demands(group, wanted), group, consistent, edit budget)
+}
+
+// The pool for meeting any demands. `consistent` is all of the consistent positions.
+pub fn Pool.for_demands(
+  demands: [Demand],
+  group: Ballot,
+  consistent: [Answers],
+  edit budget: Budget,
+) -> Pool {
+  claim if succeeds { follow_from(result.demands, demands) }
+  claim if succeeds and has_all_consistent(consistent, group) { result.is_drawn_from(group) }
+
+  if group.abstentions is none { return Pool.most_helpful(consistent, demands, edit budget) }
+
+  // Abstainers add needs that are easily left too late.
+  Pool { ..Pool.with_abstainers(demands, group, consistent, edit budget), reweighs: true }
+}
+
+// A voter may withhold any vote, so abstentions on one question don't affect another. Voters are
+// therefore seated by their positions, as if as many as possible of those who are no help to a
+// demand abstained. Then just enough of those do.
+//
+// That doesn't work for `most votes`, where the leads over several rivals have to share the
+// abstentions. There an abstainer is seated like any other voter, and the turnout is a demand.
+fn Pool.with_abstainers(
+  demands: [Demand],
+  group: Ballot,
+  consistent: [Answers],
+  edit budget: Budget,
+) -> Pool {
+  proved require group.abstentions is not none
+  claim if succeeds { follow_from(result.demands, demands) }
+  claim if succeeds and has_all_consistent(consistent, group) { result.is_drawn_from(group) }
+
+  contests = contested_questions(demands)
+  with_turnouts = demands + contests.map(at => Demand.has_quorum(at))
+  prove if has_all_consistent(consistent, group) {
+    cover_voters(consistent, with_turnouts, group, contests)
+  } by {
+    positions_cover_voters(consistent, with_turnouts, group, contests)
+  }
+
+  // Taking one question at a time weeds out the useless ways to abstain before they multiply.
+  var candidates = Pool.most_helpful(consistent, with_turnouts, edit budget).voters
+  for done, at in contests {
+    invariant if has_all_consistent(consistent, group) {
+      cover_voters(candidates, with_turnouts, group, contests[done..])
+    }
+
+    spec before = candidates
+    more = candidates + abstaining(candidates, at)
+    prove if has_all_consistent(consistent, group) {
+      cover_voters(more, with_turnouts, group, contests[done + 1..])
+    } by {
+      abstainers_cover_voters(before, more, with_turnouts, group, contests[done..])
+    }
+
+    candidates = Pool.most_helpful(more, with_turnouts, edit budget).voters
+  }
+
+  // This leaves out nobody more, but its steps count toward where a search stops.
+  Pool.most_helpful(candidates, with_turnouts, edit budget)
+}
+
+// The pool of just these candidates, less each one who is no more help than another.
+fn Pool.most_helpful(candidates: [Answers], demands: [Demand], edit budget: Budget) -> Pool {
+  claim if succeeds { result.demands == demands }
+  claim if succeeds {
+    every candidate in candidates {
+      any kept in result.voters { helps_as_much(kept, candidate, demands) }
+    }
+  }
+
+  claim if succeeds {
+    every candidate in candidates {
+      any kind in result.kinds.kinds { stands_for(kind, candidate, demands) }
+    }
+  }
+
+  budget.spend(candidates.size * (demands.size + 8))
+  first_with = first_with_points(candidates, demands)
+  kinds = Kinds.new(first_with.keys(), edit budget)
+  prove every candidate in candidates {
+    any kind in kinds.kinds { stands_for(kind, candidate, demands) }
+  }
+
+  voters = kinds.kinds.map(kind => candidates[first_with[kind]])
+  Pool { demands, kinds, voters }
 }
 
 // The index of the first position that gives each list of points.
@@ -69,57 +175,6 @@ fn first_with_points(positions: [Answers], demands: [Demand]) -> Map<Points, Siz
   first_with
 }
 
-pub fn Pool.new(
-  group: Ballot,
-  consistent: [Answers],
-  wanted: [Size?],
-  edit budget: Budget,
-) -> Pool {
-  claim if succeeds and has_all_consistent(consistent, group) { result.is_for(wanted, group) }
-
-  Pool.meeting(all_demands(group, wanted), group, consistent, edit budget)
-}
-
-pub fn Pool.meeting(
-  demands: [Demand],
-  group: Ballot,
-  consistent: [Answers],
-  edit budget: Budget,
-) -> Pool {
-  claim if succeeds { follow_from(result.demands, demands) }
-  claim if succeeds and has_all_consistent(consistent, group) { result.is_drawn_from(group) }
-
-  if group.abstentions is none { return Pool.of(demands, consistent, edit budget) }
-
-  contests = contested_questions(demands)
-  with_turnouts = demands + contests.map(at => Demand.has_quorum(at))
-  prove if has_all_consistent(consistent, group) {
-    cover_voters(consistent, with_turnouts, group, contests)
-  } by {
-    positions_cover_voters(consistent, with_turnouts, group, contests)
-  }
-
-  // Taking one question at a time weeds out the useless ways to abstain before they multiply.
-  var candidates = most_helpful(consistent, with_turnouts, edit budget)
-  for done, at in contests {
-    invariant if has_all_consistent(consistent, group) {
-      cover_voters(candidates, with_turnouts, group, contests[done..])
-    }
-
-    spec before = candidates
-    more = candidates + abstaining(candidates, at)
-    prove if has_all_consistent(consistent, group) {
-      cover_voters(more, with_turnouts, group, contests[done + 1..])
-    } by {
-      abstainers_cover_voters(before, more, with_turnouts, group, contests[done..])
-    }
-
-    candidates = most_helpful(more, with_turnouts, edit budget)
-  }
-
-  Pool.of(with_turnouts, candidates, edit budget)
-}
-
 // The questions on which an option is compared with its rivals.
 fn contested_questions(demands: [Demand]) -> List<Size> {
   claim every at: Size {
@@ -138,49 +193,19 @@ fn abstaining(voters: [Answers], at: Size) -> List<Answers> {
   abstainers
 }
 
-// Leaves out each candidate who is no more help than another.
-fn most_helpful(candidates: [Answers], demands: [Demand], edit budget: Budget) -> List<Answers> {
-  claim if succeeds {
-    every candidate in candidates {
-      any kept in result { helps_as_much(kept, candidate, demands) }
-    }
-  }
-
-  budget.spend(candidates.size * (demands.size + 8))
-  first_with = first_with_points(candidates, demands)
-  Kinds.new(first_with.keys(), edit budget).kinds.map(kind => candidates[first_with[kind]])
-}
-
-fn Pool.of(take demands: List<Demand>, candidates: [Answers], edit budget: Budget) -> Pool {
-  claim if succeeds { result.demands == old demands }
-  claim if succeeds {
-    every voter in candidates {
-      any kind in result.kinds.kinds { stands_for(kind, voter, result.demands) }
-    }
-  }
-
-  budget.spend(candidates.size * (demands.size + 8))
-  first_with = first_with_points(candidates, demands)
-  kinds = Kinds.new(first_with.keys(), edit budget)
-  prove every voter in candidates {
-    any kind in kinds.kinds { stands_for(kind, voter, demands) }
-  }
-
-  voters = Map.of(kinds.kinds, kind => (kind, candidates[first_with[kind]]))
-  Pool { demands, kinds, voters }
-}
-
 // Returns so many voters who meet all of the demands, if there are any.
 pub fn Pool.electorate(self, group: Ballot, size: Size, edit budget: Budget) -> List<Answers>? {
   claim if succeeds and result is none { @is_exhausted(group, size) }
 
   needs = @demands.map(demand => demand.fewest_points(group, size))
-
-  // Abstainers add needs that are easily left too late.
-  seated = try @kinds.seat(needs, size, edit budget, reweighs: group.abstentions is not none)
-  var voters = in_order(seated.map(kind => @voters[kind]))
+  seated = try @kinds.seat(needs, size, @reweighs, edit budget)
+  var voters = in_order(seated.map(kind => @voter_of(kind)))
   for demand in @demands { demand.withhold_votes(group, edit voters) }
   in_order(voters)
+}
+
+fn Pool.voter_of(self, kind: Points) -> Answers {
+  @voters[@kinds.kinds.find(kind) else panic("only the pool's kinds are seated")]
 }
 
 // Sorts voters by their votes. An abstention comes after its question's options.

@@ -1,39 +1,51 @@
 import ./draft { read_ballot }
 import ./formula { Choice }
 
-fn electorate(text: Str, wanted: [Size?], size: Size) -> List<Answers>? {
+// What the electorate has to do.
+type Goal = adopt(Answers) | meet(List<Demand>)
+
+fn electorate(text: Str, goal: Goal, size: Size) -> List<Answers>? {
   group = read_ballot(text)
   consistent = group.consistent_positions()
   var budget = Budget.new(1_000_000)
-  Pool.new(group, consistent, wanted, edit budget).electorate(group, size, edit budget)
+  pool = match goal {
+    :adopt(wanted) => Pool.for_answers(wanted, group, consistent, edit budget)
+    :meet(demands) => Pool.for_demands(demands, group, consistent, edit budget)
+  }
+
+  pool.electorate(group, size, edit budget)
 }
 
 test "two majorities always share a voter" {
-  expect electorate("question a:\nquestion b:\nstatement: a requires b", [0, 1], each(1..=20))
-    is none
+  expect electorate(
+    "question a:\nquestion b:\nstatement: a requires b",
+    :adopt([0, 1]),
+    each(1..=20),
+  ) is none
 }
 
 test "a motion can pass while one that it requires misses a higher threshold" {
   text = "question a:\nquestion b:\nthreshold: at least 2/3\nstatement: a requires b"
-  expect electorate(text, [0, 1], each(1..=4)) is none
-  expect electorate(text, [0, 1], 5) == some([[0, 0], [0, 0], [0, 0], [1, 1], [1, 1]])
+  expect electorate(text, :adopt([0, 1]), each(1..=4)) is none
+  expect electorate(text, :adopt([0, 1]), 5) == some([[0, 0], [0, 0], [0, 0], [1, 1], [1, 1]])
 }
 
 test "a fallback that nobody holds wins when the others split" {
   text = "question a:\noptions: x, y, z\notherwise: z\nstatement: a is z excludes a is z"
-  expect electorate(text, [2], 2) == some([[0], [1]]) and electorate(text, [2], 3) is none
+  expect electorate(text, :adopt([2]), 2) == some([[0], [1]])
+    and electorate(text, :adopt([2]), 3) is none
 }
 
 test "the most votes can be a minority, but not a tie" {
   text = "question a:\noptions: x, y, z\nthreshold: most votes\nquestion b:\nstatement: a is x requires b"
-  expect electorate(text, [0, 1], 3) is none
-  expect electorate(text, [0, 1], 4) == some([[0, 0], [0, 0], [1, 1], [2, 1]])
+  expect electorate(text, :adopt([0, 1]), 3) is none
+  expect electorate(text, :adopt([0, 1]), 4) == some([[0, 0], [0, 0], [1, 1], [2, 1]])
 }
 
 test "an abstention can sink a motion that a majority holds, once the share allows for one" {
   text = "abstentions: at most 20%\nquestion a:\nquestion b:\nstatement: a requires b"
-  expect electorate(text, [0, 1], each(1..=4)) is none
-  expect electorate(text, [0, 1], 5) == some([[0, 0], [0, 0], [0, none], [1, 1], [1, 1]])
+  expect electorate(text, :adopt([0, 1]), each(1..=4)) is none
+  expect electorate(text, :adopt([0, 1]), 5) == some([[0, 0], [0, 0], [0, none], [1, 1], [1, 1]])
 }
 
 const of_votes_cast = """
@@ -46,15 +58,16 @@ const of_votes_cast = """
   """
 
 test "different voters may abstain on each question" {
-  expect electorate(of_votes_cast, [0, 1], each(1..=10)) is none
+  expect electorate(of_votes_cast, :adopt([0, 1]), each(1..=10)) is none
 
-  voters = electorate(of_votes_cast, [0, 1], 11) else panic("11 voters are enough")
+  voters = electorate(of_votes_cast, :adopt([0, 1]), 11) else panic("11 voters are enough")
   expect voters.chunks_by(voter => voter).map(bloc => (bloc.size, copy bloc[0]))
     == [(5, [0, 0]), (1, [0, none]), (4, [1, 1]), (1, [none, 1])]
 }
 
 test "nobody abstains if that would lose the quorum" {
-  expect electorate("default quorum: at least 95%\n" + of_votes_cast, [0, 1], each(1..=200)) is none
+  expect electorate("default quorum: at least 95%\n" + of_votes_cast, :adopt([0, 1]), each(1..=200))
+    is none
 }
 
 test "the leads over several rivals share a question's abstentions" {
@@ -69,20 +82,14 @@ test "the leads over several rivals share a question's abstentions" {
     """
 
   // Of three voters, one can hold x, and it would take an abstention for each rival.
-  expect electorate(text, [0, 0], each(1..=5)) is none
-  expect electorate(text, [0, 0], 6) == some([[0, 1], [0, 1], [1, 0], [2, 0], [none, 0], [none, 0]])
+  expect electorate(text, :adopt([0, 0]), each(1..=5)) is none
+  expect electorate(text, :adopt([0, 0]), 6)
+    == some([[0, 1], [0, 1], [1, 0], [2, 0], [none, 0], [none, 0]])
 
   // This quorum lets just one of six voters abstain, but two of nine.
   with_quorum = "default quorum: more than 2/3\n" + text
-  expect electorate(with_quorum, [0, 0], each(1..=8)) is none
-  expect electorate(with_quorum, [0, 0], 9) is not none
-}
-
-fn meeting(text: Str, demands: [Demand], size: Size) -> List<Answers>? {
-  group = read_ballot(text)
-  consistent = group.consistent_positions()
-  var budget = Budget.new(1_000_000)
-  Pool.meeting(demands, group, consistent, edit budget).electorate(group, size, edit budget)
+  expect electorate(with_quorum, :adopt([0, 0]), each(1..=8)) is none
+  expect electorate(with_quorum, :adopt([0, 0]), 9) is not none
 }
 
 test "two options tie only among an even number of votes" {
@@ -91,11 +98,12 @@ test "two options tie only among an even number of votes" {
     :keeps_up(Choice { question: 0, option: 1 }, 0),
   ]
 
-  expect meeting("question a:", tie, 4) == some([[0], [0], [1], [1]])
-  expect meeting("question a:", tie, each(3, 5, 199)) is none
-  expect meeting("abstentions: at most 1/3\nquestion a:", tie, 3) == some([[0], [1], [none]])
+  expect electorate("question a:", :meet(tie), 4) == some([[0], [0], [1], [1]])
+  expect electorate("question a:", :meet(tie), each(3, 5, 199)) is none
+  expect electorate("abstentions: at most 1/3\nquestion a:", :meet(tie), 3)
+    == some([[0], [1], [none]])
 }
 
 test "any consistent voters will do if nothing is demanded" {
-  expect meeting("question a:\nstatement: a excludes a", [], 3) == some([[1], [1], [1]])
+  expect electorate("question a:\nstatement: a excludes a", :meet([]), 3) == some([[1], [1], [1]])
 }

@@ -162,8 +162,8 @@ pub fn Kinds.seat(
   self,
   needs: [Size],
   seats: Size,
+  reweighs: Bool,
   edit budget: Budget,
-  reweighs: Bool = false,
 ) -> List<Points>? {
   claim if succeeds and result is none { is_out_of_reach(@kinds, needs, seats) }
 

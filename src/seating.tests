@@ -10,7 +10,7 @@ fn seated(
   reweighs: Bool = false,
 ) -> List<Points>? {
   var budget = Budget.new(steps)
-  Kinds.new(candidates, edit budget).seat(needs, seats, edit budget, reweighs)
+  Kinds.new(candidates, edit budget).seat(needs, seats, reweighs, edit budget)
 }
 
 // Tries every kind in every seat.

@@ -162,7 +162,7 @@ fn Search.try_size(
     }
 
     Target { plan, pool: made } = take target
-    pool = made else Pool.meeting(plan.demands(group), group, consistent, edit budget)
+    pool = made else Pool.for_demands(plan.demands(group), group, consistent, edit budget)
     voters = pool.electorate(group, size, edit budget) else {
       proof exhausted_has_no_vote(pool, plan, size, group)
       @targets.push(Target { plan, pool })
