@@ -1,4 +1,5 @@
 // A limit on a search's work. It counts steps and not time, so that every run reports the same.
+// What each piece of work costs is in charges.stet.
 
 pub type Budget { steps_left: Size }
 pub data OutOfSteps {}

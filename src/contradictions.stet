@@ -6,6 +6,7 @@ import ./ballot {
 }
 import ./blame { contradicted, contradicts, needs_each }
 import ./budget { Budget, OutOfSteps }
+import ./charges
 import ./clashes { is_minimal_clash, minimal_clashes }
 import ./count { Vote, is_vote_on }
 import ./electorates { Pool, is_never_adopted }
@@ -142,7 +143,7 @@ fn new_example(
     if result is some(found) { shows(found, clash, group) } else { is_shown(clash, earlier, group) }
   }
 
-  budget.spend(completion_count(group, clash) * (64 + 4 * group.statements.size))
+  budget.spend(charges.to_blame(completion_count(group, clash), group.statements.size))
 
   // Only the clash's own statements are suspected. The voters may happen to contradict others too,
   // and quoting those would hide this clash behind a different one.

@@ -11,6 +11,7 @@ part proofs/electorates
 
 import ./ballot { Ballot, agrees, can_be_cast, has_all_consistent }
 import ./budget { Budget }
+import ./charges
 import ./count { Vote, is_vote_on }
 import ./demands {
   Demand, adopting_meets, all_demands, are_demands_of, are_met, is_always_needed, is_met,
@@ -144,7 +145,7 @@ fn Pool.most_helpful(candidates: [Answers], demands: [Demand], edit budget: Budg
     }
   }
 
-  budget.spend(candidates.size * (demands.size + 8))
+  budget.spend(charges.to_score(candidates.size, demands.size))
   first_with = first_with_points(candidates, demands)
   kinds = Kinds.new(first_with.keys(), edit budget)
   prove every candidate in candidates {

@@ -2,6 +2,7 @@
 // leave all of the results the same.
 import ./ballot { Ballot, Question, includes }
 import ./budget { Budget }
+import ./charges
 import ./count { count_votes, decide, tally_of, votes_cast }
 import ./electorates { in_order }
 import ./formula { Answers }
@@ -20,7 +21,7 @@ pub fn without_idle_abstentions(
   counted = count_votes(group.questions, voters)
   for at, question in group.questions {
     while votes_cast(voters, at) < voters.size {
-      budget.spend(question.options.size * (voters.size + question.options.size))
+      budget.spend(charges.to_recount(question.options.size, voters.size))
       is_harmless = if counted.tallies[at] is none {
         List.filled(question.options.size, true)
       } else {
@@ -60,7 +61,7 @@ fn possible_vote(
   var tried = Set<Answers>()
   for index, voter in voters {
     if voter[at] is not none or not tried.add(voter) { continue }
-    budget.spend(consistent.size * voter.size)
+    budget.spend(charges.to_match_positions(consistent.size, voter.size))
     for position in consistent {
       if position[at] is some(option) and is_harmless[option] and includes(position, voter) {
         return (index, option)

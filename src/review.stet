@@ -1,5 +1,6 @@
 // Runs every check on a ballot.
 import ./ballot { Ballot, Question }
+import ./charges { max_steps }
 import ./contradictions { find_contradictions, is_safe, miss_no_contradiction }
 import ./count { Vote }
 import ./enlarge { enlarged_contradiction, enlarged_unmet }
@@ -12,9 +13,6 @@ import ./unmet { find_unmet, meets_requirements, miss_no_unmet }
 
 // The most ways to answer a group's questions that are examined, which is 14 yes-or-no questions.
 pub const max_positions = 16_384
-
-// The most work that's spent on each search of one group's electorates, which takes a few seconds.
-const max_steps = 2_000_000_000
 
 pub type Coverage =
   | complete

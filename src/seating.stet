@@ -3,13 +3,11 @@
 part proofs/seating
 
 import ./budget { Budget }
+import ./charges
 import ./weights { most_demanding }
 
 // What one voter gives toward each need.
 pub type Points = List<u8>
-
-// Remembering a dead end costs this many steps beyond its size, which keeps the memory small.
-const steps_to_remember = 200
 
 // A limit on the points that any one voter gives toward two needs together. They may be the same.
 data PairLimit { first: Size, second: Size, points: Int }
@@ -77,11 +75,11 @@ pub fn Kinds.new(candidates: [Points], edit budget: Budget) -> Kinds {
       any kind in kinds { matches(kind, earlier) }
     }
 
-    budget.spend((kinds.size + 1) * need_count)
+    budget.spend(charges.to_compare_kinds(kinds.size, need_count))
     if not kinds.any(kind => gives_as_much(kind, candidate)) { kinds.push(candidate) }
   }
 
-  budget.spend(need_count * need_count * (kinds.size + 16))
+  budget.spend(charges.to_limit_pairs(kinds.size, need_count))
   total_limit = WeightedLimit.new(kinds, List.filled(need_count, Size(1)))
   Kinds { kinds, pair_limits: pair_limits_of(kinds, need_count), total_limit }
 }
@@ -167,7 +165,7 @@ pub fn Kinds.seat(
 ) -> List<Points>? {
   claim if succeeds and result is none { is_out_of_reach(@kinds, needs, seats) }
 
-  budget.spend(@pair_limits.size + 16)
+  budget.spend(charges.to_test_reach(@pair_limits.size))
   if not @is_within_reach(needs, seats) { return none }
 
   // Without this limit, showing that there's no seating can take a step for every possible tally.
@@ -204,12 +202,12 @@ fn Kinds.fill(
     }
   }
 
-  budget.spend(@pair_limits.size + 16)
+  budget.spend(charges.to_test_reach(@pair_limits.size))
   greatest = needs.find_max_by(need => need) else return List.filled(seats, @kinds[0])
   if needs[greatest] == 0 { return List.filled(seats, @kinds[0]) }
   if not tightest.allows(needs, seats) or not @is_within_reach(needs, seats) { return none }
 
-  budget.spend(steps_to_remember + 8 * needs.size + @kinds.size)
+  budget.spend(charges.to_try_seat(@kinds.size, needs.size))
   if not dead_ends.add((seats, copy needs)) { return none }
 
   // Somebody has to help with the greatest need, and the order of the seats doesn't matter.

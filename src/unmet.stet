@@ -7,6 +7,7 @@ part proofs/unmet
 import ./aims { Aim, Plan, reaches, reaches_any }
 import ./ballot { Ballot, Question, Statement, fulfill, has_all_consistent, leave_unmet }
 import ./budget { Budget, OutOfSteps }
+import ./charges
 import ./contradictions { is_safe }
 import ./count { Vote, count_votes, is_vote_on }
 import ./demands { are_met }
@@ -15,10 +16,6 @@ import ./example { Example, shows_unmet, unmet_example }
 import ./formula { Answers, is_true }
 import ./idle { without_idle_abstentions }
 import ./search { Findings, MaxVoters, sizes_to_try }
-
-// Keeping a plan and its pool costs this many steps beyond their size, which keeps the memory
-// small.
-const steps_to_keep = 10_000
 
 // A plan that no electorate has carried out so far. Its pool is made when it's first tried.
 type Target { plan: Plan, pool: Pool? = none }
@@ -199,7 +196,7 @@ fn split(plan: Plan, next: [Aim], edit budget: Budget) -> List<Target> {
 
   var targets = List<Target>()
   for at, aim in next {
-    budget.spend(steps_to_keep + 100 * (plan.reached.size + plan.avoided.size + at))
+    budget.spend(charges.to_keep_plan(plan.reached.size + plan.avoided.size + at))
     narrower = Plan { reached: plan.reached + [aim], avoided: plan.avoided + next[..at] }
     targets.push(Target { plan: narrower })
   }
@@ -212,5 +209,5 @@ fn steps_to_split(plan: Plan, statement: Statement, questions: [Question], voter
   formulas = questions.map(question => question.condition) + [statement.left, statement.right]
   tests = formulas.sum(each => each.questions().size)
   options = questions.sum(question => question.options.size)
-  options * (8 * voters + tests * (32 + plan.reached.size + plan.avoided.size))
+  charges.to_find_aims(options, voters, tests, aims: plan.reached.size + plan.avoided.size)
 }

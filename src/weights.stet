@@ -4,12 +4,17 @@
 // gives more than 1 weighted point. It's solved by the simplex method, in floats. Poor weights can
 // only slow the search, since seating.stet works out exactly what any weights allow.
 import ./budget { Budget }
+import ./charges
 
 // The weight that stands for 1.
 const scale = 1 << 30
 
 // Anything smaller is taken for a rounding error.
 const tolerance = 1e-9
+
+// The method can go round in circles, but otherwise takes far fewer turns than this. Each turn is
+// charged for, so this too can decide where a search stops.
+const max_turns_per_need = 10
 
 // Each row gives a variable's value in its last column, less a multiple of each other column's
 // variable. There's a row for each kind, and then one for the weighted needs. A variable is either
@@ -24,9 +29,8 @@ pub fn most_demanding(kinds: [List<u8>], needs: [Size], edit budget: Budget) -> 
     column_needs: List.filled_by(needs.size, at => some(Size(at))),
   }
 
-  // The method can go round in circles, but otherwise takes far fewer turns than this.
-  for _ in 0..10 * needs.size {
-    budget.spend((kinds.size + 16) * (needs.size + 8))
+  for _ in 0..max_turns_per_need * needs.size {
+    budget.spend(charges.to_pivot(kinds.size, needs.size))
     (row, column) = tableau.next_pivot() else break
     tableau.pivot(row, column)
   }
