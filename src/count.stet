@@ -111,21 +111,22 @@ pub spec fn is_vote_on(ballot: Ballot, vote: Vote) -> Bool {
   is_electorate(vote.voters, ballot) and is_count(vote.count, ballot.questions, vote.voters)
 }
 
-// An option needs a vote, even to get a share of none.
-pub spec fn is_enough(votes: Int, share: Share, voters: Int) -> Bool {
+// `out_of` is either all of the voters or the votes cast. An option needs a vote, even to get a
+// share of none.
+pub spec fn is_enough(votes: Int, share: Share, out_of: Int) -> Bool {
   votes > 0
     and if share.is_strict {
-      votes * share.denominator > voters * share.numerator
+      votes * share.denominator > out_of * share.numerator
     } else {
-      votes * share.denominator >= voters * share.numerator
+      votes * share.denominator >= out_of * share.numerator
     }
 }
 
-// The fewest votes that pass this share of so many voters.
-pub fn votes_needed(share: Share, voters: Size) -> Int {
-  claim is_enough(result, share, voters) and not is_enough(result - 1, share, voters)
+// The fewest votes that pass this share of so many voters, or of so many votes cast.
+pub fn votes_needed(share: Share, out_of: Size) -> Int {
+  claim is_enough(result, share, out_of) and not is_enough(result - 1, share, out_of)
 
-  portion = voters * share.numerator
+  portion = out_of * share.numerator
   if share.is_strict {
     portion / share.denominator + 1
   } else {
