@@ -1,35 +1,64 @@
 # ballotcheck
 
-Separate majorities can approve recommendations that don't fit together, even when every voter is
-consistent. `ballotcheck` reads an assembly's draft ballot and reports:
+A citizens' assembly ends by voting on many related recommendations. Separate majorities can approve
+ones that don't fit together, even when every voter is consistent. `ballotcheck` reads a draft ballot
+and shows how that could happen, so that the secretariat can mend the draft before the vote.
 
-- **CONTRADICTION:** a small invented electorate that would adopt incompatible recommendations, with
-  every vote and the exact tallies
-- **UNMET:** one that would adopt a recommendation, but skip or fail to decide something that it
-  requires
-- **IMPOSSIBLE:** an option that can't be part of any result that fits together
-- **LATER VOTE:** a condition that depends on a vote that hasn't been held yet
-- **UNCHECKED:** a group of linked questions that's too large to examine
+## A first example
 
-## Running it
+This draft is in examples/buses.ballot. It has three yes-or-no questions, and says that the city
+can't have both free buses and trams without the levy.
+
+    question free_buses: Should buses be free?
+    question trams: Should the city build two tram lines?
+    question levy: Should employers pay a parking levy?
+    statement: free_buses and trams requires levy
+
+Build the program, and run it on the draft:
 
     stet build
-    tmp/main examples/transport.ballot
-    tmp/main --voters 100 examples/transport.ballot
+    tmp/main examples/buses.ballot
 
-The file `-` is standard input. The report on that example begins:
+It prints this report:
 
     CONTRADICTION: 3 consistent voters could adopt
         free_buses is yes  (Should buses be free?)
-        new_trams is yes  (Should the city build two tram lines?)
+        trams is yes  (Should the city build two tram lines?)
         levy is no  (Should employers pay a parking levy?)
       although the draft says
-        line 8: free_buses and new_trams requires levy
+        line 4: free_buses and trams requires levy
 
       Question    Voter 1  Voter 2  Voter 3  Tally        Threshold                  Result
       free_buses  yes      yes      no       yes 2, no 1  more than 1/2, or else no  yes
-      new_trams   yes      no       yes      yes 2, no 1  more than 1/2, or else no  yes
+      trams       yes      no       yes      yes 2, no 1  more than 1/2, or else no  yes
       levy        yes      no       no       yes 1, no 2  more than 1/2, or else no  no
+
+    3 questions in 1 group: 1 problem, 0 groups unchecked.
+    The search was for electorates of up to 200 voters.
+
+None of the three voters wants both buses and trams without the levy, but that's what they adopt.
+
+## Running it
+
+    tmp/main [--voters N] [--full-size] FILE
+
+The file `-` is standard input. The search covers electorates of up to 200 voters, and `--voters`
+sets that limit from 3 to 1,000. A larger assembly may go wrong in ways that no smaller one does, so
+give it your assembly's size. `--full-size` enlarges the examples to that size, as described
+[below](#examples-at-the-assemblys-own-size).
+
+A report can have five kinds of entry. The draft in examples/transport.ballot shows more of them.
+
+- A **CONTRADICTION** is a small invented electorate that would adopt incompatible recommendations.
+  It comes with every vote and the exact tallies.
+- An **UNMET** requirement is shown by an electorate that would adopt a recommendation, but skip or
+  fail to decide something that it requires.
+- An **IMPOSSIBLE** option can't be part of any result that fits together.
+- A **LATER VOTE** is one that a condition depends on, but that hasn't been held yet.
+- An **UNCHECKED** group of linked questions was too large to examine in full.
+
+**A report needn't show every way to go wrong.** If `a requires b and c`, and either `b` or `c` could
+fail, only one of those gets an example. So after mending a draft, run it again until it passes.
 
 | Exit code | Meaning |
 |-|-|
@@ -38,36 +67,11 @@ The file `-` is standard input. The report on that example begins:
 | 2 | The command or the draft couldn't be read, or the report couldn't be written. |
 | 3 | Nothing was found, but some group is unchecked. |
 
-### Examples at the assembly's own size
-
-`--full-size` enlarges each CONTRADICTION and UNMET example to the number given by `--voters`, or to
-200 without it. The findings, the statements that they quote and the exit code stay the same.
-
-    tmp/main --voters 99 --full-size examples/transport.ballot
-
-The example above is then headed `CONTRADICTION: 99 consistent voters could adopt`, and its table is:
-
-    Question    Voters 1-33  Voters 34-66  Voters 67-99  Tally          Threshold                  Result
-    free_buses  yes          yes           no            yes 66, no 33  more than 1/2, or else no  yes
-    new_trams   yes          no            yes           yes 66, no 33  more than 1/2, or else no  yes
-    levy        yes          no            no            yes 33, no 66  more than 1/2, or else no  no
-
-Each column keeps its votes, and gets its share of the voters, rounded down. Those left over go one
-each to the columns that lost the most by that, leftmost first among equals. A column with
-abstentions grows like any other, even if some of them become idle.
-
-**An example may stop short of the full size.** Rounding can break a tie, cross a threshold or let
-too many abstain. If the table would then break the limit on abstentions or no longer show the
-fault, the example gets the most voters for which it still works, and its heading says how many. So
-a tie between two voters is shown with 98 in an assembly of 99. No other columns are tried, so the
-report warns above the table:
-
-    Rounding spoils this example for 99 voters, so it has 98. That doesn't mean that 99 are safe.
-
 ## Writing a draft
 
-A draft is plain text, with the questions in the order of voting. It's read as if the invisible marks
-of direction in Hebrew or Arabic text, U+200E, U+200F and U+061C, weren't there.
+A draft is plain text, with the questions in the order of voting. Each line that isn't blank or a
+comment has a label, a colon and a value. A question's settings, such as its options and its
+threshold, go on the lines below it.
 
     # A line that begins with # is a comment.
     default threshold: at least 60%
@@ -85,14 +89,14 @@ of direction in Hebrew or Arabic text, U+200E, U+200F and U+061C, weren't there.
 
 | Line | Meaning | If it's left out |
 |-|-|-|
-| `question NAME: WORDING` | Starts a question. Its name and its options are one word each. | |
-| `options:` | Two or more, with commas between. | `yes, no` |
-| `threshold:` | `more than` or `at least` a share of all voters, such as `2/3` or `62.5%`, or the same followed by `of votes cast`. Or `most votes`. | The `default threshold:` above the first question, or else `more than 1/2` |
-| `quorum:` | `more than` or `at least` a share of all voters, who must cast a vote on the question. | The `default quorum:` above the first question, or else there's none. |
-| `otherwise:` | The option that's adopted if no other one meets the threshold. | `no` for a yes-or-no question. Any other is left undecided, with no result. |
-| `ask if:` | The earlier results on which the question is asked. If they aren't met it's skipped, with no result. | It's always asked. |
-| `statement:` | `… requires …` or `… excludes …` | |
-| `abstentions:` | `at most` a share of the voters, up to `100%`, who may abstain on each question. It comes once, above the first question. | Nobody abstains, and a quorum or `of votes cast` is refused. |
+| `question NAME: WORDING` | This starts a question. Its name and its options are one word each. | |
+| `options:` | A question has two or more, with commas between. | They are `yes, no`. |
+| `threshold:` | An option needs `more than` or `at least` a share of all voters, such as `2/3` or `62.5%`. The share may be followed by `of votes cast`. The threshold can also be `most votes`. | It's the `default threshold:` above the first question, or else `more than 1/2`. |
+| `quorum:` | `more than` or `at least` this share of all voters must cast a vote on the question. | It's the `default quorum:` above the first question, or else there's none. |
+| `otherwise:` | This option is adopted if no other one meets the threshold. | It's `no` for a yes-or-no question. Any other is left undecided, with no result. |
+| `ask if:` | The question is only asked if the earlier results meet this condition. Otherwise it's skipped, with no result. | It's always asked. |
+| `statement:` | This says that one thing `requires` or `excludes` another. | |
+| `abstentions:` | `at most` this share of the voters, up to `100%`, may abstain on each question. It comes once, above the first question. | Nobody abstains, and a quorum or `of votes cast` is refused. |
 
 A condition, and each side of a statement, is made of `QUESTION is OPTION` and
 `QUESTION is not OPTION`, joined by `and` or `or`. Mixing those two takes parentheses. A question's
@@ -103,28 +107,31 @@ Write `requires` when something must be adopted too, and `excludes` when somethi
 quorum, and so is `trams requires bonds is not against`. `trams excludes bonds is against` allows
 those outcomes, and only objects if the bonds are voted down.
 
+A draft is read as if the invisible marks of direction in Hebrew or Arabic text, U+200E, U+200F and
+U+061C, weren't there.
+
 ### Slips that are refused
 
 Some slips would be read as another ballot than the one you meant. These are refused, with the line
 and how to rewrite it. Each rule refuses some innocent drafts, and none catches every slip.
 
-- **A label in a wording,** as in `question levy: Raise a levy? threshold: at least 2/3`, where a
-  line break is missing. That goes for every label with its colon, `question NAME:` included, in any
-  letter case. Other colons are fine, and so is the end of a longer word, as in `Adoptions:`. The
-  innocent `Two options: bus or tram?` has to be reworded too. A label isn't caught if it's
+- **A wording can't hold a label,** as in `question levy: Raise a levy? threshold: at least 2/3`,
+  where a line break is missing. That goes for every label with its colon, `question NAME:` included,
+  in any letter case. Other colons are fine, and so is the end of a longer word, as in `Adoptions:`.
+  The innocent `Two options: bus or tram?` has to be reworded too. A label isn't caught if it's
   misspelled, lacks its colon, runs on from a word, as in `levythreshold:`, or is in a comment.
-- **A setting below a commented-out question,** which would go to the question above. A setting is
-  refused if, between it and its question, a comment begins with `question NAME:` for another name.
-  Comment it out too, or move it above that comment. It isn't caught if the question's line was
+- **A setting can't come below a commented-out question,** since it would go to the question above.
+  It's refused if, between it and its question, a comment begins with `question NAME:` for another
+  name. Comment it out too, or move it above that comment. It isn't caught if the question's line was
   deleted, or if the comment begins in some other way, as in `# dropped: question charge:`.
-- **`levy or charge is no`,** which could mean `levy is no` or `levy is yes`. Write the one that you
-  mean. A name alone is refused if `and` or `or` joins it directly to a following `NAME is OPTION` or
-  `NAME is not OPTION`, and its own question has that option too, except before a plain `is yes`.
-  The levy is still read as `is yes`, with no warning, in `charge is no or levy`, in
+- **`levy or charge is no` is unclear,** since it could mean `levy is no` or `levy is yes`. Write the
+  one that you mean. A name alone is refused if `and` or `or` joins it directly to a following
+  `NAME is OPTION` or `NAME is not OPTION`, and its own question has that option too, except before a
+  plain `is yes`. The levy is still read as `is yes`, with no warning, in `charge is no or levy`, in
   `levy or (charge is no)`, and in `levy or fares is free` if it has no option `free`.
-- **A comma between two digits in `options:`,** since `none, 2,500` would be three options. Write
-  `2500`. The innocent `1,2,3` is refused too, but `1, 2, 3` and `bus,tram` are fine. A number isn't
-  caught if it has a space beside its comma, as in `2, 500`, or digits other than 0 to 9.
+- **`options:` can't have a comma between two digits,** since `none, 2,500` would be three options.
+  Write `2500`. The innocent `1,2,3` is refused too, but `1, 2, 3` and `bus,tram` are fine. A number
+  isn't caught if it has a space beside its comma, as in `2, 500`, or digits other than 0 to 9.
 
 ### Abstentions and quorums
 
@@ -148,8 +155,8 @@ Abstentions can break a link that's safe without them:
     question levy: Should employers pay a parking levy?
     statement: trams requires levy
 
-The report shows how. Without `--full-size`, no abstention in an example is idle: none could be
-replaced by a consistent vote and leave all the results the same.
+The report's table shows how. Without `--full-size`, no abstention in an example is idle: none
+could be replaced by a consistent vote and leave all the results the same.
 
     Question  Voter 1  Voter 2     Voter 3  Tally                      Threshold                                Result
     trams     yes      yes         no       yes 2, no 1                more than 1/2 of votes cast, or else no  yes
@@ -179,8 +186,16 @@ skipping B isn't a contradiction, unless the other results rule B out.
 
 Results leave a `requires` statement **unmet** if they meet its left side, don't meet its right
 side, and have no result for some question that its right side names. Each statement that can be
-left unmet gets one example, with as few voters as it takes, unless a contradiction already quotes
-it. Three voters are tried before two. An `excludes` statement is never unmet.
+left unmet gets one example, in the order of the statements, unless a contradiction already quotes
+it. An `excludes` statement is never unmet. In this draft, the bonds can be left undecided:
+
+    question trams: Should the city build two tram lines?
+    question bonds: Should it borrow to pay for them?
+      options: for, against
+      threshold: at least 2/3
+    statement: trams requires bonds is for
+
+Its report begins:
 
     UNMET: 5 consistent voters could adopt
         trams is yes  (Should the city build two tram lines?)
@@ -192,16 +207,54 @@ it. Three voters are tried before two. An `excludes` statement is never unmet.
       trams     yes         no          yes 3, no 2       more than 1/2, or else no  yes
       bonds     for         against     for 3, against 2  at least 2/3               (undecided)
 
-Every electorate of up to 200 voters is covered, with every way of abstaining that the draft allows.
-`--voters` sets that limit from 3 to 1,000. A larger assembly may go wrong in ways that no smaller
-one does, so give it your assembly's size.
+Every electorate of up to `--voters` is covered, with every way of abstaining that the draft allows.
+Each example has as few voters as it takes, and at least two. Three are tried first, since two can
+only disagree by a tie.
 
-A group is unchecked if it can be answered in more than 16,384 ways (14 yes-or-no questions), or if
-its search for contradictions or for unmet requirements takes more than a fixed amount of work,
-which is a few seconds' worth at most for each. What was found by then is still reported.
-Abstaining doesn't count as a way to answer.
+### Groups that are left unchecked
+
+A group is unchecked if it can be answered in more than 16,384 ways, which is 14 yes-or-no
+questions. Abstaining doesn't count as a way to answer.
+
+A group is also unchecked if its search for contradictions, or the one for unmet requirements, takes
+more than a fixed amount of work. What was found by then is still reported. That can happen to a
+small group with many options, such as three questions with five, seven and seven. No flag allows a
+search more work.
+
+The limit is on work and not on time, so every run gives the same report. A search usually reaches
+it within a few seconds, but a run can take longer. One draft of 89 KB, nearly all of it a single
+condition, took 13 seconds.
+
+## Examples at the assembly's own size
+
+`--full-size` enlarges each CONTRADICTION and UNMET example to the number given by `--voters`, or to
+200 without it. The findings, the statements that they quote and the exit code stay the same.
+
+    tmp/main --voters 99 --full-size examples/buses.ballot
+
+The first example is then headed `CONTRADICTION: 99 consistent voters could adopt`, and its table is:
+
+    Question    Voters 1-33  Voters 34-66  Voters 67-99  Tally          Threshold                  Result
+    free_buses  yes          yes           no            yes 66, no 33  more than 1/2, or else no  yes
+    trams       yes          no            yes           yes 66, no 33  more than 1/2, or else no  yes
+    levy        yes          no            no            yes 33, no 66  more than 1/2, or else no  no
+
+Each column keeps its votes, and gets its share of the voters, rounded down. Those left over go one
+each to the columns that lost the most by that, leftmost first among equals. A column with
+abstentions grows like any other, even if some of them become idle.
+
+**An example may stop short of the full size.** Rounding can break a tie, cross a threshold or let
+too many abstain. If the table would then break the limit on abstentions or no longer show the
+fault, the example gets the most voters for which it still works, and its heading says how many. So
+a tie between two voters is shown with 98 in an assembly of 99. No other columns are tried, so the
+report warns above the table:
+
+    Rounding spoils this example for 99 voters, so it has 98. That doesn't mean that 99 are safe.
 
 ## How far to trust it
+
+It's proved that a pass can be trusted, and that the votes are counted exactly. Each example is
+checked before it's reported. Reading the draft and printing the report are only tested.
 
 ### Proved
 
@@ -233,9 +286,6 @@ consistent voters, no more than `--voters`, who abstain in any way that the draf
   sums for sharing voters among columns follow the rounding rule above, and lose no voter. The rest
   of enlarging is checked or tested, as below.
 
-**A report needn't show every way to go wrong.** If `a requires b and c`, and either `b` or `c` could
-fail, only one of those gets an example. So after mending a draft, run it again until it passes.
-
 `stet prove --list-claims` prints the claims. Their longer arguments are in src/proofs/.
 
 ### Checked on every run
@@ -259,25 +309,27 @@ The proofs also rely on four facts that are checked for every question:
 
 ### Only tested
 
-- Reading the draft, which includes refusing a threshold that two options could both meet, a quorum
-  that can't be reached, and a quorum or `of votes cast` without `abstentions:`. It also includes
-  refusing the slips above, and ignoring marks of direction, which are tested on drawn drafts.
-- The printed report, which includes naming the unchecked groups, and the choice among the exit
-  codes 1, 2 and 3. On drawn ballots, the tests read the report back, and recount its votes, voter
-  ranges, tallies, abstentions and results, for up to 100 voters.
-- That a sound draft does pass.
-- That the searches' examples pass their check, have no more voters than `--voters`, and are the
-  smallest, counting three voters before two.
-- That no abstention in an example is idle, before it's enlarged.
-- That `--full-size` keeps each example's columns, gives it the most voters for which it still
-  works, and warns if that's short of the full size. On drawn ballots, the tests compare the two
-  reports and exit codes, for up to 100 voters.
-- That UNMET findings are in the order of the statements, with no statement shown twice.
-- That questions share a group only if they're linked.
-- That the searches of a small group finish within their limits of work. The tests try short ballots
-  with up to 1,000 voters, and a dozen yes-or-no questions with 200 voters and 10% abstaining.
+- The draft is read as this page describes. That includes refusing a threshold that two options could
+  both meet, a quorum that can't be reached, and a quorum or `of votes cast` without `abstentions:`.
+  Refusing the slips above, and ignoring marks of direction, are tested on randomly drawn drafts.
+- The report prints what was found and names the unchecked groups, and the command chooses rightly
+  among the exit codes 1, 2 and 3. On drawn ballots, the tests read the report back, and recount its
+  votes, voter ranges, tallies, abstentions and results, for up to 100 voters.
+- A sound draft does pass.
+- The searches' examples pass their check, have no more voters than `--voters`, and are the smallest,
+  counting three voters before two.
+- No abstention in an example is idle, before it's enlarged.
+- `--full-size` keeps each example's columns, gives it the most voters for which it still works, and
+  warns if that's short of the full size. On drawn ballots, the tests compare the two reports and
+  exit codes, for up to 100 voters.
+- UNMET findings are in the order of the statements, with no statement shown twice.
+- Questions share a group only if they're linked.
+- The searches usually finish within their limits of work. The tests try short ballots with up to
+  1,000 voters, and a dozen yes-or-no questions with 200 voters and 10% abstaining.
 
 The findings are also compared with a separate model. It tries every electorate of up to 5 voters on
 ballots of up to four questions, of up to 25 on three, and of up to 100 on two. On eight questions it
 tries drawn electorates of up to 100. With abstentions, it tries every way to abstain for up to 5
 voters on up to four questions, and for up to 60 on two.
+
+`stet prove --thorough` checks the proofs, and `stet test --thorough --scripts` runs all the tests.
