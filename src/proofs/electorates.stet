@@ -160,8 +160,9 @@ pub proof fn exhausted_is_never_adopted(pool: Pool, wanted: [Size?], group: Ball
     if agrees(vote.count.results, wanted) {
       // Voters who adopted the answers would have met every demand.
       prove every demand in pool.demands { is_met(demand, vote.voters, group.questions) } by {
-        // Each demand comes from the wanted answer to its own question.
         at = demand.question()
+
+        // Each demand comes from the wanted answer to its own question.
         adopting_meets(demand, group.questions, at, wanted[at] else 0, vote)
       }
     }
