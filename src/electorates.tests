@@ -1,5 +1,6 @@
 import ./draft { read_ballot }
 import ./formula { Choice }
+import ./samples { link }
 
 // What the electorate has to do.
 type Goal = adopt(Answers) | meet(List<Demand>)
@@ -17,11 +18,7 @@ fn electorate(text: Str, goal: Goal, size: Size) -> List<Answers>? {
 }
 
 test "two majorities always share a voter" {
-  expect electorate(
-    "question a:\nquestion b:\nstatement: a requires b",
-    :adopt([0, 1]),
-    each(1..=20),
-  ) is none
+  expect electorate(link, :adopt([0, 1]), each(1..=20)) is none
 }
 
 test "a motion can pass while one that it requires misses a higher threshold" {
@@ -43,7 +40,7 @@ test "the most votes can be a minority, but not a tie" {
 }
 
 test "an abstention can sink a motion that a majority holds, once the share allows for one" {
-  text = "abstentions: at most 20%\nquestion a:\nquestion b:\nstatement: a requires b"
+  text = "abstentions: at most 20%\n" + link
   expect electorate(text, :adopt([0, 1]), each(1..=4)) is none
   expect electorate(text, :adopt([0, 1]), 5) == some([[0, 0], [0, 0], [0, none], [1, 1], [1, 1]])
 }
